@@ -1,0 +1,73 @@
+// Strokes of ink, and the rule that the two views are a half turn apart.
+//
+// Coordinates are whole numbers, so a half turn loses nothing to rounding. The origin is the point
+// that the ink turns about, y runs downward, and a small letter reaches from -500 to 500.
+
+const farthest = 50_000  // This is well beyond the edge of the widest sheet.
+
+pub type Coordinate = Int where -farthest <= it <= farthest
+pub data Point { x: Coordinate, y: Coordinate }
+
+// The points that the pen passed through. A stroke of one point is a dot.
+pub type Stroke = List<Point>
+
+// The two ways of looking at the sheet.
+pub type Side = upright | turned
+
+pub fn Side.other(self) -> Side {
+  if self == :upright { :turned } else { :upright }
+}
+
+pub fn Point.nearest(x: F64, y: F64) -> Point {
+  Point {
+    x: x.round().to_int_clamped(-farthest, farthest),
+    y: y.round().to_int_clamped(-farthest, farthest),
+  }
+}
+
+pub fn Point.distance(self, other: Point) -> F64 { F64(@x - other.x).hypot(F64(@y - other.y)) }
+
+// The point that's the given fraction of the way from this one to the other.
+pub fn Point.toward(self, other: Point, fraction: F64) -> Point {
+  Point.nearest(F64(@x) + F64(other.x - @x) * fraction, F64(@y) + F64(other.y - @y) * fraction)
+}
+
+pub fn Point.seen_from(self, side: Side) -> Point {
+  if side == :upright { self } else { Point { x: -@x, y: -@y } }
+}
+
+pub fn map_points(strokes: [Stroke], change: fn(Point) -> Point) -> List<Stroke> {
+  strokes.map(stroke => stroke.map(point => change(point)))
+}
+
+pub fn shifted(strokes: [Stroke], right: Int) -> List<Stroke> {
+  map_points(strokes, point => Point { x: point.x + right, y: point.y })
+}
+
+// Each stroke has its twin, point for point, on the opposite side of the origin.
+pub spec fn are_half_turn_apart(these: [Stroke], those: [Stroke]) -> Bool {
+  these.size == those.size and every s, stroke in these {
+    stroke.size == those[s].size and every p, point in stroke {
+      point.x + those[s][p].x == 0 and point.y + those[s][p].y == 0
+    }
+  }
+}
+
+pub fn seen_from(side: Side, strokes: [Stroke]) -> List<Stroke> {
+  claim if side == :upright { result == strokes } else { are_half_turn_apart(strokes, result) }
+
+  strokes.map(stroke => stroke.map(point => point.seen_from(side)))
+}
+
+// What's drawn in the turned view is turned to be stored, and turned again to be shown.
+pub proof fn comes_back_where_it_was_drawn(point: Point, side: Side) {
+  claim point.seen_from(side).seen_from(side) == point
+}
+
+// Adds points along the line from the end of the stroke, so that no gap is longer than `spacing`.
+// A correction can bend a stroke only at its points.
+pub fn draw_line(edit stroke: Stroke, to: Point, spacing: F64) {
+  from = copy stroke.last() else return stroke.push(to)
+  steps = (from.distance(to) / spacing).ceil().to_int_clamped()
+  for step in 1..=steps { stroke.push(from.toward(to, F64(step) / F64(steps))) }
+}
