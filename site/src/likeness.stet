@@ -80,6 +80,7 @@ pub fn sample_between(from: Point, to: Point) -> Sample {
 
 // The typical distance between some ink and a skeleton, which is 0 if they're the same. A part of
 // the skeleton that's missing counts for more than stray ink, since readers forgive a flourish.
+// It's a mean of fourth powers, so that one lost crossbar isn't hidden by a well drawn stem.
 pub fn mismatch(ink: [Sample], skeleton: [Sample]) -> F64 {
   if ink.is_empty() or skeleton.is_empty() { return farthest_gap }
 
@@ -93,8 +94,9 @@ pub fn mismatch(ink: [Sample], skeleton: [Sample]) -> F64 {
       if gap < strays[i] { strays[i] = gap }
     }
 
-    missing += nearest
+    missing += nearest * nearest
   }
 
-  (0.6 * missing / F64(skeleton.size) + 0.4 * strays.sum() / F64(ink.size)).sqrt()
+  stray = strays.sum(gap => gap * gap)
+  (0.7 * missing / F64(skeleton.size) + 0.3 * stray / F64(ink.size)).sqrt().sqrt()
 }

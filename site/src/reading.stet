@@ -1,0 +1,109 @@
+// Reads a pairing's ink from both sides, and scores each of its letters.
+import ./alphabet { forms_of }
+import ./ink { Side, Stroke, seen_from }
+import ./layout { Layout, stretch_toward }
+import ./likeness { Sample, mismatch, samples }
+import ./words { Letter }
+
+// Scores are in tenths of a percent, so that a small improvement can be told from none.
+pub type Score = Int where 0 <= it <= 1000
+
+// A letter that scores less than this is weak.
+pub const clear_score: Score = 600
+
+// A score is halved if the ink is this far from the skeleton, or this much closer to a rival's.
+const tolerance = 220.0
+const rival_tolerance = 65.0
+
+// `rival` is another letter that the ink looks more like.
+pub data LetterReading { letter: Letter, score: Score, rival: Letter? = none }
+
+pub data Reading { upright: List<LetterReading>, turned: List<LetterReading> }
+
+pub fn LetterReading.is_weak(self) -> Bool { @score < clear_score }
+
+// It's rounded down, so that a weak letter never shows the mark that a clear one needs.
+pub fn percent(score: Score) -> Int { score / 10 }
+
+pub fn Reading.letters(self, side: Side) -> [LetterReading] {
+  if side == :upright { @upright } else { @turned }
+}
+
+// One side reads only as well as its worst letter.
+pub fn Reading.score(self, side: Side) -> Score {
+  claim every letter in @letters(side) { result <= letter.score }
+  claim @letters(side).is_empty() or any letter in @letters(side) { result == letter.score }
+
+  @letters(side).min_by(letter => letter.score)?.score else 0
+}
+
+pub fn Reading.weaker(self) -> Score {
+  claim result <= @score(:upright) and result <= @score(:turned)
+  claim result == @score(:upright) or result == @score(:turned)
+
+  min(@score(:upright), @score(:turned))
+}
+
+pub fn read_ink(layout: Layout, strokes: [Stroke]) -> Reading {
+  Reading {
+    upright: read_side(layout, :upright, strokes),
+    turned: read_side(layout, :turned, strokes),
+  }
+}
+
+fn read_side(layout: Layout, side: Side, strokes: [Stroke]) -> List<LetterReading> {
+  ink = samples(seen_from(side, strokes))
+  match layout.slots(side) {
+    [first, second] => {
+      divide = F64(layout.share(side, 0).1)
+      [
+        read_letter(first.letter, ink.filter(sample => sample.x < divide)),
+        read_letter(second.letter, ink.filter(sample => sample.x >= divide)),
+      ]
+    }
+    else => layout.slots(side).map(slot => read_letter(slot.letter, ink))
+  }
+}
+
+// Ink can lie close to a c and still be an o, so a letter also loses by how far a rival leads it.
+fn read_letter(letter: Letter, ink: [Sample]) -> LetterReading {
+  if ink.is_empty() { return LetterReading { letter, score: 0 } }
+
+  distances = Letter.all.map(other => distance_to(other, ink))
+  closest = distances.find_min_by(distance => distance) else panic("the alphabet has letters")
+  own = distances[Int(letter)]
+  lead = own - distances[closest]
+  score = 1000.0 / (1.0 + (own / tolerance).powi(4)) / (1.0 + (lead / rival_tolerance).powi(2))
+  LetterReading {
+    letter,
+    score: score.round().to_int_clamped(0, 1000),
+    rival: if lead > 0.0 and distances[closest] < tolerance { Letter.all[closest] } else { none },
+  }
+}
+
+data Template { width: Int, samples: List<Sample> }
+
+const templates: List<List<Template>> = Letter.all.map(letter => {
+  forms_of(letter).map(form => Template { width: form.width, samples: samples(form.strokes) })
+})
+
+// How far the ink is from the letter's closest form. Each form is first moved sideways and
+// stretched to meet the ink, but never up or down, since height is what tells an h from an n.
+fn distance_to(letter: Letter, ink: [Sample]) -> F64 {
+  (left, right) = extent(ink)
+  var closest = F64.infinity()
+  for template in templates[Int(letter)] {
+    stretch = stretch_toward(template.width, right - left)
+    placed =
+      template.samples.map(bone => Sample { ..bone, x: (left + right) / 2.0 + bone.x * stretch })
+    closest = min(closest, mismatch(ink, placed))
+  }
+
+  closest
+}
+
+fn extent(ink: [Sample]) -> (F64, F64) {
+  var left = F64.infinity(), right = -F64.infinity()
+  for sample in ink { (left, right) = (min(left, sample.x), max(right, sample.x)) }
+  (left, right)
+}
