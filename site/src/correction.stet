@@ -1,0 +1,88 @@
+// The rule that a correction is kept only if it improves the weaker of the two readings.
+import ./ink { Coordinate, Point, Stroke }
+import ./layout { Layout }
+import ./reading { Reading, read_ink }
+
+// The slider's notches, from the ink as it was drawn to the whole compromise.
+pub const full_pull = 10
+pub type Pull = Int where 0 <= it <= full_pull
+
+// Each notch may move a point this far across and this far up or down.
+const nudge_per_notch = 30
+
+pub data Version { strokes: List<Stroke>, reading: Reading }
+
+// One pairing's ink at every notch of the slider. The first version is what was drawn.
+pub type Corrections { pub readonly layout: Layout, versions: List<Version> }
+  claim @versions.size == full_pull + 1
+  // No score is stale or made up.
+  claim every version in @versions { version.reading == read_ink(@layout, version.strokes) }
+  claim every pull in 1..@versions.size { is_same_or_better(@versions[pull], @versions[pull - 1]) }
+  claim every pull, version in @versions {
+    is_within(pull * 30, version.strokes, @versions[0].strokes)
+  }
+
+spec fn is_same_or_better(later: Version, earlier: Version) -> Bool {
+  later == earlier or later.reading.weaker() > earlier.reading.weaker()
+}
+
+// No stroke or point has been added or lost, and none has moved further than the limit.
+pub spec fn is_within(limit: Int, moved: [Stroke], drawn: [Stroke]) -> Bool {
+  moved.size == drawn.size and every s, stroke in drawn {
+    moved[s].size == stroke.size and every p, point in stroke {
+      (moved[s][p].x - point.x).abs() <= limit and (moved[s][p].y - point.y).abs() <= limit
+    }
+  }
+}
+
+// `proposal` can be anything at all. Each notch tries going a little further toward it.
+pub fn Corrections.new(layout: Layout, drawn: [Stroke], proposal: [Stroke]) -> Corrections {
+  claim result.layout == layout and result.drawn() == drawn
+
+  var versions: List<Version> = [Version { strokes: drawn, reading: read_ink(layout, drawn) }]
+  for pull in 1..=full_pull {
+    strokes = pulled(drawn, proposal, pull)
+    candidate = Version { strokes, reading: read_ink(layout, strokes) }
+    kept = versions[pull - 1]
+    versions.push(if candidate.reading.weaker() > kept.reading.weaker() { candidate } else { kept })
+  }
+
+  Corrections { layout, versions }
+}
+
+pub fn Corrections.drawn(self) -> [Stroke] { @versions[0].strokes }
+
+pub fn Corrections.at(self, pull: Pull) -> read Version {
+  claim result.reading == read_ink(@layout, result.strokes)
+  claim result.strokes == @drawn() or result.reading.weaker() > read_ink(@layout, @drawn()).weaker()
+
+  // A correction is gentle, and with the slider at nothing there's none.
+  claim is_within(pull * 30, result.strokes, @drawn())
+
+  @versions[pull]
+}
+
+// Moving the slider up never makes a pairing harder to read.
+pub proof fn more_pull_is_never_worse(corrections: Corrections, less: Pull, more: Pull) {
+  require less <= more
+  claim corrections.at(less).reading.weaker() <= corrections.at(more).reading.weaker()
+}
+
+fn pulled(drawn: [Stroke], proposal: [Stroke], pull: Pull) -> List<Stroke> {
+  claim is_within(pull * nudge_per_notch, result, drawn)
+
+  List.filled_by(drawn.size, s => {
+    List.filled_by(drawn[s].size, p => {
+      point = drawn[s][p]
+      target = proposal.get(s)?.get(p) else point
+      Point { x: nudged(point.x, target.x, pull), y: nudged(point.y, target.y, pull) }
+    })
+  })
+}
+
+fn nudged(from: Coordinate, to: Coordinate, pull: Pull) -> Coordinate {
+  claim (result - from).abs() <= pull * nudge_per_notch
+
+  farthest = full_pull * nudge_per_notch
+  from + (to - from).clamp(-farthest, farthest) * pull / full_pull
+}
