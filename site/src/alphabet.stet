@@ -74,14 +74,21 @@ const skeletons: List<(Letter, Text, Text)> = [
   (:k, "capital", "M 0,100 L 0,0 M 62,100 L 2,50 L 66,0"),
   (:l, "small", "M 0,155 L 0,0"),
   (:l, "tailed", "M 0,155 L 0,26 C 0,-4 20,-6 36,10"),
+  (:l, "looped", "M 0,20 C 50,70 56,155 30,155 C 8,155 10,70 16,30 C 20,-4 42,-6 56,16"),
   (:l, "capital", "M 0,100 L 0,0 L 54,0"),
   (
     :m,
     "small",
     "M 0,100 L 0,0 M 0,68 C 16,110 56,112 56,68 L 56,0 M 56,68 C 72,110 112,112 112,68 L 112,0",
   ),
+  (
+    :m,
+    "uncial",
+    "M 16,0 C -14,40 0,100 30,100 C 46,100 56,86 56,66 L 56,0 M 56,66 C 56,86 66,100 82,100 C 112,100 126,40 96,0",
+  ),
   (:m, "capital", "M 0,0 L 8,100 L 50,16 L 92,100 L 100,0"),
   (:n, "small", "M 0,100 L 0,0 {arch}"),
+  (:n, "arched", "M 0,0 L 0,62 C 0,112 66,112 66,62 L 66,0"),
   (:n, "capital", "M 0,0 L 0,100 L 68,0 L 68,100"),
   (:o, "round", "{ring}"),
   (:o, "looped", "{ring} M 37,100 C 22,76 52,56 88,78"),
@@ -93,7 +100,7 @@ const skeletons: List<(Letter, Text, Text)> = [
   (:r, "footed", "M 0,90 L 16,100 L 16,0 M 16,66 C 28,100 48,108 64,90 M 0,0 L 40,0"),
   (:r, "capital", "M 0,100 L 0,0 M 0,100 L 26,100 C 72,100 72,46 26,46 L 0,46 M 26,46 L 66,0"),
   (:s, "small", "M 60,86 C 44,108 2,104 2,76 C 2,48 60,52 60,24 C 60,-4 18,-8 2,14"),
-  (:s, "script", "M 0,46 L 30,100 C 44,70 64,52 62,26 C 58,-8 16,-6 4,14"),
+  (:s, "angular", "M 58,84 L 34,100 L 2,72 L 60,28 L 28,0 L 4,16"),
   (:t, "small", "M 18,134 L 18,26 C 18,-4 40,-6 56,10 M 0,94 L 52,94"),
   (:t, "crossed", "M 27,130 L 27,-10 M 0,80 L 54,80"),
   (:t, "capital", "M 0,100 L 72,100 M 36,100 L 36,0"),

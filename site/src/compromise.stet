@@ -8,10 +8,10 @@ import ./ink { Point, Stroke, map_points, seen_from }
 import ./layout { Layout }
 import ./likeness { Sample, mismatch, samples }
 
-const stiffnesses = [420.0, 340.0, 280.0, 240.0, 200.0, 180.0, 160.0, 150.0]
+const stiffnesses = [440.0, 360.0, 300.0, 260.0, 230.0, 210.0]
 
 // A guide loses its hold on ink beyond this distance.
-const tug_range = 420.0
+const tug_range = 440.0
 
 // A joined end is held still, and the ink beside it is freed over this distance.
 const join_length = 300.0

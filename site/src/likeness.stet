@@ -11,7 +11,7 @@ const dot_length = 130.0
 const dot_weight = 2
 
 // Two lines that cross at a right angle count as being twice this far apart.
-const slant_weight = 140.0
+const slant_weight = 160.0
 
 // Ink that's further off than this is simply missing or stray, however far it is.
 const farthest_gap = 480.0

@@ -12,8 +12,11 @@ pub type Score = Int where 0 <= it <= 1000
 pub const clear_score: Score = 600
 
 // A score is halved if the ink is this far from the skeleton, or this much closer to a rival's.
-const tolerance = 220.0
+const tolerance = 195.0
 const rival_tolerance = 65.0
+
+// Each skeleton's worth of surplus ink counts as this much distance.
+const clutter_cost = 70.0
 
 // `rival` is another letter that the ink looks more like.
 pub data LetterReading { letter: Letter, score: Score, rival: Letter? = none }
@@ -96,10 +99,15 @@ fn distance_to(letter: Letter, ink: [Sample]) -> F64 {
     stretch = stretch_toward(template.width, right - left)
     placed =
       template.samples.map(bone => Sample { ..bone, x: (left + right) / 2.0 + bone.x * stretch })
-    closest = min(closest, mismatch(ink, placed))
+    closest = min(closest, mismatch(ink, placed) + clutter(ink.size, placed.size))
   }
 
   closest
+}
+
+// Lines that run side by side all lie near the skeleton, but they blot the letter out.
+fn clutter(ink_size: Int, skeleton_size: Int) -> F64 {
+  max(F64(ink_size) / F64(skeleton_size) - 1.25, 0.0) * clutter_cost
 }
 
 fn extent(ink: [Sample]) -> (F64, F64) {
