@@ -1,0 +1,129 @@
+// A whole ambigram: two words, and a row of tiles that's centered on the origin.
+import ./correction { Pull }
+import ./cutting { Piece, cut, tile_at }
+import ./ink { Point, Stroke, shifted }
+import ./layout { Forms }
+import ./pairing { Pairing, Shape, pair_up, spell }
+import ./planner { best_layout }
+import ./reading { Reading, read_ink }
+import ./tile { Tile }
+import ./words { Words }
+
+const eraser_radius = 110.0
+
+// The tiles are frozen so that the versions which Undo keeps can share them.
+pub type Design { pub readonly words: Words, pub readonly tiles: List<Frozen<Tile>> }
+  claim spell(@tiles.map(tile => tile.pairing), @words)
+
+// Each pairing takes over the first unused one of the `spare` tiles that has the same letters, so
+// that changing a word doesn't throw away the rest of the work.
+pub fn Design.new(words: Words, shapes: [Shape], take spare: List<Frozen<Tile>> = []) -> Design {
+  claim result.words == words
+
+  pairings = pair_up(words, shapes)
+  var tiles = List<Frozen<Tile>>()
+  for pairing in pairings {
+    invariant tiles.map(tile => tile.pairing) == pairings[..tiles.size]
+
+    tiles.push(match spare.find_where(tile => tile.pairing == pairing) {
+      some(found) => spare.remove(found)
+      none => Frozen.of(Tile(pairing, best_layout(pairing).forms()))
+    })
+  }
+
+  Design { words, tiles }
+}
+
+pub fn Design.shapes(self) -> List<Shape> { @tiles.map(tile => tile.pairing.shape()) }
+pub fn Design.is_blank(self) -> Bool { @tiles.all(tile => tile.is_blank()) }
+pub fn Design.half_width(self) -> Int { @tiles.sum(tile => tile.layout().half_width) }
+
+pub fn Design.center(self, tile: Int) -> Int { @left_edge(tile) + @tiles[tile].layout().half_width }
+
+fn Design.left_edge(self, tile: Int) -> Int {
+  2 * @tiles[..tile].sum(before => before.layout().half_width) - @half_width()
+}
+
+pub fn Design.edges(self) -> List<Int> { List.filled_by(@tiles.size - 1, i => @left_edge(i + 1)) }
+pub fn Design.tile_at(self, point: Point) -> Int { tile_at(point, @edges()) }
+
+// All the ink on the sheet, with the corrections that this much pull brings.
+pub fn Design.strokes(self, pull: Pull) -> List<Stroke> {
+  List.filled_by(@tiles.size, i => @strokes_of(i, pull)).flatten()
+}
+
+pub fn Design.strokes_of(self, tile: Int, pull: Pull) -> List<Stroke> {
+  shifted(@tiles[tile].corrections.at(pull).strokes, @center(tile))
+}
+
+// How each tile reads, counting a stroke that's still being drawn.
+pub fn Design.readings(self, pull: Pull, wet: [Point] = []) -> List<Reading> {
+  pieces = cut(wet, @edges())
+  List.filled_by(@tiles.size, i => {
+    version = @tiles[i].corrections.at(pull)
+    added = @share_of(i, pieces)
+    if added.is_empty() {
+      version.reading
+    } else {
+      read_ink(@tiles[i].layout(), version.strokes + added)
+    }
+  })
+}
+
+fn Design.share_of(self, tile: Int, pieces: [Piece]) -> List<Stroke> {
+  shifted(pieces.filter(piece => piece.tile == tile).map(piece => piece.stroke), -@center(tile))
+}
+
+fn Design.put(edit self, at: Int, take tile: Tile) {
+  require 0 <= at < @tiles.size
+  proved require tile.pairing == @tiles[at].pairing
+
+  spec before = @tiles.map(it => it.pairing)
+  @tiles[at] = Frozen.of(tile)
+  prove @tiles.map(it => it.pairing) == before
+}
+
+pub fn Design.draw(edit self, stroke: [Point]) {
+  pieces = cut(stroke, @edges())
+  for i in 0..@tiles.size {
+    added = @share_of(i, pieces)
+    if not added.is_empty() { @put(i, @tiles[i].with_ink(@tiles[i].drawn() + added)) }
+  }
+}
+
+pub fn is_rubbed(stroke: [Point], eraser_path: [Point]) -> Bool {
+  stroke.any(point => eraser_path.any(eraser => eraser.distance(point) <= eraser_radius))
+}
+
+// The eraser goes by where strokes are shown, which a correction may have changed.
+pub fn Design.erase(edit self, eraser_path: [Point], pull: Pull) {
+  for i in 0..@tiles.size {
+    var kept = List<Stroke>()
+    for s, shown in @strokes_of(i, pull) {
+      if not is_rubbed(shown, eraser_path) { kept.push(copy @tiles[i].drawn()[s]) }
+    }
+
+    if kept.size < @tiles[i].drawn().size { @put(i, @tiles[i].with_ink(kept)) }
+  }
+}
+
+pub fn Design.clear(edit self, tile: Int) { @put(tile, @tiles[tile].with_ink([])) }
+pub fn Design.sketch(edit self, tile: Int) { @put(tile, @tiles[tile].sketched()) }
+
+pub fn Design.choose_forms(edit self, tile: Int, forms: Forms) {
+  @put(tile, @tiles[tile].with_forms(forms))
+}
+
+pub fn Design.clear_all(edit self) {
+  for i in 0..@tiles.size { @clear(i) }
+}
+
+// Sketches the tiles that are blank, and never touches anyone's own strokes.
+pub fn Design.sketch_the_rest(edit self) {
+  claim @tiles.size == (old @tiles).size
+  claim every i, tile in old @tiles { tile.is_blank() or @tiles[i] == tile }
+
+  for i in 0..@tiles.size {
+    if @tiles[i].is_blank() { @sketch(i) }
+  }
+}

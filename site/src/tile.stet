@@ -1,0 +1,42 @@
+// One pairing's place on the sheet, with its guides and its ink.
+import ./compromise { compromise }
+import ./correction { Corrections }
+import ./ink { Point, Stroke, map_points }
+import ./layout { Forms, Layout }
+import ./pairing { Pairing }
+import ./sketch { sketch }
+
+pub type Tile { pub readonly pairing: Pairing, pub readonly corrections: Corrections }
+
+// `drawn` is centered on the origin, as the layout is.
+pub fn Tile.new(pairing: Pairing, forms: Forms, drawn: [Stroke] = []) -> Tile {
+  claim result.pairing == pairing and result.drawn() == drawn
+
+  layout = Layout(pairing, forms)
+  Tile { pairing, corrections: Corrections(layout, drawn, compromise(layout, drawn)) }
+}
+
+pub fn Tile.layout(self) -> read Layout { @corrections.layout }
+pub fn Tile.drawn(self) -> [Stroke] { @corrections.drawn() }
+pub fn Tile.is_blank(self) -> Bool { @drawn().is_empty() }
+
+pub fn Tile.with_ink(self, drawn: [Stroke]) -> Tile { Tile(@pairing, @layout().forms(), drawn) }
+pub fn Tile.sketched(self) -> Tile { @with_ink(sketch(@layout()).strokes) }
+
+// A sketch that hasn't been touched is made again for the new forms. Any other ink is stretched to
+// the tile's new width, which keeps it joined to its neighbors.
+pub fn Tile.with_forms(self, forms: Forms) -> Tile {
+  claim result.pairing == @pairing
+
+  layout = Layout(@pairing, forms)
+  if not @is_blank() and @drawn() == sketch(@layout()).strokes {
+    return Tile(@pairing, forms, sketch(layout).strokes)
+  }
+
+  stretch = F64(layout.half_width) / F64(@layout().half_width)
+  Tile(
+    @pairing,
+    forms,
+    map_points(@drawn(), point => Point.nearest(F64(point.x) * stretch, F64(point.y))),
+  )
+}
