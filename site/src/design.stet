@@ -1,7 +1,7 @@
 // A whole ambigram: two words, and a row of tiles that's centered on the origin.
 import ./correction { Pull }
 import ./cutting { Piece, cut, tile_at }
-import ./ink { Point, Stroke, shifted }
+import ./ink { Point, Side, Stroke, seen_from, shifted }
 import ./layout { Forms }
 import ./pairing { Pairing, Shape, pair_up, spell }
 import ./planner { best_layout }
@@ -54,6 +54,16 @@ pub fn Design.strokes(self, pull: Pull) -> List<Stroke> {
 
 pub fn Design.strokes_of(self, tile: Int, pull: Pull) -> List<Stroke> {
   shifted(@tiles[tile].corrections.at(pull).strokes, @center(tile))
+}
+
+// One word's skeletons, where they lie on the upright sheet.
+pub fn Design.guide(self, side: Side) -> List<Stroke> {
+  List
+    .filled_by(
+      @tiles.size,
+      i => shifted(seen_from(side, @tiles[i].layout().guide(side)), @center(i)),
+    )
+    .flatten()
 }
 
 // How each tile reads, counting a stroke that's still being drawn.

@@ -1,5 +1,6 @@
 // The two words of a design, and reading them from what someone has typed.
 import unicode
+import ./ink { Side }
 
 pub const max_letters = 12
 
@@ -41,6 +42,10 @@ pub type Mistake = no_word | not_a_letter(Char) | too_long | too_uneven(shorter:
 // One letter can stand against two at most, so neither word may be over twice as long as the other.
 pub fn can_pair(upright_count: Size, turned_count: Size) -> Bool {
   upright_count <= 2 * turned_count and turned_count <= 2 * upright_count
+}
+
+pub fn Words.read_from(self, side: Side) -> [Letter] {
+  if side == :upright { @upright } else { @turned }
 }
 
 // If just one word is given, it's read both ways.

@@ -1,0 +1,35 @@
+// The part of the sheet that a view shows.
+import ./ink { Point, Side }
+
+pub const half_height = 1200
+
+pub data Frame { center: Int, half_width: Int }
+
+// A short word isn't blown up to fill the width, or the two views wouldn't fit in the window.
+pub fn Frame.around(ink_half_width: Int, least_half_width: Int) -> Frame {
+  Frame { center: 0, half_width: max(ink_half_width + 150, least_half_width) }
+}
+
+pub fn Frame.left(self, side: Side) -> Int {
+  (if side == :upright { @center } else { -@center }) - @half_width
+}
+
+pub fn Frame.view_box(self, side: Side) -> Text {
+  "{@left(side)} {-half_height} {2 * @half_width} {2 * half_height}"
+}
+
+// The point of the upright sheet that's at a place in a view. `across` and `down` run from 0 to 1,
+// and a pointer that has left the view is held at its edge.
+pub fn Frame.point_at(self, side: Side, across: F64, down: F64) -> Point {
+  x = F64(@left(side)) + across.clamp(0.0, 1.0) * F64(2 * @half_width)
+  y = (2.0 * down.clamp(0.0, 1.0) - 1.0) * F64(half_height)
+  Point.nearest(x, y).seen_from(side)
+}
+
+test "opposite corners of the two views are the same point" {
+  frame = Frame { center: 300, half_width: 2000 }
+  expect frame.point_at(:upright, 0.0, 0.0) == Point { x: -1700, y: -1200 }
+  expect frame.point_at(:turned, 1.0, 1.0) == Point { x: -1700, y: -1200 }
+  expect frame.point_at(:turned, 7.0, -3.0) == Point { x: -1700, y: 1200 }
+  expect frame.view_box(:turned) == "-2300 -1200 4000 2400"
+}

@@ -1,0 +1,43 @@
+// Steps and questions that the page tests share.
+import test_tabs { BrowserTab, css }
+import ./ink { Side }
+
+// Moves the pointer to a point in a view, in the units of that view's own drawing.
+pub fn point(tab: BrowserTab, side: Side, x: Int, y: Int) {
+  tab.point_at(css(".{side.name} .paper"), F64(x), F64(y))
+}
+
+pub fn drag(tab: BrowserTab, side: Side, path: [(Int, Int)]) {
+  for i, (x, y) in path {
+    point(tab, side, x, y)
+    if i == 0 { tab.pointer_down() }
+  }
+
+  tab.pointer_up()
+}
+
+pub fn numbers(text: Str) -> List<Int> {
+  spaced = text.replace("M", " ").replace("L", " ").replace("Z", " ")
+  spaced.words().list().map(word => word.to_int() else panic("that isn't a number"))
+}
+
+pub fn stroke_count(tab: BrowserTab, side: Side = :upright) -> Int {
+  tab.count(css(".{side.name} .paper .ink path"))
+}
+
+// The corners of each stroke's outline in a view, in no particular order.
+pub fn ink(tab: BrowserTab, side: Side) -> List<List<(Int, Int)>> {
+  List.filled_by(stroke_count(tab, side), i => {
+    path = tab.attribute(css(".{side.name} .paper .ink path:nth-child({i + 1})"), "d") else ""
+    numbers(path).chunks(2).list().map(pair => (pair[0], pair[1])).sorted()
+  })
+}
+
+pub fn are_views_half_turn_apart(tab: BrowserTab) -> Bool {
+  ink(tab, :turned) == ink(tab, :upright).map(corners => corners.map(((x, y)) => (-x, -y)).sorted())
+}
+
+// Whether a stroke's outline comes close to a point.
+pub fn passes(corners: [(Int, Int)], x: Int, y: Int) -> Bool {
+  corners.any(corner => (corner.0 - x).abs() < 90 and (corner.1 - y).abs() < 90)
+}

@@ -1,0 +1,14 @@
+// Draws finished ink, inside an <svg>.
+import ./ink { Stroke }
+import ./nib { Nib, outline }
+
+pub view Lettering(strokes: [Stroke], nib: Nib) {
+  <g class="ink" stroke-width={nib.thickness}>
+    for i, stroke in strokes key i { <Mark stroke={stroke} nib={nib}/> }
+  </g>
+}
+
+// Each stroke is a view of its own, so that only the one that's growing is outlined again.
+view Mark(stroke: Stroke, nib: Nib) {
+  <path d={outline(stroke, nib)}/>
+}

@@ -1,0 +1,32 @@
+.sheet {
+  position: relative;
+  overflow: hidden;
+  border-radius: 12px;
+  background: var(--paper);
+  box-shadow: 0 1px 2px #0002, 0 6px 18px -10px #0004;
+  user-select: none;
+}
+
+h2 {
+  position: absolute;
+  inset: 0.6rem auto auto 0.9rem;
+  color: var(--muted-foreground);
+  font: 0.8rem var(--font-sans);
+  pointer-events: none;
+}
+
+h2 b { color: var(--side); font: italic 600 1.15rem var(--font-heading) }
+
+.paper { display: block; width: 100%; cursor: crosshair; touch-action: none }
+
+.ruling path { stroke: var(--rule); vector-effect: non-scaling-stroke }
+.ruling .edge { stroke-dasharray: 2 5 }
+
+.guide { fill: none; stroke-width: 130; stroke-linecap: round; stroke-linejoin: round; opacity: 0.17 }
+.guide.inverted { stroke-width: 22; stroke-dasharray: 1 48; opacity: 0.8 }
+.guide.of-upright { stroke: var(--upright) }
+.guide.of-turned { stroke: var(--turned) }
+
+.pen { pointer-events: none }
+.pen .holder { fill: var(--side) }
+.pen .steel { fill: #e6c87a; stroke: #6b5420; stroke-width: 10; stroke-linejoin: round }

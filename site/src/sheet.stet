@@ -1,0 +1,76 @@
+// One of the two views of the sheet. Either can be drawn on.
+import ./frame { Frame }
+import ./ink { Side, seen_from }
+import ./lettering { Lettering }
+import ./nib { centerline }
+import ./pens { Hand }
+import ./studio
+import ./words { spelling }
+
+pub view Sheet(side: Side, frame: Frame) {
+  live word = spelling(studio.design.words.read_from(side))
+
+  fn hand_at(event: PointerEvent) -> Hand {
+    Hand { side, at: frame.point_at(side, event.x / event.width, event.y / event.height) }
+  }
+
+  <section class="sheet {side.name}" aria-label={title(side)}>
+    <h2>"{title(side)} " <b>{@word}</b></h2>
+    <svg
+      class="paper"
+      viewBox={frame.view_box(side)}
+      role="img"
+      aria-label="Paper for drawing “{@word}”"
+      on.pointerdown={if event.button == 0 { pens.press(event.id, hand_at(event)) }}
+      on.pointermove={pens.move(event.id, hand_at(event))}
+      on.pointerup={pens.lift(event.id, hand_at(event))}
+      on.pointercancel={pens.cancel(event.id)}
+      on.pointerleave={pens.leave()}
+    >
+      <Ruling side={side} frame={frame}/>
+      <Guide of={side.other()} side={side}/>
+      <Guide of={side} side={side}/>
+      <Lettering strokes={seen_from(side, pens.strokes)} nib={studio.nib}/>
+      if pens.hand is some(hand) { <Pen hand={hand} side={side}/> }
+    </svg>
+  </section>
+}
+
+pub table title(side: Side) -> Str {
+  :upright => "This way up"
+  :turned  => "Turned around"
+}
+
+view Ruling(side: Side, frame: Frame) {
+  live half_width = studio.design.half_width()
+  live edges = [-@half_width] + studio.design.edges() + [@half_width]
+
+  <g class="ruling">
+    for y in [-500, 500] { <path d="M{frame.left(side)} {y}h{2 * frame.half_width}"/> }
+    for i, edge in @edges key i {
+      <path class="edge" d="M{if side == :upright { edge } else { -edge }} -1100v2200"/>
+    }
+  </g>
+}
+
+// The skeletons of one word, as they look from a side, which may be upside down.
+view Guide(of: Side, side: Side) {
+  <path
+    class="guide of-{of.name}"
+    class.inverted={of != side}
+    d={centerline(seen_from(side, studio.design.guide(of)))}
+  />
+}
+
+// The pen in the other view is upside down, as it would be in the hand of someone across the table.
+view Pen(hand: Hand, side: Side) {
+  live tip = hand.at.seen_from(side)
+
+  <g
+    class="pen"
+    transform="translate({@tip.x} {@tip.y}) rotate({if hand.side == side { 35 } else { 215 }})"
+  >
+    <path class="holder" d="M-48 -270L-60 -720Q0 -790 60 -720L48 -270Z"/>
+    <path class="steel" d="M0 0Q-20 -110 -66 -170L-44 -270H44L66 -170Q20 -110 0 0ZM0 0V-160"/>
+  </g>
+}
