@@ -30,3 +30,12 @@ body { background: var(--table) }
 .desk { display: grid; gap: 0.6rem; align-content: start; min-width: 0 }
 
 .ink { fill: var(--ink); stroke: var(--ink); stroke-linejoin: round; stroke-linecap: round }
+
+main { display: grid; grid-template-columns: minmax(0, 1fr) 19rem; gap: 1rem }
+aside { display: grid; gap: 0.6rem; align-content: start }
+
+.panel { display: grid; gap: 0.5rem; padding: 0.8rem 1rem; border: 1px solid var(--rule); border-radius: 12px; background: color-mix(in srgb, var(--paper) 55%, transparent) }
+.panel > header { display: flex; align-items: center; justify-content: space-between; gap: 0.5rem }
+.panel h2, .panel h2 label { font: 600 1.05rem var(--font-heading) }
+.panel output { font-variant-numeric: tabular-nums }
+.note { color: var(--muted-foreground); font-size: 0.82rem; line-height: 1.4 }

@@ -1,6 +1,7 @@
 // The page's outline.
 import ./frame { Frame }
 import ./ink { Side }
+import ./pull_panel { PullPanel }
 import ./sheet { Sheet }
 import ./studio
 
@@ -16,6 +17,7 @@ view Page() {
       <div class="desk">
         for side in Side.all { <Sheet side={side} frame={@frame}/> }
       </div>
+      <aside><PullPanel/></aside>
     </main>
   </div>
 }

@@ -1,5 +1,8 @@
 import test_tabs { css, open_tab }
-import ./helpers { are_views_half_turn_apart, drag, ink, passes, point, stroke_count }
+import ./helpers {
+  are_views_half_turn_apart, clumsy_w, drag, draw_in, edges, ink, passes, percent_of, point, scores,
+  stroke_count,
+}
 
 with test_tabs
 
@@ -26,4 +29,41 @@ test "a click leaves a dot, and a pointer that's only passing leaves nothing" {
   drag(tab, :upright, [(0, -900)])
   point(tab, :upright, 700, 0)
   expect stroke_count(tab) == 1 and not passes(ink(tab, :upright)[0], 700, 0)
+}
+
+test "ink is scored as one letter of each word, from opposite ends" {
+  tab = open_tab("/")
+  expect scores(tab, :upright) == ["a –", "w –", "a –", "y –"]
+  draw_in(tab, 1, clumsy_w)
+  expect scores(tab, :upright).map(score => score.ends_with("%")) == [false, true, false, false]
+  expect scores(tab, :turned).map(score => score.ends_with("%")) == [false, false, true, false]
+  expect scores(tab, :turned)[2].starts_with("m ")
+}
+
+test "the slider pulls the strokes to read better, and lets them go again" {
+  tab = open_tab("/")
+  tab.type("Pull toward a compromise", "0")
+  draw_in(tab, 1, clumsy_w)
+  as_drawn = ink(tab, :upright)
+  before = min(percent_of(tab, :upright, 1), percent_of(tab, :turned, 2))
+
+  tab.type("Pull toward a compromise", "10")
+  expect tab.texts(css("output")) == ["100%"]
+  expect tab.has_text(css("#corrected"), "Corrected 1 of 1 pairing.")
+  expect ink(tab, :upright) != as_drawn and are_views_half_turn_apart(tab)
+  expect min(percent_of(tab, :upright, 1), percent_of(tab, :turned, 2)) >= before + 10
+
+  tab.type("Pull toward a compromise", "0")
+  expect ink(tab, :upright) == as_drawn
+}
+
+test "a weak letter is highlighted where it lies in each view, even before the pen lifts" {
+  tab = open_tab("/")
+  lines = edges(tab)
+  point(tab, :upright, lines[0] + 200, 0)
+  tab.pointer_down()
+  point(tab, :upright, lines[1] - 200, 0)
+  expect tab.texts(css(".score.is-weak b")) == ["a", "e"]
+  expect tab.attribute(css(".upright .highlight"), "x") == "{lines[0] + 20}"
+  expect tab.attribute(css(".turned .highlight"), "x") == "{-lines[1] + 20}"
 }

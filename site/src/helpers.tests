@@ -41,3 +41,31 @@ pub fn are_views_half_turn_apart(tab: BrowserTab) -> Bool {
 pub fn passes(corners: [(Int, Int)], x: Int, y: Int) -> Bool {
   corners.any(corner => (corner.0 - x).abs() < 90 and (corner.1 - y).abs() < 90)
 }
+
+// Each letter of a word with its score, as in "a 96%".
+pub fn scores(tab: BrowserTab, side: Side) -> List<Text> { tab.texts(css(".{side.name} .score")) }
+
+pub fn percent_of(tab: BrowserTab, side: Side, letter: Int) -> Int {
+  scores(tab, side)[letter][2..].replace("%", "").to_int() else panic("that letter has no score")
+}
+
+// Where the dotted lines between the pairings are, in the upright view.
+pub fn edges(tab: BrowserTab) -> List<Int> {
+  List.filled_by(tab.count(css(".upright .edge")), i => {
+    path = tab.attribute(css(".upright .edge:nth-child({i + 3})"), "d") else ""
+    numbers(path.cut(' ').0)[0]
+  })
+}
+
+// Draws in a pairing, from points that are measured from its middle.
+pub fn draw_in(tab: BrowserTab, pairing: Int, path: [(Int, Int)]) {
+  lines = edges(tab)
+  center = (lines[pairing] + lines[pairing + 1]) / 2
+  drag(tab, :upright, path.map(((x, y)) => (center + x, y)))
+}
+
+// A w that's too short and too angular, and floats above the baseline.
+pub const clumsy_w = [
+  (-480, -430), (-430, 250), (-230, 330), (0, 120), (0, -400), (10, 200), (250, 330), (480, 200),
+  (500, -400),
+]

@@ -4,11 +4,11 @@ import ./nib { Nib, outline }
 
 pub view Lettering(strokes: [Stroke], nib: Nib) {
   <g class="ink" stroke-width={nib.thickness}>
-    for i, stroke in strokes key i { <Mark stroke={stroke} nib={nib}/> }
+    for i, stroke in strokes key i { <Ribbon stroke={stroke} nib={nib}/> }
   </g>
 }
 
 // Each stroke is a view of its own, so that only the one that's growing is outlined again.
-view Mark(stroke: Stroke, nib: Nib) {
+view Ribbon(stroke: Stroke, nib: Nib) {
   <path d={outline(stroke, nib)}/>
 }

@@ -20,6 +20,8 @@ pub live wet: Stroke = @gesture?.path else []
 pub live strokes = if @wet.is_empty() { @dry } else { @dry + [@wet] }
 live dry = studio.design.strokes(studio.pull)
 
+pub live readings = studio.design.readings(studio.pull, wet: @wet)
+
 // A second finger, or the heel of a hand, doesn't disturb a stroke that's under way.
 pub fn press(pointer: Int, at: Hand) {
   if is_busy_with_another(pointer) { return }

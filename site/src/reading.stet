@@ -19,7 +19,7 @@ const rival_tolerance = 65.0
 const clutter_cost = 70.0
 
 // `rival` is another letter that the ink looks more like.
-pub data LetterReading { letter: Letter, score: Score, rival: Letter? = none }
+pub data LetterReading { letter: Letter, score: Score, has_ink: Bool = true, rival: Letter? = none }
 
 pub data Reading { upright: List<LetterReading>, turned: List<LetterReading> }
 
@@ -70,7 +70,7 @@ fn read_side(layout: Layout, side: Side, strokes: [Stroke]) -> List<LetterReadin
 
 // Ink can lie close to a c and still be an o, so a letter also loses by how far a rival leads it.
 fn read_letter(letter: Letter, ink: [Sample]) -> LetterReading {
-  if ink.is_empty() { return LetterReading { letter, score: 0 } }
+  if ink.is_empty() { return LetterReading { letter, score: 0, has_ink: false } }
 
   distances = Letter.all.map(other => distance_to(other, ink))
   closest = distances.find_min_by(distance => distance) else panic("the alphabet has letters")

@@ -44,7 +44,8 @@ test "each of two letters is read from its own share of the ink" {
 }
 
 test "no ink scores nothing, and looks like nothing else" {
-  expect read_ink(layout_of("a", "e"), []).upright == [LetterReading { letter: :a, score: 0 }]
+  expect read_ink(layout_of("a", "e"), []).upright
+    == [LetterReading { letter: :a, score: 0, has_ink: false }]
 }
 
 test "a weak letter never shows 60%" {

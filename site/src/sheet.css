@@ -30,3 +30,30 @@ h2 b { color: var(--side); font: italic 600 1.15rem var(--font-heading) }
 .pen { pointer-events: none }
 .pen .holder { fill: var(--side) }
 .pen .steel { fill: #e6c87a; stroke: #6b5420; stroke-width: 10; stroke-linejoin: round }
+
+.highlight { fill: var(--weak-wash) }
+
+.as-drawn { fill: none; stroke: var(--ink); stroke-width: 12; stroke-linecap: round; opacity: 0.35 }
+
+.scores { display: flex; overflow-x: auto; padding-bottom: 0.4rem }
+
+.score {
+  display: flex;
+  flex-basis: 0;
+  flex-wrap: wrap;
+  align-items: baseline;
+  justify-content: center;
+  gap: 0 0.35rem;
+  min-width: 1.9rem;
+  padding: 0.05rem 0;
+  border-radius: 8px;
+  background: none;
+  color: var(--muted-foreground);
+  font-size: 0.78rem;
+  font-variant-numeric: tabular-nums;
+}
+
+.score b { color: var(--side); font: 600 1.1rem/1.3 var(--font-heading) }
+.score:hover { background: color-mix(in srgb, var(--side) 10%, transparent) }
+.score[aria-pressed="true"] { box-shadow: inset 0 0 0 1.5px var(--side) }
+.score.is-weak { background: var(--weak-wash); color: var(--weak); font-weight: 700 }

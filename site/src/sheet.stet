@@ -2,6 +2,7 @@
 import ./frame { Frame }
 import ./ink { Side, seen_from }
 import ./lettering { Lettering }
+import ./marks { Mark, marks }
 import ./nib { centerline }
 import ./pens { Hand }
 import ./studio
@@ -9,6 +10,7 @@ import ./words { spelling }
 
 pub view Sheet(side: Side, frame: Frame) {
   live word = spelling(studio.design.words.read_from(side))
+  live letters = marks(studio.design, pens.readings, side)
 
   fn hand_at(event: PointerEvent) -> Hand {
     Hand { side, at: frame.point_at(side, event.x / event.width, event.y / event.height) }
@@ -27,18 +29,61 @@ pub view Sheet(side: Side, frame: Frame) {
       on.pointercancel={pens.cancel(event.id)}
       on.pointerleave={pens.leave()}
     >
+      <Highlights letters={@letters}/>
       <Ruling side={side} frame={frame}/>
       <Guide of={side.other()} side={side}/>
       <Guide of={side} side={side}/>
+      if studio.pull > 0 {
+        <path class="as-drawn" d={centerline(seen_from(side, studio.design.strokes(0)))}/>
+      }
       <Lettering strokes={seen_from(side, pens.strokes)} nib={studio.nib}/>
       if pens.hand is some(hand) { <Pen hand={hand} side={side}/> }
     </svg>
+    <Scores letters={@letters} side={side} frame={frame}/>
   </section>
 }
 
 pub table title(side: Side) -> Str {
   :upright => "This way up"
   :turned  => "Turned around"
+}
+
+pub view Highlights(letters: [Mark]) {
+  for i, letter in letters key i {
+    if letter.verdict == :weak {
+      <rect
+        class="highlight"
+        x={letter.left + 20}
+        y="-1100"
+        width={letter.right - letter.left - 40}
+        height="2200"
+        rx="90"
+      />
+    }
+  }
+}
+
+// Each score sits under its letter, as far as there's room.
+view Scores(letters: [Mark], side: Side, frame: Frame) {
+  live spare = max(frame.half_width - studio.design.half_width(), 0)
+
+  <div class="scores">
+    <span style.flex-grow={@spare}></span>
+    for i, letter in letters key i {
+      <button
+        class="plain score is-{letter.verdict.name}"
+        style.flex-grow={letter.right - letter.left}
+        aria-pressed={letter.tile == studio.selected}
+        aria-label="Letter {i + 1} of the {side.name} word, {letter.reading.letter.name}, {letter.remark()}"
+        on.click={studio.select(letter.tile)}
+      >
+        <b>{letter.reading.letter.name}</b>
+        " "
+        <span>{letter.score_text()}</span>
+      </button>
+    }
+    <span style.flex-grow={@spare}></span>
+  </div>
 }
 
 view Ruling(side: Side, frame: Frame) {

@@ -1,6 +1,6 @@
 // One pairing's place on the sheet, with its guides and its ink.
 import ./compromise { compromise }
-import ./correction { Corrections }
+import ./correction { Corrections, Pull }
 import ./ink { Point, Stroke, map_points }
 import ./layout { Forms, Layout }
 import ./pairing { Pairing }
@@ -19,6 +19,8 @@ pub fn Tile.new(pairing: Pairing, forms: Forms, drawn: [Stroke] = []) -> Tile {
 pub fn Tile.layout(self) -> read Layout { @corrections.layout }
 pub fn Tile.drawn(self) -> [Stroke] { @corrections.drawn() }
 pub fn Tile.is_blank(self) -> Bool { @drawn().is_empty() }
+
+pub fn Tile.is_corrected(self, pull: Pull) -> Bool { @corrections.at(pull).strokes != @drawn() }
 
 pub fn Tile.with_ink(self, drawn: [Stroke]) -> Tile { Tile(@pairing, @layout().forms(), drawn) }
 pub fn Tile.sketched(self) -> Tile { @with_ink(sketch(@layout()).strokes) }

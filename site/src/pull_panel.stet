@@ -1,0 +1,33 @@
+// The slider that pulls the strokes toward a compromise.
+import ./correction { full_pull }
+import ./studio
+
+pub view PullPanel() {
+  live inked = studio.design.tiles.count(tile => not tile.is_blank())
+  live corrected = studio.design.tiles.count(tile => tile.is_corrected(studio.pull))
+
+  <section class="panel">
+    <header>
+      <h2><label for="pull">"Pull toward a compromise"</label></h2>
+      <output for="pull">"{studio.pull * 100 / full_pull}%"</output>
+    </header>
+    <input
+      id="pull"
+      type="range"
+      min="0"
+      max={full_pull}
+      value={studio.pull}
+      on.input={studio.set_pull(value)}
+    />
+    <p class="note" id="corrected">
+      if studio.pull == 0 {
+        "The strokes are exactly as they were drawn."
+      } else if @inked == 0 {
+        "A correction is kept only if it helps the weaker reading."
+      } else {
+        "Corrected {@corrected} of {@inked.with_noun("pairing", "pairings")}. "
+        "A correction is kept only if it helps the weaker reading."
+      }
+    </p>
+  </section>
+}
