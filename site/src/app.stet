@@ -4,6 +4,7 @@ import ./ink { Side }
 import ./pull_panel { PullPanel }
 import ./sheet { Sheet }
 import ./studio
+import ./word_form { WordForm }
 
 view Page() {
   live frame = Frame.around(studio.design.half_width(), 4300)
@@ -13,6 +14,7 @@ view Page() {
       <h1>"Words Both Ways Up"</h1>
       <p>"Write one word, while a second pen writes another upside down."</p>
     </header>
+    <WordForm/>
     <main>
       <div class="desk">
         for side in Side.all { <Sheet side={side} frame={@frame}/> }

@@ -69,3 +69,14 @@ pub const clumsy_w = [
   (-480, -430), (-430, 250), (-230, 330), (0, 120), (0, -400), (10, 200), (250, 330), (480, 200),
   (500, -400),
 ]
+
+pub fn pair(tab: BrowserTab, first: Str, second: Str) {
+  tab.type("First word", first)
+  tab.type("Second word", second)
+  tab.click("Pair the letters")
+}
+
+// The two words, as the letters under the views spell them.
+pub fn words_shown(tab: BrowserTab) -> Text {
+  Side.all.map(side => tab.texts(css(".{side.name} .score b")).join("")).join("/")
+}

@@ -1,0 +1,52 @@
+import test_tabs { css, open_tab, role, wait }
+import ./helpers { pair, scores, stroke_count, words_shown }
+
+with test_tabs
+
+test "two words of different lengths are paired, with every letter in order" {
+  tab = open_tab("/")
+  pair(tab, " Zoë", "Amelia")
+  expect words_shown(tab) == "zoe/amelia"
+  expect tab.value("First word") == "zoe"
+
+  // Three pairings have four edges, and the first has both the z and the end of the other word.
+  expect tab.count(css(".upright .edge")) == 4
+  expect tab.texts(css(".score[aria-pressed=true] b")) == ["z", "i", "a"]
+}
+
+test "one word is paired with itself" {
+  tab = open_tab("/")
+  pair(tab, "swims", "")
+  expect words_shown(tab) == "swims/swims" and tab.value("Second word") == "swims"
+}
+
+test "words that can't be paired get advice, and leave the design alone" {
+  tab = open_tab("/")
+  pair(tab, "up", "under")
+  expect tab.has_text(role(:alert), "2 letters can't be paired with 5")
+  pair(tab, "r2d2", "robot")
+  expect tab.texts(role(:alert)) == ["There's no skeleton for “2”. Use the letters A to Z."]
+  expect words_shown(tab) == "away/home" and tab.value("First word") == "r2d2"
+
+  pair(tab, "away", "home")
+  expect tab.count(role(:alert)) == 0
+}
+
+test "an example is sketched, and its ink stays where new words have the same pairing" {
+  tab = open_tab("/")
+  tab.click("yeah")
+  wait(4s)
+  expect words_shown(tab) == "yeah/yeah" and tab.value("First word") == "yeah"
+  expect scores(tab, :upright).all(score => score.ends_with("%"))
+
+  pair(tab, "yes", "sah")
+  expect scores(tab, :upright).map(score => score.ends_with("%")) == [true, true, false]
+}
+
+test "every example can be sketched" {
+  idea = each(ideas)
+  tab = open_tab("/")
+  tab.click(if idea.0 == idea.1 { idea.0 } else { "{idea.0} / {idea.1}" })
+  wait(4s)
+  expect words_shown(tab) == "{idea.0}/{idea.1}" and stroke_count(tab) >= 4
+}
