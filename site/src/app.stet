@@ -1,15 +1,17 @@
 // The page's outline.
+import widgets/tooltips
 import ./frame { Frame }
 import ./ink { Side }
 import ./pull_panel { PullPanel }
 import ./sheet { Sheet }
 import ./studio
+import ./toolbar { Toolbar }
 import ./word_form { WordForm }
 
 view Page() {
   live frame = Frame.around(studio.design.half_width(), 4300)
 
-  <div class="studio">
+  <div class="studio" on.keydown={toolbar.press_key(event)}>
     <header class="masthead">
       <h1>"Words Both Ways Up"</h1>
       <p>"Write one word, while a second pen writes another upside down."</p>
@@ -17,9 +19,11 @@ view Page() {
     <WordForm/>
     <main>
       <div class="desk">
+        <Toolbar/>
         for side in Side.all { <Sheet side={side} frame={@frame}/> }
       </div>
       <aside><PullPanel/></aside>
     </main>
+    <tooltips.Tooltips/>
   </div>
 }

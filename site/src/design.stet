@@ -9,7 +9,7 @@ import ./reading { Reading, read_ink }
 import ./tile { Tile }
 import ./words { Words }
 
-const eraser_radius = 110.0
+pub const eraser_radius = 110.0
 
 // The tiles are frozen so that the versions which Undo keeps can share them.
 pub type Design { pub readonly words: Words, pub readonly tiles: List<Frozen<Tile>> }

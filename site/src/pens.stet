@@ -1,4 +1,5 @@
 // The two pens. One follows the pointer, and the other is always a half turn from it.
+import ./design { is_rubbed }
 import ./ink { Point, Side, Stroke, draw_line }
 import ./studio
 
@@ -6,26 +7,48 @@ import ./studio
 const least_step = 24.0
 const longest_step = 48.0
 
-// Both are on the upright sheet, whichever view the hand is in.
-data Gesture { pointer: Int, path: Stroke }
+pub type Tool = pen | eraser
+
+// Points are on the upright sheet, whichever view the hand is in.
+data Gesture { pointer: Int, tool: Tool, path: Stroke }
 pub data Hand { side: Side, at: Point }
 
-var gesture: Gesture? = none
+pub var tool = Tool.pen
 pub var hand: Hand? = none
+var gesture: Gesture? = none
 
-// The stroke that's being drawn. It's corrected only once the pen lifts.
-pub live wet: Stroke = @gesture?.path else []
+pub live is_down = @gesture is not none
+
+// A gesture changes the design only when it ends, and until then these show what it would do.
+live wet = path_of(:pen)
+live rubbed = path_of(:eraser)
+
+fn path_of(tool: Tool) -> Stroke {
+  if @gesture is some(gesture) and gesture.tool == tool { gesture.path } else { [] }
+}
 
 // The ink that both views show, as the upright one sees it.
 pub live strokes = if @wet.is_empty() { @dry } else { @dry + [@wet] }
-live dry = studio.design.strokes(studio.pull)
+live dry = @corrected.filter(stroke => not is_rubbed(stroke, @rubbed))
+live corrected = studio.design.strokes(studio.pull)
 
 pub live readings = studio.design.readings(studio.pull, wet: @wet)
+
+pub fn choose(tool: Tool) { @tool = tool }
+
+// A button that's let go while another window is in front may never be reported.
+task lift_on_blur {
+  loop {
+    await Window.wait_for(["blur"])
+    finish()
+  }
+}
 
 // A second finger, or the heel of a hand, doesn't disturb a stroke that's under way.
 pub fn press(pointer: Int, at: Hand) {
   if is_busy_with_another(pointer) { return }
-  @gesture = Gesture { pointer, path: [at.at] }
+  @gesture = Gesture { pointer, tool: @tool, path: [at.at] }
+  studio.select(studio.design.tile_at(at.at))
   @hand = at
 }
 
@@ -41,7 +64,15 @@ pub fn move(pointer: Int, to: Hand) {
 pub fn lift(pointer: Int, at: Hand) {
   if is_busy_with_another(pointer) { return }
   move(pointer, at)
-  if @gesture.take() is some(finished) { studio.draw(finished.path) }
+  finish()
+}
+
+fn finish() {
+  finished = @gesture.take() else return
+  match finished.tool {
+    :pen => studio.draw(finished.path)
+    :eraser => studio.erase(finished.path)
+  }
 }
 
 pub fn cancel(pointer: Int) {

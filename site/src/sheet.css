@@ -28,6 +28,7 @@ h2 b { color: var(--side); font: italic 600 1.15rem var(--font-heading) }
 .guide.of-turned { stroke: var(--turned) }
 
 .pen { pointer-events: none }
+.pen .eraser { fill: var(--paper); fill-opacity: 0.6; stroke: var(--side); stroke-width: 14 }
 .pen .holder { fill: var(--side) }
 .pen .steel { fill: #e6c87a; stroke: #6b5420; stroke-width: 10; stroke-linejoin: round }
 

@@ -1,4 +1,5 @@
 // One of the two views of the sheet. Either can be drawn on.
+import ./design { eraser_radius }
 import ./frame { Frame }
 import ./ink { Side, seen_from }
 import ./lettering { Lettering }
@@ -6,6 +7,7 @@ import ./marks { Mark, marks }
 import ./nib { centerline }
 import ./pens { Hand }
 import ./studio
+import ./toolbar
 import ./words { spelling }
 
 pub view Sheet(side: Side, frame: Frame) {
@@ -30,11 +32,11 @@ pub view Sheet(side: Side, frame: Frame) {
       on.pointerleave={pens.leave()}
     >
       <Highlights letters={@letters}/>
-      <Ruling side={side} frame={frame}/>
-      <Guide of={side.other()} side={side}/>
-      <Guide of={side} side={side}/>
-      if studio.pull > 0 {
-        <path class="as-drawn" d={centerline(seen_from(side, studio.design.strokes(0)))}/>
+      if toolbar.shows_guides {
+        <Ruling side={side} frame={frame}/>
+        <Guide of={side.other()} side={side}/>
+        <Guide of={side} side={side}/>
+        <AsDrawn side={side}/>
       }
       <Lettering strokes={seen_from(side, pens.strokes)} nib={studio.nib}/>
       if pens.hand is some(hand) { <Pen hand={hand} side={side}/> }
@@ -107,6 +109,11 @@ view Guide(of: Side, side: Side) {
   />
 }
 
+// A faint line shows where the pen went, wherever a correction has moved the ink away.
+view AsDrawn(side: Side) {
+  <path class="as-drawn" d={centerline(seen_from(side, studio.design.strokes(0)))}/>
+}
+
 // The pen in the other view is upside down, as it would be in the hand of someone across the table.
 view Pen(hand: Hand, side: Side) {
   live tip = hand.at.seen_from(side)
@@ -115,7 +122,11 @@ view Pen(hand: Hand, side: Side) {
     class="pen"
     transform="translate({@tip.x} {@tip.y}) rotate({if hand.side == side { 35 } else { 215 }})"
   >
-    <path class="holder" d="M-48 -270L-60 -720Q0 -790 60 -720L48 -270Z"/>
-    <path class="steel" d="M0 0Q-20 -110 -66 -170L-44 -270H44L66 -170Q20 -110 0 0ZM0 0V-160"/>
+    if pens.tool == :eraser {
+      <circle class="eraser" r={eraser_radius}/>
+    } else {
+      <path class="holder" d="M-48 -270L-60 -720Q0 -790 60 -720L48 -270Z"/>
+      <path class="steel" d="M0 0Q-20 -110 -66 -170L-44 -270H44L66 -170Q20 -110 0 0ZM0 0V-160"/>
+    }
   </g>
 }

@@ -1,4 +1,5 @@
 // The design that's being worked on, and the settings that go with it.
+import extra/undo
 import ./correction { Pull }
 import ./design { Design }
 import ./ink { Point }
@@ -9,21 +10,49 @@ import ./words { Words }
 pub var design = Design(Words { upright: [:a, :w, :a, :y], turned: [:h, :o, :m, :e] }, [])
 pub var pull: Pull = 6
 pub var nib = Nib.broad
-pub var selected = 0
 
-pub fn draw(stroke: [Point]) { @design.draw(stroke) }
+var history = undo.History<Design>.new(max_steps: 200)
+pub live can_undo = @history.can_undo()
+pub live can_redo = @history.can_redo()
+
+// Undo can bring back a design that has fewer tiles than the one that was chosen from.
+var chosen = 0
+pub live selected = min(@chosen, @design.tiles.size - 1)
+
+// Every change to the design comes through here, as one step for Undo.
+fn commit(take changed: Design) {
+  if changed != @design { @history.record(replace(edit @design, changed)) }
+}
+
+fn change(make_change: fn(edit Design)) {
+  var changed = copy @design
+  make_change(edit changed)
+  commit(changed)
+}
+
+pub fn undo_step() { @history.undo(edit @design) }
+pub fn redo_step() { @history.redo(edit @design) }
+
+pub fn draw(stroke: [Point]) { change(design => design.draw(stroke)) }
+
+pub fn erase(path: [Point]) { change(design => design.erase(path, @pull)) }
+
+pub fn clear_all() { change(design => design.clear_all()) }
+pub fn sketch_the_rest() { change(design => design.sketch_the_rest()) }
 
 pub fn set_words(words: Words) {
   if words == @design.words { return }
-  @design = Design(words, plans_for(words)[0], spare: @design.tiles)
-  @selected = 0
+  commit(Design(words, plans_for(words)[0], spare: @design.tiles))
+  @chosen = 0
 }
 
 pub fn show_example(words: Words) {
-  @design = Design(words, plans_for(words)[0])
-  @design.sketch_the_rest()
-  @selected = 0
+  var example = Design(words, plans_for(words)[0])
+  example.sketch_the_rest()
+  commit(example)
+  @chosen = 0
 }
 
 pub fn set_pull(pull: Pull) { @pull = pull }
-pub fn select(tile: Int) { @selected = tile }
+pub fn set_nib(nib: Nib) { @nib = nib }
+pub fn select(tile: Int) { @chosen = tile }

@@ -1,0 +1,106 @@
+// The tools above the sheet, and their keys.
+import icons { Icon }
+import widgets/shortcuts
+import ./nib { Nib }
+import ./pens
+import ./studio
+
+type Command = pen | eraser | undo | redo | guides | drop_stroke
+
+// While a stroke is under way, the only thing that a key can do is to drop it.
+live commands: List<shortcuts.Command<Command>> = if pens.is_down {
+  [shortcuts.Command { id: Command.drop_stroke, label: "Drop this stroke", keys: "escape" }]
+} else {
+  [
+    shortcuts.Command { id: Command.pen, label: "Pen", keys: "p" },
+    shortcuts.Command { id: Command.eraser, label: "Eraser", keys: "e" },
+    shortcuts.Command { id: Command.guides, label: "Show or hide the guides", keys: "g" },
+    shortcuts.Command { id: Command.undo, label: "Undo", keys: "mod+z" },
+    shortcuts.Command { id: Command.redo, label: "Redo", keys: "mod+shift+z" },
+  ]
+}
+
+var listener = shortcuts.Listener()
+pub var shows_guides = true
+
+pub fn press_key(event: KeyEvent) {
+  match @listener.press(event, @commands) else return {
+    :pen => pens.choose(:pen)
+    :eraser => pens.choose(:eraser)
+    :guides => @shows_guides = not @shows_guides
+    :undo => studio.undo_step()
+    :redo => studio.redo_step()
+    :drop_stroke => pens.abandon()
+  }
+}
+
+pub view Toolbar() {
+  <div class="toolbar">
+    <div class="segmented" role="group" aria-label="Tool">
+      <button
+        aria-pressed={pens.tool == :pen}
+        data-tip="Draw in either view"
+        data-tip-keys="P"
+        on.click={pens.choose(:pen)}
+      >
+        <Icon name={icons.pen_tool}/>
+        "Pen"
+      </button>
+      <button
+        aria-pressed={pens.tool == :eraser}
+        data-tip="Rub out whole strokes"
+        data-tip-keys="E"
+        on.click={pens.choose(:eraser)}
+      >
+        <Icon name={icons.eraser}/>
+        "Eraser"
+      </button>
+    </div>
+    <select aria-label="Nib" value={studio.nib} on.change={studio.set_nib(value)}>
+      for nib in Nib.all { <option value={nib.name}>{nib.label}</option> }
+    </select>
+    <button
+      class="ghost icon"
+      aria-label="Undo"
+      data-tip="Undo"
+      data-tip-keys="Ctrl+Z"
+      disabled={not studio.can_undo}
+      on.click={studio.undo_step()}
+    >
+      <Icon name={icons.undo_2}/>
+    </button>
+    <button
+      class="ghost icon"
+      aria-label="Redo"
+      data-tip="Redo"
+      data-tip-keys="Ctrl+Shift+Z"
+      disabled={not studio.can_redo}
+      on.click={studio.redo_step()}
+    >
+      <Icon name={icons.redo_2}/>
+    </button>
+    <button
+      class="ghost icon"
+      aria-label="Guides"
+      data-tip="Show or hide the guides"
+      data-tip-keys="G"
+      aria-pressed={@shows_guides}
+      on.click={@shows_guides = not @shows_guides}
+    >
+      <Icon name={if @shows_guides { icons.eye } else { icons.eye_off }}/>
+    </button>
+    <button
+      class="ghost end"
+      data-tip="Suggest strokes for the blank pairings"
+      disabled={not studio.design.tiles.any(tile => tile.is_blank())}
+      on.click={studio.sketch_the_rest()}
+    >
+      <Icon name={icons.sparkles}/>
+      "Sketch the rest"
+    </button>
+    <button class="ghost" disabled={studio.design.is_blank()} on.click={studio.clear_all()}>
+      <Icon name={icons.trash_2}/>
+      "Clear the ink"
+    </button>
+  </div>
+}

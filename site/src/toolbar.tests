@@ -1,0 +1,101 @@
+import test_tabs { css, open_tab, wait }
+import ./helpers {
+  clumsy_w, drag, draw_in, ink, pair, passes, point, scores, stroke_count, words_shown,
+}
+
+with test_tabs
+
+test "undo and redo go a stroke at a time, by button or by key" {
+  tab = open_tab("/")
+  drag(tab, :upright, [(3000, 0), (3000, 500)])
+  drag(tab, :turned, [(3500, 0), (3500, 500)])
+  both = ink(tab, :upright)
+  tab.click("Undo")
+  expect stroke_count(tab) == 1 and passes(ink(tab, :upright)[0], 3000, 500)
+  tab.press("ctrl+z")
+  expect stroke_count(tab, side: :turned) == 0
+
+  tab.press("ctrl+shift+z")
+  tab.click("Redo")
+  expect ink(tab, :upright) == both and tab.is_disabled("Redo")
+}
+
+test "undo brings back earlier words with their ink, even from a longer design's last pairing" {
+  tab = open_tab("/")
+  draw_in(tab, 1, clumsy_w)
+  before = ink(tab, :upright)
+  pair(tab, "sooooos", "")
+  tab.click(css(".upright .score:last-of-type"))
+  tab.click("Undo")
+  expect words_shown(tab) == "away/home" and tab.value("Second word") == "home"
+  expect ink(tab, :upright) == before
+}
+
+test "one sweep of the eraser takes the strokes that it crosses, as one step" {
+  tab = open_tab("/")
+  for x in [2800, 3200, 3800] { drag(tab, :upright, [(x, -300), (x, 300)]) }
+  tab.press("e")
+  drag(tab, :turned, [(-2600, 0), (-3400, 0)])
+  expect stroke_count(tab) == 1 and passes(ink(tab, :upright)[0], 3800, 0)
+
+  // A sweep that touches nothing isn't a step.
+  drag(tab, :upright, [(0, 0), (500, 0)])
+  tab.click("Undo")
+  expect stroke_count(tab) == 3
+}
+
+test "Escape drops a stroke that's under way, and other keys wait for it" {
+  tab = open_tab("/")
+  drag(tab, :upright, [(3000, 0)])
+  before = ink(tab, :upright)
+  point(tab, :upright, 0, 0)
+  tab.pointer_down()
+  point(tab, :upright, 300, 300)
+  tab.press("ctrl+z")
+  expect stroke_count(tab) == 2
+  tab.press("escape")
+  point(tab, :upright, 600, 300)
+  tab.pointer_up()
+  expect ink(tab, :upright) == before
+}
+
+test "a second finger doesn't disturb a stroke, and a canceled touch leaves nothing" {
+  tab = open_tab("/")
+  paper = css(".upright .paper")
+  tab.finger_down(paper, 3000.0, -400.0)
+  tab.finger_down(paper, -3000.0, 0.0, finger: 2)
+  tab.finger_move(paper, -3000.0, 400.0, finger: 2)
+  tab.finger_up(finger: 2)
+  tab.finger_move(paper, 3000.0, 400.0)
+  tab.finger_up()
+  [stroke] = ink(tab, :upright) else panic("there's one stroke")
+  expect passes(stroke, 3000, 400) and stroke.all(corner => corner.0 > 2800)
+
+  tab.finger_down(paper, 0.0, 0.0)
+  tab.finger_move(paper, 0.0, 400.0)
+  tab.cancel_touch()
+  expect stroke_count(tab) == 1
+}
+
+test "sketching the rest leaves a drawn pairing as it is" {
+  tab = open_tab("/")
+  draw_in(tab, 1, clumsy_w)
+  mine = ink(tab, :upright)[0]
+  tab.click("Sketch the rest")
+  wait(4s)
+  expect ink(tab, :upright).has(mine) and tab.is_disabled("Sketch the rest")
+  expect scores(tab, :turned).all(score => score.ends_with("%"))
+
+  tab.click("Clear the ink")
+  expect stroke_count(tab) == 0 and tab.is_disabled("Clear the ink")
+}
+
+test "the nib and the guides change both views, and typing a word presses no tool's key" {
+  tab = open_tab("/")
+  tab.type("Nib", "Fine liner")
+  expect tab.attribute(css(".turned .paper .ink"), "stroke-width") == "58"
+  tab.press_in("First word", "g")
+  expect tab.count(css(".guide")) == 4
+  tab.click("Guides")
+  expect tab.count(css(".guide")) == 0
+}
