@@ -16,7 +16,7 @@
   --weak-wash: light-dark(#ffe7b8, #4d3814);
 }
 
-body { background: var(--table) }
+html, body { background: var(--table) }
 
 .upright { --side: var(--upright) }
 .turned { --side: var(--turned) }
@@ -36,6 +36,7 @@ aside { display: grid; gap: 0.6rem; align-content: start }
 
 .panel { display: grid; gap: 0.5rem; padding: 0.8rem 1rem; border: 1px solid var(--rule); border-radius: 12px; background: color-mix(in srgb, var(--paper) 55%, transparent) }
 .panel > header { display: flex; align-items: center; justify-content: space-between; gap: 0.5rem }
+.panel :is(h2, p), .masthead :is(h1, p) { margin: 0 }
 .panel h2, .panel h2 label { font: 600 1.05rem var(--font-heading) }
 .panel output { font-variant-numeric: tabular-nums }
 .note { color: var(--muted-foreground); font-size: 0.82rem; line-height: 1.4 }

@@ -2,6 +2,7 @@
 import widgets/tooltips
 import ./frame { Frame }
 import ./ink { Side }
+import ./pairing_panel { PairingPanel }
 import ./pull_panel { PullPanel }
 import ./sheet { Sheet }
 import ./studio
@@ -22,7 +23,10 @@ view Page() {
         <Toolbar/>
         for side in Side.all { <Sheet side={side} frame={@frame}/> }
       </div>
-      <aside><PullPanel/></aside>
+      <aside>
+        <PullPanel/>
+        <PairingPanel/>
+      </aside>
     </main>
     <tooltips.Tooltips/>
   </div>

@@ -2,8 +2,9 @@
 import extra/undo
 import ./correction { Pull }
 import ./design { Design }
-import ./ink { Point }
+import ./ink { Point, Side }
 import ./nib { Nib }
+import ./pairing { Shape }
 import ./planner { plans_for }
 import ./words { Words }
 
@@ -40,6 +41,18 @@ pub fn erase(path: [Point]) { change(design => design.erase(path, @pull)) }
 pub fn clear_all() { change(design => design.clear_all()) }
 pub fn sketch_the_rest() { change(design => design.sketch_the_rest()) }
 
+pub fn clear_selected() { change(design => design.clear(@selected)) }
+pub fn sketch_selected() { change(design => design.sketch(@selected)) }
+
+pub fn choose_form(side: Side, position: Int, form: Int) {
+  var forms = @design.tiles[@selected].layout().forms()
+  edit chosen_forms = if side == :upright { forms.upright } else { forms.turned }
+  chosen_forms[position] = form
+  change(design => design.choose_forms(@selected, forms))
+}
+
+pub fn set_shapes(shapes: [Shape]) { commit(Design(@design.words, shapes, spare: @design.tiles)) }
+
 pub fn set_words(words: Words) {
   if words == @design.words { return }
   commit(Design(words, plans_for(words)[0], spare: @design.tiles))
@@ -56,3 +69,4 @@ pub fn show_example(words: Words) {
 pub fn set_pull(pull: Pull) { @pull = pull }
 pub fn set_nib(nib: Nib) { @nib = nib }
 pub fn select(tile: Int) { @chosen = tile }
+pub fn select_next(step: Int) { @chosen = (@selected + step).floor_mod(@design.tiles.size) }
