@@ -1,13 +1,13 @@
-import test_tabs { css, open_tab }
+import test_tabs { css }
 import ./helpers {
-  are_views_half_turn_apart, clumsy_w, drag, draw_in, edges, ink, passes, percent_of, point, scores,
-  stroke_count,
+  open_blank_sheet, are_views_half_turn_apart, clumsy_w, drag, draw_in, edges, ink, passes,
+  percent_of, point, scores, stroke_count,
 }
 
 with test_tabs
 
 test "the second pen writes the same stroke upside down, while it's being drawn" {
-  tab = open_tab("/")
+  tab = open_blank_sheet()
   point(tab, :upright, -1900, -400)
   tab.pointer_down()
   point(tab, :upright, -1500, 300)
@@ -19,20 +19,20 @@ test "the second pen writes the same stroke upside down, while it's being drawn"
 }
 
 test "the turned view can be drawn on too" {
-  tab = open_tab("/")
+  tab = open_blank_sheet()
   drag(tab, :turned, [(3000, 900), (3500, 900)])
   expect passes(ink(tab, :turned)[0], 3000, 900) and passes(ink(tab, :upright)[0], -3500, -900)
 }
 
 test "a click leaves a dot, and a pointer that's only passing leaves nothing" {
-  tab = open_tab("/")
+  tab = open_blank_sheet()
   drag(tab, :upright, [(0, -900)])
   point(tab, :upright, 700, 0)
   expect stroke_count(tab) == 1 and not passes(ink(tab, :upright)[0], 700, 0)
 }
 
 test "ink is scored as one letter of each word, from opposite ends" {
-  tab = open_tab("/")
+  tab = open_blank_sheet()
   expect scores(tab, :upright) == ["a –", "w –", "a –", "y –"]
   draw_in(tab, 1, clumsy_w)
   expect scores(tab, :upright).map(score => score.ends_with("%")) == [false, true, false, false]
@@ -41,7 +41,7 @@ test "ink is scored as one letter of each word, from opposite ends" {
 }
 
 test "the slider pulls the strokes to read better, and lets them go again" {
-  tab = open_tab("/")
+  tab = open_blank_sheet()
   tab.type("Pull toward a compromise", "0")
   draw_in(tab, 1, clumsy_w)
   as_drawn = ink(tab, :upright)
@@ -58,7 +58,7 @@ test "the slider pulls the strokes to read better, and lets them go again" {
 }
 
 test "a weak letter is highlighted where it lies in each view, even before the pen lifts" {
-  tab = open_tab("/")
+  tab = open_blank_sheet()
   lines = edges(tab)
   point(tab, :upright, lines[0] + 200, 0)
   tab.pointer_down()

@@ -1,6 +1,13 @@
 // Steps and questions that the page tests share.
-import test_tabs { BrowserTab, css }
+import test_tabs { BrowserTab, css, open_tab }
 import ./ink { Side }
+
+// Opens the page, and clears the example that it starts with.
+pub fn open_blank_sheet() -> BrowserTab {
+  tab = open_tab("/")
+  tab.click("Clear the ink")
+  tab
+}
 
 // Moves the pointer to a point in a view, in the units of that view's own drawing.
 pub fn point(tab: BrowserTab, side: Side, x: Int, y: Int) {

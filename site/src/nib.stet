@@ -1,4 +1,5 @@
 // Turns strokes into SVG path data.
+import json { Json }
 import ./ink { Point, Stroke }
 
 // A nib's edge reaches this far each way from the pen's path, and is drawn with a line this thick.
@@ -8,6 +9,8 @@ pub table Nib | label: Str   | reach_x: Int | reach_y: Int | thickness: Int {
   brush       | "Brush"      | 36           | -16          | 90
   fine        | "Fine liner" | 0            | 0            | 58
 }
+
+pub Nib is Json
 
 // The path that the pen took, to be drawn as a line.
 pub fn centerline(strokes: [Stroke]) -> Text { strokes.map(stroke => polyline(stroke)).join("") }

@@ -1,4 +1,5 @@
 // The rule that every letter of both words belongs to one pairing, in order.
+import json { Json }
 import ./words { Letter, Words, can_pair, spelling }
 
 // How many letters a pairing takes from each word.
@@ -7,6 +8,8 @@ pub table Shape | upright: Size | turned: Size {
   one_to_two    | 1             | 2
   two_to_one    | 2             | 1
 }
+
+pub Shape is Json
 
 // The letters that share one piece of ink. Each side is in the order in which it's read.
 pub data Pairing { upright: List<Letter>, turned: List<Letter> }

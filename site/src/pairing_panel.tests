@@ -1,10 +1,12 @@
-import test_tabs { css, open_tab }
-import ./helpers { clumsy_w, draw_in, pair, percent_of, scores, stroke_count, words_shown }
+import test_tabs { css }
+import ./helpers {
+  open_blank_sheet, clumsy_w, draw_in, pair, percent_of, scores, stroke_count, words_shown,
+}
 
 with test_tabs
 
 test "a letter of either word selects its pairing, and the arrows go round" {
-  tab = open_tab("/")
+  tab = open_blank_sheet()
   tab.click(css(".turned .score:first-of-type"))
   expect tab.is_visible("Pairing 4 of 4") and tab.texts(css(".letter b")) == ["y", "h"]
   tab.click("Next pairing")
@@ -15,7 +17,7 @@ test "a letter of either word selects its pairing, and the arrows go round" {
 }
 
 test "the panel follows the pen, and says what the pull has done for the weaker reading" {
-  tab = open_tab("/")
+  tab = open_blank_sheet()
   tab.type("Pull toward a compromise", "0")
   draw_in(tab, 1, clumsy_w)
   before = min(percent_of(tab, :upright, 1), percent_of(tab, :turned, 2))
@@ -29,7 +31,7 @@ test "the panel follows the pen, and says what the pull has done for the weaker 
 }
 
 test "a letter that looks like another is told so" {
-  tab = open_tab("/")
+  tab = open_blank_sheet()
   tab.type("Pull toward a compromise", "0")
   draw_in(tab, 2, [(-320, -500), (320, -500), (-320, 500), (320, 500)])
   expect tab.texts(css(".letter p span:first-child"))
@@ -37,7 +39,7 @@ test "a letter that looks like another is told so" {
 }
 
 test "ink that can't be improved is left as it was drawn" {
-  tab = open_tab("/")
+  tab = open_blank_sheet()
   pair(tab, "z", "")
   draw_in(tab, 0, [(-320, -500), (320, -500), (-320, 500), (320, 500)])
   expect tab.texts(css("#gain")) == ["No correction helped, so it's just as it was drawn."]
@@ -45,7 +47,7 @@ test "ink that can't be improved is left as it was drawn" {
 }
 
 test "one pairing can be sketched, given another form, and cleared" {
-  tab = open_tab("/")
+  tab = open_blank_sheet()
   pair(tab, "un", "")
   tab.click("Sketch this one")
   expect scores(tab, :upright).map(score => score.ends_with("%")) == [true, false]
@@ -59,7 +61,7 @@ test "one pairing can be sketched, given another form, and cleared" {
 }
 
 test "the same words can be paired another way" {
-  tab = open_tab("/")
+  tab = open_blank_sheet()
   pair(tab, "sun", "moon")
   tab.click("Pair them another way")
   expect tab.texts(css("[role=option]")).sorted()

@@ -1,4 +1,5 @@
 // The design that's being worked on, and the settings that go with it.
+import storage
 import extra/undo
 import ./correction { Pull }
 import ./design { Design }
@@ -6,11 +7,18 @@ import ./ink { Point, Side }
 import ./nib { Nib }
 import ./pairing { Shape }
 import ./planner { plans_for }
+import ./saved { Saved }
 import ./words { Words }
 
-pub var design = Design(Words { upright: [:a, :w, :a, :y], turned: [:h, :o, :m, :e] }, [])
-pub var pull: Pull = 6
-pub var nib = Nib.broad
+const first_words = Words { upright: [:a, :w, :a, :y], turned: [:h, :o, :m, :e] }
+
+// The draft is read only as the page opens. Each tab then has a design of its own, and the one that
+// changed last is what a later visit finds.
+live draft = storage.slot<Saved?>("draft", none)
+
+pub var design = @draft.value?.design() else example(first_words)
+pub var pull: Pull = @draft.value?.pull else 6
+pub var nib = @draft.value?.nib else Nib.broad
 
 var history = undo.History<Design>.new(max_steps: 200)
 pub live can_undo = @history.can_undo()
@@ -22,8 +30,13 @@ pub live selected = min(@chosen, @design.tiles.size - 1)
 
 // Every change to the design comes through here, as one step for Undo.
 fn commit(take changed: Design) {
-  if changed != @design { @history.record(replace(edit @design, changed)) }
+  if changed == @design { return }
+  @history.record(replace(edit @design, changed))
+  keep_draft()
 }
+
+pub fn saved() -> Saved { Saved(@design, @pull, @nib) }
+fn keep_draft() { @draft.set(saved()) }
 
 fn change(make_change: fn(edit Design)) {
   var changed = copy @design
@@ -31,8 +44,13 @@ fn change(make_change: fn(edit Design)) {
   commit(changed)
 }
 
-pub fn undo_step() { @history.undo(edit @design) }
-pub fn redo_step() { @history.redo(edit @design) }
+pub fn undo_step() {
+  if @history.undo(edit @design) { keep_draft() }
+}
+
+pub fn redo_step() {
+  if @history.redo(edit @design) { keep_draft() }
+}
 
 pub fn draw(stroke: [Point]) { change(design => design.draw(stroke)) }
 
@@ -60,13 +78,25 @@ pub fn set_words(words: Words) {
 }
 
 pub fn show_example(words: Words) {
-  var example = Design(words, plans_for(words)[0])
-  example.sketch_the_rest()
-  commit(example)
+  commit(example(words))
   @chosen = 0
 }
 
-pub fn set_pull(pull: Pull) { @pull = pull }
-pub fn set_nib(nib: Nib) { @nib = nib }
+fn example(words: Words) -> Design {
+  var sketched = Design(words, plans_for(words)[0])
+  sketched.sketch_the_rest()
+  sketched
+}
+
+pub fn set_pull(pull: Pull) {
+  @pull = pull
+  keep_draft()
+}
+
+pub fn set_nib(nib: Nib) {
+  @nib = nib
+  keep_draft()
+}
+
 pub fn select(tile: Int) { @chosen = tile }
 pub fn select_next(step: Int) { @chosen = (@selected + step).floor_mod(@design.tiles.size) }

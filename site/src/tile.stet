@@ -35,10 +35,12 @@ pub fn Tile.with_forms(self, forms: Forms) -> Tile {
     return Tile(@pairing, forms, sketch(layout).strokes)
   }
 
-  stretch = F64(layout.half_width) / F64(@layout().half_width)
-  Tile(
-    @pairing,
-    forms,
-    map_points(@drawn(), point => Point.nearest(F64(point.x) * stretch, F64(point.y))),
-  )
+  (from, to) = (@layout().half_width, layout.half_width)
+  Tile(@pairing, forms, map_points(@drawn(), point => stretched(point, from, to)))
+}
+
+// A flourish beyond the tile's edge moves with that edge, and isn't stretched.
+fn stretched(point: Point, from_half_width: Int, to_half_width: Int) -> Point {
+  inside = point.x.clamp(-from_half_width, from_half_width)
+  Point { x: inside * to_half_width / from_half_width + point.x - inside, y: point.y }
 }

@@ -1,12 +1,13 @@
-import test_tabs { css, open_tab, wait }
+import test_tabs { css, wait }
 import ./helpers {
-  clumsy_w, drag, draw_in, ink, pair, passes, point, scores, stroke_count, words_shown,
+  open_blank_sheet, clumsy_w, drag, draw_in, ink, pair, passes, point, scores, stroke_count,
+  words_shown,
 }
 
 with test_tabs
 
 test "undo and redo go a stroke at a time, by button or by key" {
-  tab = open_tab("/")
+  tab = open_blank_sheet()
   drag(tab, :upright, [(3000, 0), (3000, 500)])
   drag(tab, :turned, [(3500, 0), (3500, 500)])
   both = ink(tab, :upright)
@@ -21,7 +22,7 @@ test "undo and redo go a stroke at a time, by button or by key" {
 }
 
 test "undo brings back earlier words with their ink, even from a longer design's last pairing" {
-  tab = open_tab("/")
+  tab = open_blank_sheet()
   draw_in(tab, 1, clumsy_w)
   before = ink(tab, :upright)
   pair(tab, "sooooos", "")
@@ -32,7 +33,7 @@ test "undo brings back earlier words with their ink, even from a longer design's
 }
 
 test "one sweep of the eraser takes the strokes that it crosses, as one step" {
-  tab = open_tab("/")
+  tab = open_blank_sheet()
   for x in [2800, 3200, 3800] { drag(tab, :upright, [(x, -300), (x, 300)]) }
   tab.press("e")
   drag(tab, :turned, [(-2600, 0), (-3400, 0)])
@@ -45,7 +46,7 @@ test "one sweep of the eraser takes the strokes that it crosses, as one step" {
 }
 
 test "Escape drops a stroke that's under way, and other keys wait for it" {
-  tab = open_tab("/")
+  tab = open_blank_sheet()
   drag(tab, :upright, [(3000, 0)])
   before = ink(tab, :upright)
   point(tab, :upright, 0, 0)
@@ -60,7 +61,7 @@ test "Escape drops a stroke that's under way, and other keys wait for it" {
 }
 
 test "a second finger doesn't disturb a stroke, and a canceled touch leaves nothing" {
-  tab = open_tab("/")
+  tab = open_blank_sheet()
   paper = css(".upright .paper")
   tab.finger_down(paper, 3000.0, -400.0)
   tab.finger_down(paper, -3000.0, 0.0, finger: 2)
@@ -78,7 +79,7 @@ test "a second finger doesn't disturb a stroke, and a canceled touch leaves noth
 }
 
 test "sketching the rest leaves a drawn pairing as it is" {
-  tab = open_tab("/")
+  tab = open_blank_sheet()
   draw_in(tab, 1, clumsy_w)
   mine = ink(tab, :upright)[0]
   tab.click("Sketch the rest")
@@ -91,7 +92,7 @@ test "sketching the rest leaves a drawn pairing as it is" {
 }
 
 test "the nib and the guides change both views, and typing a word presses no tool's key" {
-  tab = open_tab("/")
+  tab = open_blank_sheet()
   tab.type("Nib", "Fine liner")
   expect tab.attribute(css(".turned .paper .ink"), "stroke-width") == "58"
   tab.press_in("First word", "g")

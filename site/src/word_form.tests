@@ -1,10 +1,10 @@
-import test_tabs { css, open_tab, role, wait }
-import ./helpers { pair, scores, stroke_count, words_shown }
+import test_tabs { css, role, wait }
+import ./helpers { open_blank_sheet, pair, scores, stroke_count, words_shown }
 
 with test_tabs
 
 test "two words of different lengths are paired, with every letter in order" {
-  tab = open_tab("/")
+  tab = open_blank_sheet()
   pair(tab, " Zoë", "Amelia")
   expect words_shown(tab) == "zoe/amelia"
   expect tab.value("First word") == "zoe"
@@ -15,13 +15,13 @@ test "two words of different lengths are paired, with every letter in order" {
 }
 
 test "one word is paired with itself" {
-  tab = open_tab("/")
+  tab = open_blank_sheet()
   pair(tab, "swims", "")
   expect words_shown(tab) == "swims/swims" and tab.value("Second word") == "swims"
 }
 
 test "words that can't be paired get advice, and leave the design alone" {
-  tab = open_tab("/")
+  tab = open_blank_sheet()
   pair(tab, "up", "under")
   expect tab.has_text(role(:alert), "2 letters can't be paired with 5")
   pair(tab, "r2d2", "robot")
@@ -33,7 +33,7 @@ test "words that can't be paired get advice, and leave the design alone" {
 }
 
 test "an example is sketched, and its ink stays where new words have the same pairing" {
-  tab = open_tab("/")
+  tab = open_blank_sheet()
   tab.click("yeah")
   wait(4s)
   expect words_shown(tab) == "yeah/yeah" and tab.value("First word") == "yeah"
@@ -45,7 +45,7 @@ test "an example is sketched, and its ink stays where new words have the same pa
 
 test "every example can be sketched" {
   idea = each(ideas)
-  tab = open_tab("/")
+  tab = open_blank_sheet()
   tab.click(if idea.0 == idea.1 { idea.0 } else { "{idea.0} / {idea.1}" })
   wait(4s)
   expect words_shown(tab) == "{idea.0}/{idea.1}" and stroke_count(tab) >= 4
