@@ -25,11 +25,13 @@ html, body { background: var(--table) }
 
 .masthead { display: flex; flex-wrap: wrap; align-items: baseline; gap: 0 1rem }
 .masthead h1 { font-size: 1.8rem; font-weight: 600; letter-spacing: -0.01em }
+.masthead button { margin-inline-start: auto; align-self: center }
 .masthead p { color: var(--muted-foreground) }
 
 .desk { display: grid; gap: 0.6rem; align-content: start; min-width: 0 }
 
 .ink { fill: var(--ink); stroke: var(--ink); stroke-linejoin: round; stroke-linecap: round }
+.highlight { fill: var(--weak-wash) }
 
 main { display: grid; grid-template-columns: minmax(0, 1fr) 19rem; gap: 1rem }
 aside { display: grid; gap: 0.6rem; align-content: start }

@@ -1,21 +1,28 @@
 // The page's outline.
+import widgets/toasts
 import widgets/tooltips
 import ./frame { Frame }
+import ./gallery { Gallery }
 import ./ink { Side }
 import ./pairing_panel { PairingPanel }
 import ./pull_panel { PullPanel }
+import ./review { Review }
 import ./sheet { Sheet }
 import ./studio
 import ./toolbar { Toolbar }
 import ./word_form { WordForm }
 
 view Page() {
+  var is_reviewing = false
   live frame = Frame.around(studio.design.half_width(), 4300)
 
-  <div class="studio" on.keydown={toolbar.press_key(event)}>
+  <div id="top" class="studio" on.keydown={toolbar.press_key(event)}>
     <header class="masthead">
       <h1>"Words Both Ways Up"</h1>
       <p>"Write one word, while a second pen writes another upside down."</p>
+      <button class="primary" disabled={studio.design.is_blank()} on.click={@is_reviewing = true}>
+        "Check and save"
+      </button>
     </header>
     <WordForm/>
     <main>
@@ -28,6 +35,9 @@ view Page() {
         <PairingPanel/>
       </aside>
     </main>
+    <Gallery/>
+    if @is_reviewing { <Review on.close={@is_reviewing = false}/> }
+    <toasts.ToastList/>
     <tooltips.Tooltips/>
   </div>
 }

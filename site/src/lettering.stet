@@ -12,3 +12,8 @@ pub view Lettering(strokes: [Stroke], nib: Nib) {
 view Ribbon(stroke: Stroke, nib: Nib) {
   <path d={outline(stroke, nib)}/>
 }
+
+// The wash behind a weak letter.
+pub view Highlight(left: Int, right: Int) {
+  <rect class="highlight" x={left + 20} y="-1100" width={right - left - 40} height="2200" rx="90"/>
+}

@@ -42,6 +42,10 @@ pub fn Saved.new(design: Design, pull: Pull, nib: Nib) -> Saved {
   }
 }
 
+pub fn Saved.title(self) -> Text {
+  if @upright == @turned { @upright } else { "{@upright} / {@turned}" }
+}
+
 // This is none if the words can't be paired, or the tiles aren't theirs.
 pub fn Saved.design(self) -> Design? {
   words = Words.parse(@upright, @turned) catch _ { return none }

@@ -32,8 +32,6 @@ h2 b { color: var(--side); font: italic 600 1.15rem var(--font-heading) }
 .pen .holder { fill: var(--side) }
 .pen .steel { fill: #e6c87a; stroke: #6b5420; stroke-width: 10; stroke-linejoin: round }
 
-.highlight { fill: var(--weak-wash) }
-
 .as-drawn { fill: none; stroke: var(--ink); stroke-width: 12; stroke-linecap: round; opacity: 0.35 }
 
 .scores { display: flex; overflow-x: auto; padding-bottom: 0.4rem }

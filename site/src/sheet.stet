@@ -2,7 +2,7 @@
 import ./design { eraser_radius }
 import ./frame { Frame }
 import ./ink { Side, seen_from }
-import ./lettering { Lettering }
+import ./lettering { Highlight, Lettering }
 import ./marks { Mark, marks }
 import ./nib { centerline }
 import ./pens { Hand }
@@ -31,7 +31,9 @@ pub view Sheet(side: Side, frame: Frame) {
       on.pointercancel={pens.cancel(event.id)}
       on.pointerleave={pens.leave()}
     >
-      <Highlights letters={@letters}/>
+      for i, letter in @letters key i {
+        if letter.verdict == :weak { <Highlight left={letter.left} right={letter.right}/> }
+      }
       if toolbar.shows_guides {
         <Ruling side={side} frame={frame}/>
         <Guide of={side.other()} side={side}/>
@@ -48,21 +50,6 @@ pub view Sheet(side: Side, frame: Frame) {
 pub table title(side: Side) -> Str {
   :upright => "This way up"
   :turned  => "Turned around"
-}
-
-pub view Highlights(letters: [Mark]) {
-  for i, letter in letters key i {
-    if letter.verdict == :weak {
-      <rect
-        class="highlight"
-        x={letter.left + 20}
-        y="-1100"
-        width={letter.right - letter.left - 40}
-        height="2200"
-        rx="90"
-      />
-    }
-  }
 }
 
 // Each score sits under its letter, as far as there's room.

@@ -82,6 +82,14 @@ pub fn show_example(words: Words) {
   @chosen = 0
 }
 
+// Returns false if the record is damaged.
+pub fn open(record: Saved) -> Bool {
+  commit(record.design() else return false)
+  (@pull, @nib, @chosen) = (record.pull, record.nib, 0)
+  keep_draft()
+  true
+}
+
 fn example(words: Words) -> Design {
   var sketched = Design(words, plans_for(words)[0])
   sketched.sketch_the_rest()

@@ -1,0 +1,27 @@
+// A finished design as a picture of its own.
+import markup
+import ./frame { half_height }
+import ./ink { Stroke }
+import ./nib { Nib, outline }
+
+const margin = 300
+
+// The box is centered on the origin, so the picture stays in it when it's turned.
+pub fn view_box(strokes: [Stroke], least_half_width: Int = 0) -> Text {
+  points = strokes.flatten()
+  across = max(points.map(point => point.x.abs()).max() else 0, least_half_width) + margin
+  down = max(points.map(point => point.y.abs()).max() else 0, half_height - margin) + margin
+  "{-across} {-down} {2 * across} {2 * down}"
+}
+
+pub fn svg_file(title: Str, strokes: [Stroke], nib: Nib) -> Text {
+  var paths = List<Html>()
+  for stroke in strokes { paths.push("<path d=\"{outline(stroke, nib)}\"/>") }
+  file: Html = """
+    <svg xmlns="http://www.w3.org/2000/svg" viewBox="{view_box(strokes)}">
+    <title>{title}</title>
+    <g fill="#1f1b2b" stroke="#1f1b2b" stroke-width="{nib.thickness}" stroke-linejoin="round">{paths}</g>
+    </svg>
+    """
+  file.text()
+}

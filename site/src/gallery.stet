@@ -1,0 +1,88 @@
+// The designs that have been saved in this browser.
+import icons { Icon }
+import json { Json }
+import page
+import storage
+import widgets/toasts
+import ./artwork { view_box }
+import ./lettering { Lettering }
+import ./saved { PackedInk, Saved, pack, unpack }
+import ./studio
+
+// The corrected ink is kept beside the design, so that a card needs no corrections worked out.
+data Keepsake is Json { design: Saved, finished: PackedInk, saved_at: Moment }
+
+live keepsakes = storage.records<Keepsake>("gallery")
+
+pub fn save_current() {
+  design = studio.saved()
+  if @keepsakes.all.any((_, kept) => kept.design == design) {
+    return toasts.show("That design is already in your gallery.")
+  }
+
+  finished = pack(studio.design.strokes(studio.pull))
+  @keepsakes.set(page.uuid(), Keepsake { design, finished, saved_at: Clock.now() })
+  toasts.show("Added to your gallery.", kind: :success)
+}
+
+action delete(id: Text) {
+  overlap if running
+
+  kept = copy @keepsakes.all.get(id) else return
+  @keepsakes.remove(id)
+  if await toasts.show_with_button("Deleted {kept.design.title()}.", "Put it back") {
+    @keepsakes.set(id, kept)
+  }
+}
+
+fn open(design: Saved) {
+  if studio.open(design) {
+    Window.scroll_to("top")
+  } else {
+    toasts.show("That design is damaged, and can't be opened.", kind: :error)
+  }
+}
+
+pub view Gallery() {
+  live newest_first = @keepsakes.all.map((id, kept) => (kept.saved_at, copy id)).sorted().reversed()
+
+  <section class="gallery" aria-labelledby="gallery">
+    <h2 id="gallery">"Your gallery"</h2>
+    if @newest_first.is_empty() and not @keepsakes.is_loading {
+      <p class="note">"Designs that you save are kept here, in this browser."</p>
+    }
+    <ul tabindex="-1">
+      for (_, id) in @newest_first key id {
+        if @keepsakes.all.get(id) is some(kept) { <Card kept={kept} on.delete={delete(id)}/> }
+      }
+    </ul>
+  </section>
+}
+
+view Card(kept: Keepsake, on.delete) {
+  var is_turned = false
+  live strokes = unpack(kept.finished)
+  live title = kept.design.title()
+
+  <li>
+    <button
+      class="plain picture"
+      aria-label="Turn {@title} around"
+      aria-pressed={@is_turned}
+      on.click={@is_turned = not @is_turned}
+    >
+      <svg viewBox={view_box(@strokes)} aria-hidden="true">
+        <Lettering strokes={@strokes} nib={kept.design.nib}/>
+      </svg>
+    </button>
+    <div>
+      <h3>{@title}</h3>
+      <button class="ghost small" aria-label="Open {@title}" on.click={open(kept.design)}>
+        "Open"
+      </button>
+      <button class="ghost icon small" aria-label="Delete {@title}" on.click={on.delete()}>
+        <Icon name={icons.trash_2}/>
+      </button>
+    </div>
+  </li>
+}

@@ -1,0 +1,64 @@
+import test_tabs { BrowserTab, css, open_tab, wait }
+import ./helpers { ink, stroke_count, words_shown }
+
+with test_tabs
+
+fn save(tab: BrowserTab) {
+  tab.click("Check and save")
+  tab.click("Save to gallery")
+  wait(4s)
+}
+
+fn titles(tab: BrowserTab) -> List<Text> { tab.texts(css(".gallery h3")) }
+
+test "saved designs are listed newest first, once each, and outlast a reload" {
+  tab = open_tab("/")
+  wait(1s)
+  expect tab.is_visible("Designs that you save are kept here, in this browser.")
+  save(tab)
+  save(tab)
+  expect tab.is_visible("That design is already in your gallery.")
+  tab.click("yeah")
+  save(tab)
+  tab.reload()
+  wait(1s)
+  expect titles(tab) == ["yeah", "away / home"]
+}
+
+test "a card shows the saved ink, turns around, and opens as it was" {
+  tab = open_tab("/")
+  tab.type("Nib", "Fine liner")
+  save(tab)
+  saved = ink(tab, :upright)
+  last = ".ink path:last-child"
+  expect tab.attribute(css(".gallery {last}"), "d")
+    == tab.attribute(css(".upright .paper {last}"), "d")
+  tab.click("Turn away / home around")
+  expect tab.attribute("Turn away / home around", "aria-pressed") == "true"
+
+  tab.type("Nib", "Brush")
+  tab.click("yeah")
+  tab.click("Open away / home")
+  wait(4s)
+  expect words_shown(tab) == "away/home" and ink(tab, :upright) == saved
+  tab.click("Undo")
+  expect words_shown(tab) == "yeah/yeah"
+}
+
+test "a deleted design can be put back" {
+  tab = open_tab("/")
+  save(tab)
+  tab.click("Delete away / home")
+  expect titles(tab) == [] and stroke_count(tab) > 0
+  tab.click("Put it back")
+  expect titles(tab) == ["away / home"]
+}
+
+test "two tabs that save at the same time both keep their designs" {
+  (first, second) = (open_tab("/"), open_tab("/"))
+  second.click("yeah")
+  for tab in [first, second] { tab.click("Check and save") }
+  for tab in [first, second] { tab.click("Save to gallery") }
+  wait(2s)
+  expect titles(first).sorted() == ["away / home", "yeah"] and titles(second) == titles(first)
+}

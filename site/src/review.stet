@@ -1,0 +1,91 @@
+// The last look at a design, which shows its weak letters. It's the only way to save or download.
+import browser
+import icons { Icon }
+import widgets/dialog
+import ./artwork { svg_file, view_box }
+import ./gallery
+import ./ink { Side, seen_from }
+import ./lettering { Highlight, Lettering }
+import ./marks { Mark, marks }
+import ./reading { clear_score, percent }
+import ./studio
+
+pub view Review(on.close) {
+  live strokes = studio.design.strokes(studio.pull)
+  live doubts = Side.all.sum(side => doubtful(side).size)
+
+  fn download() {
+    saved = studio.saved()
+    file = svg_file(saved.title(), @strokes, saved.nib)
+    Files.download(File([file], "{saved.upright}-{saved.turned}.svg", type: "image/svg+xml"))
+  }
+
+  fn work_on(tile: Int) {
+    studio.select(tile)
+    on.close()
+  }
+
+  <dialog.Dialog class="review" aria-labelledby="review-title" on.close={on.close()}>
+    <h2 id="review-title">
+      match @doubts {
+        0 => "It reads both ways up"
+        1 => "One letter is weak"
+        else => "{@doubts} letters are weak"
+      }
+    </h2>
+    <div class="proofs">
+      for side in Side.all {
+        <div class="proof {side.name}">
+          <svg
+            viewBox={view_box(@strokes, least_half_width: studio.design.half_width())}
+            role="img"
+            aria-label="The {side.name} word"
+          >
+            for i, letter in doubtful(side) key i {
+              <Highlight left={letter.left} right={letter.right}/>
+            }
+            <Lettering strokes={seen_from(side, @strokes)} nib={studio.nib}/>
+          </svg>
+          <ul>
+            for i, letter in doubtful(side) key i {
+              <li>
+                <button class="link" on.click={work_on(letter.tile)}>
+                  <b>{letter.reading.letter.name}</b>
+                  " {letter.remark()}"
+                  if letter.verdict == :weak { " ({letter.score_text()})" }
+                </button>
+              </li>
+            }
+          </ul>
+        </div>
+      }
+    </div>
+    <p class="note">
+      if @doubts == 0 {
+        "Every letter scores at least {percent(clear_score)}% against its skeleton. A friend is still the best judge."
+      } else {
+        "A letter is weak if it scores under {percent(clear_score)}%. Choose one to work on it, or trust your own eye."
+      }
+    </p>
+    <footer>
+      <button class="ghost" on.click={on.close()}>"Keep drawing"</button>
+      <button on.click={download()}><Icon name={icons.download}/>"Download SVG"</button>
+      <button
+        class="primary"
+        autofocus
+        on.click={
+          gallery.save_current()
+          on.close()
+        }
+      >
+        if @doubts == 0 { "Save to gallery" } else { "Save anyway" }
+      </button>
+    </footer>
+  </dialog.Dialog>
+}
+
+// The letters of one word that are weak or missing.
+fn doubtful(side: Side) -> List<Mark> {
+  marks(studio.design, studio.design.readings(studio.pull), side)
+    .filter(mark => mark.verdict != :clear)
+}

@@ -1,0 +1,49 @@
+import test_tabs { css, open_tab, role }
+import ./helpers { draw_in, edges, open_blank_sheet, pair, percent_of }
+
+with test_tabs
+
+test "a blank sheet can't be saved" { expect open_blank_sheet().is_disabled("Check and save") }
+
+test "a design that reads well has nothing highlighted" {
+  tab = open_tab("/")
+  tab.click("Check and save")
+  expect tab.is_visible("It reads both ways up") and tab.count(css(".proof .highlight")) == 0
+  expect tab.is_visible("Save to gallery")
+}
+
+test "weak and missing letters are highlighted before saving, and lead back to their pairing" {
+  tab = open_blank_sheet()
+  pair(tab, "zoz", "noz")
+  tab.type("Pull toward a compromise", "0")
+  for pairing in [0, 2] {
+    draw_in(tab, pairing, [(-320, -500), (320, -500), (-320, 500), (320, 500)])
+  }
+
+  (lines, n) = (edges(tab), percent_of(tab, :turned, 0))
+
+  tab.click("Check and save")
+  expect tab.is_visible("3 letters are weak") and tab.is_visible("Save anyway")
+  expect tab.texts(css(".proof.upright li")) == ["o isn't drawn yet"]
+  expect tab.texts(css(".proof.turned li")) == ["n looks more like “z” ({n}%)", "o isn't drawn yet"]
+  expect tab.attribute(css(".proof.upright .highlight"), "x") == "{lines[1] + 20}"
+  expect tab.attribute(css(".proof.turned .highlight:first-of-type"), "x") == "{-lines[3] + 20}"
+
+  tab.click(css(".proof.upright li button"))
+  expect tab.count(role(:dialog)) == 0 and tab.is_visible("Pairing 2 of 3")
+}
+
+test "the download has the strokes that are shown, with their corrections and their nib" {
+  tab = open_blank_sheet()
+  tab.type("Nib", "Brush")
+  draw_in(tab, 2, [(-250, -400), (-300, 400), (250, 400), (250, -400), (-250, -400)])
+  expect tab.has_text(css("#corrected"), "Corrected 1 of 1")
+  shown = tab.attribute(css(".upright .paper .ink path"), "d") else panic("a stroke is shown")
+
+  tab.click("Check and save")
+  tab.click("Download SVG")
+  [file] = tab.downloads() else panic("there's one download")
+  expect file.name == "away-home.svg"
+  expect file.text()
+    .contains("stroke-width=\"90\" stroke-linejoin=\"round\"><path d=\"{shown}\"/></g>")
+}
