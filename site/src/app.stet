@@ -19,7 +19,7 @@ view Page() {
   <div id="top" class="studio" on.keydown={toolbar.press_key(event)}>
     <header class="masthead">
       <h1>"Words Both Ways Up"</h1>
-      <p>"Write one word, while a second pen writes another upside down."</p>
+      <p>"Type two words. Write one, and a second pen writes the other upside down."</p>
       <button class="primary" disabled={studio.design.is_blank()} on.click={@is_reviewing = true}>
         "Check and save"
       </button>

@@ -1,6 +1,7 @@
 // The two pens. One follows the pointer, and the other is always a half turn from it.
 import ./design { is_rubbed }
 import ./ink { Point, Side, Stroke, draw_line }
+import ./replay { written_so_far }
 import ./studio
 
 // A stroke gets a new point when the pen has gone the least step, and has no gap over the longest.
@@ -14,7 +15,7 @@ data Gesture { pointer: Int, tool: Tool, path: Stroke }
 pub data Hand { side: Side, at: Point }
 
 pub var tool = Tool.pen
-pub var hand: Hand? = none
+var hand: Hand? = none
 var gesture: Gesture? = none
 
 pub live is_down = @gesture is not none
@@ -28,9 +29,22 @@ fn path_of(tool: Tool) -> Stroke {
 }
 
 // The ink that both views show, as the upright one sees it.
-pub live strokes = if @wet.is_empty() { @dry } else { @dry + [@wet] }
+pub live strokes = match replay.progress {
+  some(fraction) => written_so_far(@dry, fraction)
+  none => if @wet.is_empty() { @dry } else { @dry + [@wet] }
+}
+
 live dry = @corrected.filter(stroke => not is_rubbed(stroke, @rubbed))
 live corrected = studio.design.strokes(studio.pull)
+
+// During a replay the pens follow the ink, and not the pointer.
+pub live holder: Hand? = if replay.progress is none {
+  @hand
+} else {
+  @strokes.last()?.last().map(at => Hand { side: :upright, at })
+}
+
+pub live is_erasing = @tool == :eraser and replay.progress is none
 
 pub live readings = studio.design.readings(studio.pull, wet: @wet)
 
@@ -47,6 +61,7 @@ task lift_on_blur {
 // A second finger, or the heel of a hand, doesn't disturb a stroke that's under way.
 pub fn press(pointer: Int, at: Hand) {
   if is_busy_with_another(pointer) { return }
+  replay.stop()
   @gesture = Gesture { pointer, tool: @tool, path: [at.at] }
   studio.select(studio.design.tile_at(at.at))
   @hand = at

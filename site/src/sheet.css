@@ -17,6 +17,8 @@ h2 {
 
 h2 b { color: var(--side); font: italic 600 1.15rem var(--font-heading) }
 
+.hint { position: absolute; inset: 0.75rem 0.9rem auto auto; margin: 0; color: var(--side); font: italic 1rem var(--font-heading); pointer-events: none }
+
 .paper { display: block; width: 100%; cursor: crosshair; touch-action: none }
 
 .ruling path { stroke: var(--rule); vector-effect: non-scaling-stroke }

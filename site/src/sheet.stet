@@ -20,6 +20,7 @@ pub view Sheet(side: Side, frame: Frame) {
 
   <section class="sheet {side.name}" aria-label={title(side)}>
     <h2>"{title(side)} " <b>{@word}</b></h2>
+    if studio.design.is_blank() and not pens.is_down { <p class="hint">{hint(side)}</p> }
     <svg
       class="paper"
       viewBox={frame.view_box(side)}
@@ -41,7 +42,7 @@ pub view Sheet(side: Side, frame: Frame) {
         <AsDrawn side={side}/>
       }
       <Lettering strokes={seen_from(side, pens.strokes)} nib={studio.nib}/>
-      if pens.hand is some(hand) { <Pen hand={hand} side={side}/> }
+      if pens.holder is some(hand) { <Pen hand={hand} side={side}/> }
     </svg>
     <Scores letters={@letters} side={side} frame={frame}/>
   </section>
@@ -73,6 +74,11 @@ view Scores(letters: [Mark], side: Side, frame: Frame) {
     }
     <span style.flex-grow={@spare}></span>
   </div>
+}
+
+table hint(side: Side) -> Str {
+  :upright => "Write here, over the guides"
+  :turned  => "or here, if it's easier"
 }
 
 view Ruling(side: Side, frame: Frame) {
@@ -109,7 +115,7 @@ view Pen(hand: Hand, side: Side) {
     class="pen"
     transform="translate({@tip.x} {@tip.y}) rotate({if hand.side == side { 35 } else { 215 }})"
   >
-    if pens.tool == :eraser {
+    if pens.is_erasing {
       <circle class="eraser" r={eraser_radius}/>
     } else {
       <path class="holder" d="M-48 -270L-60 -720Q0 -790 60 -720L48 -270Z"/>

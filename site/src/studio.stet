@@ -7,6 +7,7 @@ import ./ink { Point, Side }
 import ./nib { Nib }
 import ./pairing { Shape }
 import ./planner { plans_for }
+import ./replay
 import ./saved { Saved }
 import ./words { Words }
 
@@ -32,11 +33,16 @@ pub live selected = min(@chosen, @design.tiles.size - 1)
 fn commit(take changed: Design) {
   if changed == @design { return }
   @history.record(replace(edit @design, changed))
-  keep_draft()
+  after_change()
 }
 
 pub fn saved() -> Saved { Saved(@design, @pull, @nib) }
-fn keep_draft() { @draft.set(saved()) }
+
+// A replay would hide what has just been changed.
+fn after_change() {
+  replay.stop()
+  @draft.set(saved())
+}
 
 fn change(make_change: fn(edit Design)) {
   var changed = copy @design
@@ -45,11 +51,11 @@ fn change(make_change: fn(edit Design)) {
 }
 
 pub fn undo_step() {
-  if @history.undo(edit @design) { keep_draft() }
+  if @history.undo(edit @design) { after_change() }
 }
 
 pub fn redo_step() {
-  if @history.redo(edit @design) { keep_draft() }
+  if @history.redo(edit @design) { after_change() }
 }
 
 pub fn draw(stroke: [Point]) { change(design => design.draw(stroke)) }
@@ -86,7 +92,7 @@ pub fn show_example(words: Words) {
 pub fn open(record: Saved) -> Bool {
   commit(record.design() else return false)
   (@pull, @nib, @chosen) = (record.pull, record.nib, 0)
-  keep_draft()
+  after_change()
   true
 }
 
@@ -98,12 +104,12 @@ fn example(words: Words) -> Design {
 
 pub fn set_pull(pull: Pull) {
   @pull = pull
-  keep_draft()
+  after_change()
 }
 
 pub fn set_nib(nib: Nib) {
   @nib = nib
-  keep_draft()
+  after_change()
 }
 
 pub fn select(tile: Int) { @chosen = tile }

@@ -3,6 +3,7 @@ import icons { Icon }
 import widgets/shortcuts
 import ./nib { Nib }
 import ./pens
+import ./replay
 import ./studio
 
 type Command = pen | eraser | undo | redo | guides | drop_stroke
@@ -90,10 +91,22 @@ pub view Toolbar() {
       <Icon name={if @shows_guides { icons.eye } else { icons.eye_off }}/>
     </button>
     <button
+      class="ghost icon"
+      aria-label="Replay"
+      data-tip="Watch both pens write it"
+      disabled={studio.design.is_blank()}
+      on.click={replay.play()}
+    >
+      <Icon name={icons.play}/>
+    </button>
+    <button
       class="ghost end"
       data-tip="Suggest strokes for the blank pairings"
       disabled={not studio.design.tiles.any(tile => tile.is_blank())}
-      on.click={studio.sketch_the_rest()}
+      on.click={
+        studio.sketch_the_rest()
+        replay.show_off()
+      }
     >
       <Icon name={icons.sparkles}/>
       "Sketch the rest"

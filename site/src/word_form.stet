@@ -1,5 +1,6 @@
 // Choosing the two words.
 import icons { Icon }
+import ./replay
 import ./studio
 import ./words { Words, spelling }
 
@@ -40,6 +41,7 @@ pub view WordForm() {
 
   fn try_idea(idea: (Text, Text)) {
     studio.show_example(Words.parse(idea.0, idea.1) catch _ { panic("an idea can be paired") })
+    replay.show_off()
     show_words()
   }
 
