@@ -21,7 +21,7 @@ html, body { background: var(--table) }
 .upright { --side: var(--upright) }
 .turned { --side: var(--turned) }
 
-.studio { display: grid; gap: 0.9rem; max-width: 84rem; margin: auto; padding: 1rem 1.5rem 3rem; outline: none }
+.studio { display: grid; grid-template-columns: minmax(0, 1fr); gap: 0.9rem; max-width: 84rem; margin: auto; padding: 1rem 1.5rem 3rem; outline: none }
 
 .masthead { display: flex; flex-wrap: wrap; align-items: baseline; gap: 0 1rem }
 .masthead h1 { font-size: 1.8rem; font-weight: 600; letter-spacing: -0.01em }
@@ -42,3 +42,14 @@ aside { display: grid; gap: 0.6rem; align-content: start }
 .panel h2, .panel h2 label { font: 600 1.05rem var(--font-heading) }
 .panel output { font-variant-numeric: tabular-nums }
 .note { color: var(--muted-foreground); font-size: 0.82rem; line-height: 1.4 }
+
+@media (width < 900px) {
+  .studio { padding: 0.8rem 0.7rem 2rem }
+  main { grid-template-columns: minmax(0, 1fr) }
+}
+
+@media (width < 600px) {
+  .masthead { gap: 0.2rem 0.5rem }
+  .masthead h1 { font-size: 1.3rem }
+  .masthead p { order: 1; font-size: 0.85rem }
+}

@@ -1,7 +1,7 @@
 // The page's outline.
 import widgets/toasts
 import widgets/tooltips
-import ./frame { Frame }
+import ./framing
 import ./gallery { Gallery }
 import ./ink { Side }
 import ./pairing_panel { PairingPanel }
@@ -14,7 +14,6 @@ import ./word_form { WordForm }
 
 view Page() {
   var is_reviewing = false
-  live frame = Frame.around(studio.design.half_width(), 4300)
 
   <div id="top" class="studio" on.keydown={toolbar.press_key(event)}>
     <header class="masthead">
@@ -28,7 +27,7 @@ view Page() {
     <main>
       <div class="desk">
         <Toolbar/>
-        for side in Side.all { <Sheet side={side} frame={@frame}/> }
+        for side in Side.all { <Sheet side={side} frame={framing.frame}/> }
       </div>
       <aside>
         <PullPanel/>

@@ -1,5 +1,6 @@
 // The two pens. One follows the pointer, and the other is always a half turn from it.
 import ./design { is_rubbed }
+import ./framing
 import ./ink { Point, Side, Stroke, draw_line }
 import ./replay { written_so_far }
 import ./studio
@@ -63,8 +64,10 @@ pub fn press(pointer: Int, at: Hand) {
   if is_busy_with_another(pointer) { return }
   replay.stop()
   @gesture = Gesture { pointer, tool: @tool, path: [at.at] }
-  studio.select(studio.design.tile_at(at.at))
   @hand = at
+
+  // A close-up follows the selection, so changing that would move the paper under the pen.
+  if not framing.is_close_up { studio.select(studio.design.tile_at(at.at)) }
 }
 
 pub fn move(pointer: Int, to: Hand) {

@@ -1,5 +1,4 @@
 .sheet {
-  position: relative;
   overflow: hidden;
   border-radius: 12px;
   background: var(--paper);
@@ -7,17 +6,12 @@
   user-select: none;
 }
 
-h2 {
-  position: absolute;
-  inset: 0.6rem auto auto 0.9rem;
-  color: var(--muted-foreground);
-  font: 0.8rem var(--font-sans);
-  pointer-events: none;
-}
+header { display: flex; align-items: baseline; justify-content: space-between; gap: 0.5rem; height: 1.7rem; padding: 0.4rem 0.9rem 0; white-space: nowrap }
 
+h2 { margin: 0; color: var(--muted-foreground); font: 0.8rem var(--font-sans) }
 h2 b { color: var(--side); font: italic 600 1.15rem var(--font-heading) }
 
-.hint { position: absolute; inset: 0.75rem 0.9rem auto auto; margin: 0; color: var(--side); font: italic 1rem var(--font-heading); pointer-events: none }
+.hint { margin: 0; overflow: hidden; text-overflow: ellipsis; color: var(--side); font: italic 1rem var(--font-heading) }
 
 .paper { display: block; width: 100%; cursor: crosshair; touch-action: none }
 

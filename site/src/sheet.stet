@@ -19,8 +19,10 @@ pub view Sheet(side: Side, frame: Frame) {
   }
 
   <section class="sheet {side.name}" aria-label={title(side)}>
-    <h2>"{title(side)} " <b>{@word}</b></h2>
-    if studio.design.is_blank() and not pens.is_down { <p class="hint">{hint(side)}</p> }
+    <header>
+      <h2>"{title(side)} " <b>{@word}</b></h2>
+      if studio.design.is_blank() and not pens.is_down { <p class="hint">{hint(side)}</p> }
+    </header>
     <svg
       class="paper"
       viewBox={frame.view_box(side)}
@@ -77,7 +79,7 @@ view Scores(letters: [Mark], side: Side, frame: Frame) {
 }
 
 table hint(side: Side) -> Str {
-  :upright => "Write here, over the guides"
+  :upright => "Write over the guides"
   :turned  => "or here, if it's easier"
 }
 

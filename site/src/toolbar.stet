@@ -1,6 +1,7 @@
 // The tools above the sheet, and their keys.
 import icons { Icon }
 import widgets/shortcuts
+import ./framing
 import ./nib { Nib }
 import ./pens
 import ./replay
@@ -39,22 +40,24 @@ pub view Toolbar() {
   <div class="toolbar">
     <div class="segmented" role="group" aria-label="Tool">
       <button
+        aria-label="Pen"
         aria-pressed={pens.tool == :pen}
         data-tip="Draw in either view"
         data-tip-keys="P"
         on.click={pens.choose(:pen)}
       >
         <Icon name={icons.pen_tool}/>
-        "Pen"
+        <span class="tool-name">"Pen"</span>
       </button>
       <button
+        aria-label="Eraser"
         aria-pressed={pens.tool == :eraser}
         data-tip="Rub out whole strokes"
         data-tip-keys="E"
         on.click={pens.choose(:eraser)}
       >
         <Icon name={icons.eraser}/>
-        "Eraser"
+        <span class="tool-name">"Eraser"</span>
       </button>
     </div>
     <select aria-label="Nib" value={studio.nib} on.change={studio.set_nib(value)}>
@@ -99,21 +102,34 @@ pub view Toolbar() {
     >
       <Icon name={icons.play}/>
     </button>
-    <button
-      class="ghost end"
-      data-tip="Suggest strokes for the blank pairings"
-      disabled={not studio.design.tiles.any(tile => tile.is_blank())}
-      on.click={
-        studio.sketch_the_rest()
-        replay.show_off()
-      }
-    >
-      <Icon name={icons.sparkles}/>
-      "Sketch the rest"
-    </button>
-    <button class="ghost" disabled={studio.design.is_blank()} on.click={studio.clear_all()}>
-      <Icon name={icons.trash_2}/>
-      "Clear the ink"
-    </button>
+    if framing.can_close_up {
+      <button
+        class="ghost icon"
+        aria-label="Close up"
+        data-tip="Close in on the selected pairing"
+        aria-pressed={framing.is_close_up}
+        on.click={framing.toggle_close_up()}
+      >
+        <Icon name={icons.zoom_in}/>
+      </button>
+    }
+    <div class="end">
+      <button
+        class="ghost"
+        data-tip="Suggest strokes for the blank pairings"
+        disabled={not studio.design.tiles.any(tile => tile.is_blank())}
+        on.click={
+          studio.sketch_the_rest()
+          replay.show_off()
+        }
+      >
+        <Icon name={icons.sparkles}/>
+        "Sketch the rest"
+      </button>
+      <button class="ghost" disabled={studio.design.is_blank()} on.click={studio.clear_all()}>
+        <Icon name={icons.trash_2}/>
+        "Clear the ink"
+      </button>
+    </div>
   </div>
 }

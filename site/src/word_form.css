@@ -19,3 +19,8 @@ button { white-space: nowrap }
 .ideas button { font: italic 1rem var(--font-heading) }
 
 .alert { flex-basis: 100% }
+
+@media (width < 600px) {
+  .words { width: 100%; gap: 0.3rem }
+  input { flex: 1; width: 0; padding-inline: 0.5rem; font-size: 1.05rem }
+}

@@ -1,0 +1,35 @@
+import test_tabs { css, open_tab }
+import ./helpers {
+  are_views_half_turn_apart, drag, edges, ink, numbers, open_blank_sheet, pair, passes,
+}
+
+with test_tabs
+
+test "a close-up centers both views on the selected pairing, and holds still while one draws" {
+  tab = open_blank_sheet()
+  expect not tab.is_visible("Close up")
+  tab.resize(390, 844)
+  tab.click("Close up")
+  lines = edges(tab)
+  center = (lines[0] + lines[1]) / 2
+  view_box = "{center - 1700} -1200 3400 2400"
+  expect tab.attribute(css(".upright .paper"), "viewBox") == view_box
+  expect numbers(tab.attribute(css(".turned .paper"), "viewBox") else "")[0] == -center - 1700
+
+  tab.type("Pull toward a compromise", "0")
+  drag(tab, :upright, [(center + 1000, -400), (center + 1000, 400)])
+  expect passes(ink(tab, :upright)[0], center + 1000, 400) and are_views_half_turn_apart(tab)
+  expect tab.attribute(css(".upright .paper"), "viewBox") == view_box
+}
+
+test "the longest words fit a phone" {
+  set_time_limit(120s)
+  tab = open_tab("/")
+  tab.set_reduced_motion(true)
+  tab.resize(360, 740)
+  pair(tab, "wwwwwwmmmmmm", "extravagance")
+  tab.click("Sketch the rest")
+  expect not tab.overflows_horizontally(css("html"))
+  tab.click("Check and save")
+  expect not tab.overflows_horizontally(css("dialog"))
+}
