@@ -50,6 +50,8 @@ pub view Gallery() {
     <h2 id="gallery">"Your gallery"</h2>
     if @newest_first.is_empty() and not @keepsakes.is_loading {
       <p class="note">"Designs that you save are kept here, in this browser."</p>
+    } else {
+      <p class="note">"Press a design to turn it around."</p>
     }
     <ul tabindex="-1">
       for (_, id) in @newest_first key id {

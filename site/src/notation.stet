@@ -8,7 +8,7 @@ import ./ink { Point, Stroke, draw_line }
 const spacing = 45.0
 const curve_steps = 40
 
-// The skeletons are read at build time, so a slip in one stops the build.
+// This is only for strokes that are written in the source, so a slip in one is a bug.
 pub fn parse_strokes(notation: Str) -> List<Stroke> {
   var strokes = List<Stroke>()
   var rest = notation.words().list()[..]

@@ -9,7 +9,7 @@
 .is-weak .gauge div { background: #dd9320 }
 
 /* This notch is at the score that a clear letter needs. */
-.gauge::after { content: ""; position: absolute; inset: -2px auto -2px 60%; width: 2px; background: var(--muted-foreground) }
+.gauge span { position: absolute; inset-block: -2px; width: 2px; background: var(--muted-foreground) }
 
 .forms { display: flex; gap: 0.3rem; margin: 0.15rem 0 0.3rem }
 .forms button { width: 2.6rem; padding: 0.1rem; border-radius: 8px; background: var(--paper); box-shadow: inset 0 0 0 1px var(--rule); color: var(--muted-foreground) }

@@ -9,7 +9,7 @@ import ./nib { centerline }
 import ./pairing { Pairing, pair_up }
 import ./pens
 import ./planner { plans_for }
-import ./reading { percent }
+import ./reading { clear_score, percent }
 import ./studio
 import ./words { spelling }
 
@@ -86,7 +86,10 @@ view LetterCard(side: Side, slot: Slot, mark: Mark, on.choose: Int) {
         {mark.score_text()}
       </span>
     </p>
-    <div class="gauge"><div style.width="{percent(mark.reading.score)}%"></div></div>
+    <div class="gauge">
+      <div style.width="{percent(mark.reading.score)}%"></div>
+      <span style.left="{percent(clear_score)}%"></span>
+    </div>
     <div class="forms" role="group" aria-label="Guides for the {side.name} {slot.letter.name}">
       for i, form in forms_of(slot.letter) key i {
         <button

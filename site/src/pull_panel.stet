@@ -21,13 +21,11 @@ pub view PullPanel() {
     />
     <p class="note" id="corrected">
       if studio.pull == 0 {
-        "The strokes are exactly as they were drawn."
-      } else if @inked == 0 {
-        "A correction is kept only if it helps the weaker reading."
-      } else {
+        "Nothing is corrected. "
+      } else if @inked > 0 {
         "Corrected {@corrected} of {@inked.with_noun("pairing", "pairings")}. "
-        "A correction is kept only if it helps the weaker reading."
       }
+      "A correction is kept only if it helps the weaker reading."
     </p>
   </section>
 }

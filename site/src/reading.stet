@@ -9,7 +9,7 @@ import ./words { Letter }
 pub type Score = Int where 0 <= it <= 1000
 
 // A letter that scores less than this is weak.
-pub const clear_score: Score = 600
+pub const clear_score: Score = 750
 
 // A score is halved if the ink is this far from the skeleton, or this much closer to a rival's.
 const tolerance = 195.0

@@ -48,7 +48,7 @@ test "no ink scores nothing, and looks like nothing else" {
     == [LetterReading { letter: :a, score: 0, has_ink: false }]
 }
 
-test "a weak letter never shows 60%" {
-  expect LetterReading { letter: :a, score: 599 }.is_weak() and percent(599) == 59
-  expect not LetterReading { letter: :a, score: 600 }.is_weak()
+test "a weak letter never shows 75%" {
+  expect LetterReading { letter: :a, score: 749 }.is_weak() and percent(749) == 74
+  expect not LetterReading { letter: :a, score: 750 }.is_weak()
 }

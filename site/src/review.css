@@ -10,3 +10,12 @@ li button { color: var(--weak); white-space: pre }
 li b { color: var(--side); font: 600 1.15rem var(--font-heading) }
 
 footer { display: flex; flex-wrap: wrap; justify-content: end; gap: 0.5rem; margin-top: 1rem }
+
+/* The second picture starts out as the first, and is seen to turn. */
+@media (prefers-reduced-motion: no-preference) {
+  .proof.turned svg :global(> *) { animation: half-turn 1.3s 0.3s ease-in-out backwards }
+}
+
+@keyframes half-turn {
+  from { rotate: -180deg }
+}

@@ -5,20 +5,19 @@ import ./correction { Pull }
 import ./design { Design }
 import ./ink { Point, Side }
 import ./nib { Nib }
+import ./opening { opening_design }
 import ./pairing { Shape }
 import ./planner { plans_for }
 import ./replay
 import ./saved { Saved }
 import ./words { Words }
 
-const first_words = Words { upright: [:a, :w, :a, :y], turned: [:h, :o, :m, :e] }
-
 // The draft is read only as the page opens. Each tab then has a design of its own, and the one that
 // changed last is what a later visit finds.
 live draft = storage.slot<Saved?>("draft", none)
 
-pub var design = @draft.value?.design() else example(first_words)
-pub var pull: Pull = @draft.value?.pull else 6
+pub var design = @draft.value?.design() else opening_design()
+pub var pull: Pull = @draft.value?.pull else 9
 pub var nib = @draft.value?.nib else Nib.broad
 
 var history = undo.History<Design>.new(max_steps: 200)
@@ -84,7 +83,9 @@ pub fn set_words(words: Words) {
 }
 
 pub fn show_example(words: Words) {
-  commit(example(words))
+  var example = Design(words, plans_for(words)[0])
+  example.sketch_the_rest()
+  commit(example)
   @chosen = 0
 }
 
@@ -94,12 +95,6 @@ pub fn open(record: Saved) -> Bool {
   (@pull, @nib, @chosen) = (record.pull, record.nib, 0)
   after_change()
   true
-}
-
-fn example(words: Words) -> Design {
-  var sketched = Design(words, plans_for(words)[0])
-  sketched.sketch_the_rest()
-  sketched
 }
 
 pub fn set_pull(pull: Pull) {

@@ -4,7 +4,7 @@ import ./replay
 import ./studio
 import ./words { Words, spelling }
 
-// These happen to sketch well.
+// Most of these sketch well, and some leave a letter or two to work on.
 const ideas: List<(Text, Text)> = [
   ("away", "home"), ("storm", "waves"), ("dear", "idea"), ("iris", "star"), ("wild", "mind"),
   ("yeah", "yeah"),

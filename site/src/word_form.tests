@@ -44,9 +44,10 @@ test "an example is sketched, and its ink stays where new words have the same pa
 }
 
 test "every example can be sketched" {
+  set_time_limit(120s)
   idea = each(ideas)
   tab = open_blank_sheet()
+  tab.set_reduced_motion(true)
   tab.click(if idea.0 == idea.1 { idea.0 } else { "{idea.0} / {idea.1}" })
-  wait(4s)
   expect words_shown(tab) == "{idea.0}/{idea.1}" and stroke_count(tab) >= 4
 }
