@@ -67,3 +67,17 @@ test "a weak letter is highlighted where it lies in each view, even before the p
   expect tab.attribute(css(".upright .highlight"), "x") == "{lines[0] + 20}"
   expect tab.attribute(css(".turned .highlight"), "x") == "{-lines[1] + 20}"
 }
+
+test "whatever is clicked or typed, the views agree and spell the two words" {
+  set_time_limit(120s)
+  tab = open_blank_sheet()
+  tab.set_reduced_motion(true)
+  tab.click("Sketch the rest")
+  for _ in 0..6 {
+    tab.run_random_steps(15)
+    expect are_views_half_turn_apart(tab)
+    for side in ["upright", "turned"] {
+      expect tab.texts(css(".{side} h2 b")).join("") == tab.texts(css(".{side} .score b")).join("")
+    }
+  }
+}

@@ -1,5 +1,5 @@
 // The rule that a correction is kept only if it improves the weaker of the two readings.
-import ./ink { Coordinate, Point, Stroke }
+import ./ink { Coordinate, Point, Side, Stroke }
 import ./layout { Layout }
 import ./reading { Reading, read_ink }
 
@@ -39,6 +39,11 @@ pub spec fn is_within(limit: Int, moved: [Stroke], drawn: [Stroke]) -> Bool {
 pub fn Corrections.new(layout: Layout, drawn: [Stroke], proposal: [Stroke]) -> Corrections {
   claim result.layout == layout and result.drawn() == drawn
 
+  // A step toward the proposal that would help is never passed over.
+  claim every pull in 1..=full_pull {
+    result.at(pull).reading.weaker() >= read_ink(layout, pulled(drawn, proposal, pull)).weaker()
+  }
+
   var versions: List<Version> = [Version { strokes: drawn, reading: read_ink(layout, drawn) }]
   for pull in 1..=full_pull {
     strokes = pulled(drawn, proposal, pull)
@@ -55,6 +60,13 @@ pub fn Corrections.drawn(self) -> [Stroke] { @versions[0].strokes }
 pub fn Corrections.at(self, pull: Pull) -> read Version {
   claim result.reading == read_ink(@layout, result.strokes)
   claim result.strokes == @drawn() or result.reading.weaker() > read_ink(@layout, @drawn()).weaker()
+
+  // After a correction, every letter on both sides reads better than the worst one did before.
+  claim result.strokes == @drawn() or every side: Side {
+    every letter in result.reading.letters(side) {
+      letter.score > read_ink(@layout, @drawn()).weaker()
+    }
+  }
 
   // A correction is gentle, and with the slider at nothing there's none.
   claim is_within(pull * 30, result.strokes, @drawn())

@@ -32,21 +32,26 @@ pub fn stroke_count(tab: BrowserTab, side: Side = :upright) -> Int {
   tab.count(css(".{side.name} .paper .ink path"))
 }
 
-// The corners of each stroke's outline in a view, in no particular order.
+// The points of a path, in no particular order.
+pub fn corners(path: Str) -> List<(Int, Int)> {
+  numbers(path).chunks(2).list().map(pair => (pair[0], pair[1])).sorted()
+}
+
+// The corners of each stroke's outline in a view.
 pub fn ink(tab: BrowserTab, side: Side) -> List<List<(Int, Int)>> {
   List.filled_by(stroke_count(tab, side), i => {
     path = tab.attribute(css(".{side.name} .paper .ink path:nth-child({i + 1})"), "d") else ""
-    numbers(path).chunks(2).list().map(pair => (pair[0], pair[1])).sorted()
+    corners(path)
   })
 }
 
 pub fn are_views_half_turn_apart(tab: BrowserTab) -> Bool {
-  ink(tab, :turned) == ink(tab, :upright).map(corners => corners.map(((x, y)) => (-x, -y)).sorted())
+  ink(tab, :turned) == ink(tab, :upright).map(outline => outline.map(((x, y)) => (-x, -y)).sorted())
 }
 
 // Whether a stroke's outline comes close to a point.
-pub fn passes(corners: [(Int, Int)], x: Int, y: Int) -> Bool {
-  corners.any(corner => (corner.0 - x).abs() < 90 and (corner.1 - y).abs() < 90)
+pub fn passes(outline: [(Int, Int)], x: Int, y: Int) -> Bool {
+  outline.any(corner => (corner.0 - x).abs() < 90 and (corner.1 - y).abs() < 90)
 }
 
 // Each letter of a word with its score, as in "a 96%".

@@ -26,12 +26,19 @@ pub data Layout { upright: List<Slot>, turned: List<Slot>, half_width: Int }
 
 // A letter whose form isn't given, or doesn't exist, takes its plainest.
 pub fn Layout.new(pairing: Pairing, forms: Forms) -> Layout {
+  claim result.is_for(pairing)
+
   upright = natural_slots(pairing.upright, forms.upright)
   turned = natural_slots(pairing.turned, forms.turned)
   shared_width = (natural_width(upright) + natural_width(turned)) / 2
   (fitted_upright, fitted_turned) = (fitted(upright, shared_width), fitted(turned, shared_width))
   half_width = max(reach(fitted_upright), reach(fitted_turned)) + margin
   Layout { upright: fitted_upright, turned: fitted_turned, half_width }
+}
+
+pub spec fn Layout.is_for(self, pairing: Pairing) -> Bool {
+  @upright.map(slot => slot.letter) == pairing.upright
+    and @turned.map(slot => slot.letter) == pairing.turned
 }
 
 fn natural_slots(letters: [Letter], forms: [Int]) -> List<Slot> {

@@ -43,21 +43,23 @@ fn dab(dot: Point, nib: Nib) -> Stroke {
 fn ribbons(stroke: [Point], nib: Nib) -> Text {
   var path = "", start = 0
   for end in 1..stroke.size {
-    is_forward = leads_with_face(stroke[end - 1], stroke[end], nib)
-    if end + 1 < stroke.size and leads_with_face(stroke[end], stroke[end + 1], nib) == is_forward {
+    face = leading_face(stroke[end - 1], stroke[end], nib)
+    if end + 1 < stroke.size and leading_face(stroke[end], stroke[end + 1], nib) == face {
       continue
     }
 
     piece = stroke[start..=end]
-    path += if is_forward { ribbon(piece, nib) } else { ribbon(piece.reversed(), nib) }
+    path += if face > 0 { ribbon(piece, nib) } else { ribbon(piece.reversed(), nib) }
     start = end
   }
 
   path
 }
 
-fn leads_with_face(from: Point, to: Point, nib: Nib) -> Bool {
-  (to.x - from.x) * nib.reach_y < (to.y - from.y) * nib.reach_x
+// This is 1 or -1, by which face of the nib goes first, or 0 if the pen moves along its edge. A
+// half turn only changes the sign, so a stroke is cut at the same places in both views.
+fn leading_face(from: Point, to: Point, nib: Nib) -> Int {
+  ((to.y - from.y) * nib.reach_x - (to.x - from.x) * nib.reach_y).clamp(-1, 1)
 }
 
 fn ribbon(piece: [Point], nib: Nib) -> Text {

@@ -48,6 +48,10 @@ pub fn Reading.weaker(self) -> Score {
 }
 
 pub fn read_ink(layout: Layout, strokes: [Stroke]) -> Reading {
+  // No letter escapes being scored.
+  claim result.upright.map(it => it.letter) == layout.upright.map(slot => slot.letter)
+  claim result.turned.map(it => it.letter) == layout.turned.map(slot => slot.letter)
+
   Reading {
     upright: read_side(layout, :upright, strokes),
     turned: read_side(layout, :turned, strokes),

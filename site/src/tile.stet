@@ -7,6 +7,8 @@ import ./pairing { Pairing }
 import ./sketch { sketch }
 
 pub type Tile { pub readonly pairing: Pairing, pub readonly corrections: Corrections }
+  // The ink is judged against this pairing's own letters.
+  claim @corrections.layout.is_for(@pairing)
 
 // `drawn` is centered on the origin, as the layout is.
 pub fn Tile.new(pairing: Pairing, forms: Forms, drawn: [Stroke] = []) -> Tile {
