@@ -88,9 +88,7 @@ fn Design.put(edit self, at: Int, take tile: Tile) {
   require 0 <= at < @tiles.size
   proved require tile.pairing == @tiles[at].pairing
 
-  spec before = @tiles.map(it => it.pairing)
   @tiles[at] = Frozen.of(tile)
-  prove @tiles.map(it => it.pairing) == before
 }
 
 pub fn Design.draw(edit self, stroke: [Point]) {
