@@ -3,20 +3,21 @@
 import ./frame { Frame }
 import ./studio
 
-var window_width = Window.size().0
+var window_size = Window.size()
 var wants_close_up = false
 
 task follow_window {
   loop {
     await Window.wait_for(["resize"])
-    @window_width = Window.size().0
+    @window_size = Window.size()
   }
 }
 
-live least_half_width = match @window_width {
+// A short window gets smaller letters, so that both views stay in sight.
+live least_half_width = match @window_size.0 {
   ..600 => 1700
   600..900 => 3200
-  else => 4300
+  else => if @window_size.1 < 780 { 5800 } else { 4300 }
 }
 
 live whole = Frame.around(studio.design.half_width(), @least_half_width)

@@ -33,3 +33,11 @@ test "the longest words fit a phone" {
   tab.click("Check and save")
   expect not tab.overflows_horizontally(css("dialog"))
 }
+
+test "both views are in sight on a laptop" {
+  (width, height) = each((1366, 680), (1280, 800), (1920, 950))
+  tab = open_tab("/")
+  tab.resize(width, height)
+  paper = tab.bounding_box(css(".turned .paper"))
+  expect paper.y + paper.height <= F64(height)
+}
