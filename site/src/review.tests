@@ -1,4 +1,4 @@
-import test_tabs { css, open_tab, role }
+import test_tabs { css, open_tab, role, wait }
 import ./helpers { draw_in, edges, open_blank_sheet, pair, percent_of }
 
 with test_tabs
@@ -10,6 +10,17 @@ test "a design that reads well has nothing highlighted" {
   tab.click("Check and save")
   expect tab.is_visible("It reads both ways up") and tab.count(css(".proof .highlight")) == 0
   expect tab.is_visible("Save to gallery")
+}
+
+test "the review's pictures are the two views" {
+  tab = open_tab("/")
+  wait(4s)
+  tab.click("Check and save")
+  for side in ["upright", "turned"] {
+    shown = tab.attribute(css(".{side} .paper .ink path:first-child"), "d")
+    expect shown is not none
+      and tab.attribute(css(".proof.{side} .ink path:first-child"), "d") == shown
+  }
 }
 
 test "weak and missing letters are highlighted before saving, and lead back to their pairing" {

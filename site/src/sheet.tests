@@ -1,0 +1,70 @@
+import test_tabs { BrowserTab, css, open_tab }
+import ./helpers { corners, drag, numbers, open_blank_sheet, pair, passes, point, stroke_count }
+
+with test_tabs
+
+fn drawn_by(tab: BrowserTab, selector: Str) -> List<(Int, Int)> {
+  corners(tab.attribute(css(selector), "d") else panic("that isn't a path"))
+}
+
+test "each view has its own word's guides the right way up, and the other's upside down" {
+  tab = open_blank_sheet()
+  pair(tab, "b", "o")
+  tab.click("small b")
+  tab.click("round o")
+
+  // Only the b has an ascender, which is on its left.
+  expect passes(drawn_by(tab, ".upright .guide.of-upright:not(.inverted)"), -350, -1050)
+  expect passes(drawn_by(tab, ".turned .guide.of-upright.inverted"), 350, 1050)
+  for selector in [
+    ".upright .guide.of-turned.inverted",
+    ".turned .guide.of-turned:not(.inverted)",
+  ] {
+    expect drawn_by(tab, selector).all(place => place.1.abs() <= 500)
+  }
+}
+
+test "the lines between pairings are turned with the ink" {
+  tab = open_tab("/")
+  [upright, turned] = ["upright", "turned"].map(side => {
+    path = tab.attribute(css(".{side} .edge:nth-child(4)"), "d") else ""
+    numbers(path.cut(' ').0)[0]
+  }) else panic("there are two views")
+
+  expect upright < -1000 and turned == -upright
+}
+
+test "the second pen is opposite the first, and upside down" {
+  tab = open_blank_sheet()
+  point(tab, :turned, 0, 0)
+  point(tab, :turned, 2000, 600)
+  [x, y, angle] = pen_place(tab, "turned") else panic("a pen has a place and an angle")
+  expect (x - 2000).abs() < 15 and (y - 600).abs() < 15
+  expect pen_place(tab, "upright") == [-x, -y, angle + 180]
+}
+
+fn pen_place(tab: BrowserTab, side: Str) -> List<Int> {
+  transform = tab.attribute(css(".{side} .pen"), "transform") else ""
+  numbers(transform.replace("translate(", "").replace("rotate(", "").replace(")", ""))
+}
+
+test "a faint line stays where the pen went, when a correction moves the ink" {
+  tab = open_blank_sheet()
+  pair(tab, "l", "")
+  drag(tab, :upright, [(-130, -700), (130, 700)])
+  expect tab.has_text(css("#corrected"), "Corrected 1 of 1")
+  expect drawn_by(tab, ".upright .as-drawn")
+    .any(place => (place.0 + 130).abs() < 15 and (place.1 + 700).abs() < 15)
+}
+
+test "a stroke ends when the window is left, and doesn't follow the pointer afterward" {
+  tab = open_blank_sheet()
+  point(tab, :upright, 3000, -400)
+  tab.pointer_down()
+  point(tab, :upright, 3000, 400)
+  tab.hide()
+  tab.show()
+  point(tab, :upright, 3800, 400)
+  expect stroke_count(tab) == 1
+    and not passes(drawn_by(tab, ".upright .paper .ink path"), 3800, 400)
+}
