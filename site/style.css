@@ -21,7 +21,15 @@ html, body { background: var(--table) }
 .upright { --side: var(--upright) }
 .turned { --side: var(--turned) }
 
-.studio { display: grid; grid-template-columns: minmax(0, 1fr); gap: 0.9rem; max-width: 84rem; margin: auto; padding: 1rem 1.5rem 3rem; outline: none }
+.studio {
+  display: grid;
+  grid-template-columns: minmax(0, 1fr);
+  gap: 0.9rem;
+  max-width: 84rem;
+  margin: auto;
+  padding: 1rem 1.5rem 3rem;
+  outline: none;
+}
 
 .masthead { display: flex; flex-wrap: wrap; align-items: baseline; gap: 0 1rem }
 .masthead h1 { font-size: 1.8rem; font-weight: 600; letter-spacing: -0.01em }
@@ -36,7 +44,15 @@ html, body { background: var(--table) }
 main { display: grid; grid-template-columns: minmax(0, 1fr) 19rem; gap: 1rem }
 aside { display: grid; gap: 0.6rem; align-content: start }
 
-.panel { display: grid; gap: 0.5rem; padding: 0.8rem 1rem; border: 1px solid var(--rule); border-radius: 12px; background: color-mix(in srgb, var(--paper) 55%, transparent) }
+.panel {
+  display: grid;
+  gap: 0.5rem;
+  padding: 0.8rem 1rem;
+  border: 1px solid var(--rule);
+  border-radius: 12px;
+  background: color-mix(in srgb, var(--paper) 55%, transparent);
+}
+
 .panel > header { display: flex; align-items: center; justify-content: space-between; gap: 0.5rem }
 .panel :is(h2, p), .masthead :is(h1, p) { margin: 0 }
 .panel h2, .panel h2 label { font: 600 1.05rem var(--font-heading) }

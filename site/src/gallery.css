@@ -1,9 +1,24 @@
 .gallery { display: grid; gap: 0.5rem; margin-top: 0.8rem }
 h2 { margin: 0; font: 600 1.25rem var(--font-heading) }
 
-ul { display: grid; grid-template-columns: repeat(auto-fill, minmax(15rem, 1fr)); gap: 0.8rem; margin: 0; padding: 0; list-style: none; outline: none }
+ul {
+  display: grid;
+  grid-template-columns: repeat(auto-fill, minmax(15rem, 1fr));
+  gap: 0.8rem;
+  margin: 0;
+  padding: 0;
+  list-style: none;
+  outline: none;
+}
 
-li { margin: 0; overflow: hidden; border-radius: 12px; background: var(--paper); box-shadow: 0 1px 2px #0002 }
+li {
+  margin: 0;
+  overflow: hidden;
+  border-radius: 12px;
+  background: var(--paper);
+  box-shadow: 0 1px 2px #0002;
+}
+
 li > div { display: flex; align-items: center; padding: 0.2rem 0.4rem 0.4rem 0.9rem }
 h3 { flex: 1; margin: 0; font: italic 1.05rem var(--font-heading); overflow-wrap: anywhere }
 

@@ -48,10 +48,10 @@ pub view Gallery() {
 
   <section class="gallery" aria-labelledby="gallery">
     <h2 id="gallery">"Your gallery"</h2>
-    if @newest_first.is_empty() and not @keepsakes.is_loading {
-      <p class="note">"Designs that you save are kept here, in this browser."</p>
-    } else {
+    if not @newest_first.is_empty() {
       <p class="note">"Press a design to turn it around."</p>
+    } else if not @keepsakes.is_loading {
+      <p class="note">"Designs that you save are kept here, in this browser."</p>
     }
     <ul tabindex="-1">
       for (_, id) in @newest_first key id {

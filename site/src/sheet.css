@@ -6,19 +6,40 @@
   user-select: none;
 }
 
-header { display: flex; align-items: baseline; justify-content: space-between; gap: 0.5rem; height: 1.7rem; padding: 0.4rem 0.9rem 0; white-space: nowrap }
+header {
+  display: flex;
+  align-items: baseline;
+  justify-content: space-between;
+  gap: 0.5rem;
+  height: 1.7rem;
+  padding: 0.4rem 0.9rem 0;
+  white-space: nowrap;
+}
 
 h2 { margin: 0; color: var(--muted-foreground); font: 0.8rem var(--font-sans) }
 h2 b { color: var(--side); font: italic 600 1.15rem var(--font-heading) }
 
-.hint { margin: 0; overflow: hidden; text-overflow: ellipsis; color: var(--side); font: italic 1rem var(--font-heading) }
+.hint {
+  margin: 0;
+  overflow: hidden;
+  text-overflow: ellipsis;
+  color: var(--side);
+  font: italic 1rem var(--font-heading);
+}
 
 .paper { display: block; width: 100%; cursor: crosshair; touch-action: none }
 
 .ruling path { stroke: var(--rule); vector-effect: non-scaling-stroke }
 .ruling .edge { stroke-dasharray: 2 5 }
 
-.guide { fill: none; stroke-width: 130; stroke-linecap: round; stroke-linejoin: round; opacity: 0.17 }
+.guide {
+  fill: none;
+  stroke-width: 130;
+  stroke-linecap: round;
+  stroke-linejoin: round;
+  opacity: 0.17;
+}
+
 .guide.inverted { stroke-width: 22; stroke-dasharray: 1 48; opacity: 0.8 }
 .guide.of-upright { stroke: var(--upright) }
 .guide.of-turned { stroke: var(--turned) }

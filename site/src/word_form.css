@@ -1,6 +1,13 @@
 .choosing { display: flex; flex-wrap: wrap; align-items: center; gap: 0.4rem 1.2rem }
 
-.words { display: flex; flex-flow: row nowrap; align-items: center; gap: 0.5rem; width: auto; margin: 0 }
+.words {
+  display: flex;
+  flex-flow: row nowrap;
+  align-items: center;
+  gap: 0.5rem;
+  width: auto;
+  margin: 0;
+}
 
 input {
   width: 9.5rem;
@@ -14,7 +21,15 @@ button { white-space: nowrap }
 
 .words button { border: 1px solid var(--input); background: var(--paper) }
 
-.ideas { display: flex; align-items: center; gap: 0.1rem; min-width: 0; overflow-x: auto; white-space: nowrap }
+.ideas {
+  display: flex;
+  align-items: center;
+  gap: 0.1rem;
+  min-width: 0;
+  overflow-x: auto;
+  white-space: nowrap;
+}
+
 .ideas .note { margin-right: 0.3rem }
 .ideas button { font: italic 1rem var(--font-heading) }
 
