@@ -1,7 +1,7 @@
 import test_tabs { css }
 import ./helpers {
-  open_blank_sheet, are_views_half_turn_apart, clumsy_w, drag, draw_in, edges, ink, passes,
-  percent_of, point, scores, stroke_count,
+  open_blank_sheet, are_views_half_turn_apart, clumsy_w, drag, draw_in, edges, ink, percent_of,
+  point, scores, stroke_count,
 }
 
 with test_tabs
@@ -11,7 +11,7 @@ test "the second pen writes the same stroke upside down, while it's being drawn"
   point(tab, :upright, -1900, -400)
   tab.pointer_down()
   point(tab, :upright, -1500, 300)
-  expect passes(ink(tab, :upright)[0], -1900, -400) and passes(ink(tab, :turned)[0], 1500, -300)
+  expect ink(tab, :upright)[0].passes(-1900, -400) and ink(tab, :turned)[0].passes(1500, -300)
   expect are_views_half_turn_apart(tab) and tab.count(css(".pen")) == 2
 
   tab.pointer_up()
@@ -21,14 +21,14 @@ test "the second pen writes the same stroke upside down, while it's being drawn"
 test "the turned view can be drawn on too" {
   tab = open_blank_sheet()
   drag(tab, :turned, [(3000, 900), (3500, 900)])
-  expect passes(ink(tab, :turned)[0], 3000, 900) and passes(ink(tab, :upright)[0], -3500, -900)
+  expect ink(tab, :turned)[0].passes(3000, 900) and ink(tab, :upright)[0].passes(-3500, -900)
 }
 
 test "a click leaves a dot, and a pointer that's only passing leaves nothing" {
   tab = open_blank_sheet()
   drag(tab, :upright, [(0, -900)])
   point(tab, :upright, 700, 0)
-  expect stroke_count(tab) == 1 and not passes(ink(tab, :upright)[0], 700, 0)
+  expect stroke_count(tab) == 1 and not ink(tab, :upright)[0].passes(700, 0)
 }
 
 test "ink is scored as one letter of each word, from opposite ends" {

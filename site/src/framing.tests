@@ -1,7 +1,6 @@
 import test_tabs { css, open_tab }
-import ./helpers {
-  are_views_half_turn_apart, drag, edges, ink, numbers, open_blank_sheet, pair, passes,
-}
+import ./helpers { are_views_half_turn_apart, drag, edges, ink, open_blank_sheet, pair }
+import ./outlines { numbers }
 
 with test_tabs
 
@@ -18,7 +17,7 @@ test "a close-up centers both views on the selected pairing, and holds still whi
 
   tab.type("Pull toward a compromise", "0")
   drag(tab, :upright, [(center + 1000, -400), (center + 1000, 400)])
-  expect passes(ink(tab, :upright)[0], center + 1000, 400) and are_views_half_turn_apart(tab)
+  expect ink(tab, :upright)[0].passes(center + 1000, 400) and are_views_half_turn_apart(tab)
   expect tab.attribute(css(".upright .paper"), "viewBox") == view_box
 }
 

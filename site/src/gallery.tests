@@ -1,5 +1,5 @@
 import test_tabs { BrowserTab, css, open_tab, wait }
-import ./helpers { ink, stroke_count, words_shown }
+import ./helpers { ink, ink_in, stroke_count, words_shown }
 
 with test_tabs
 
@@ -30,9 +30,7 @@ test "a card shows the saved ink, turns around, and opens as it was" {
   tab.type("Nib", "Fine liner")
   save(tab)
   saved = ink(tab, :upright)
-  last = ".ink path:last-child"
-  expect tab.attribute(css(".gallery {last}"), "d")
-    == tab.attribute(css(".upright .paper {last}"), "d")
+  expect ink_in(tab, ".gallery") == saved
   tab.click("Turn away / home around")
   expect tab.attribute("Turn away / home around", "aria-pressed") == "true"
 

@@ -1,6 +1,7 @@
 // Steps and questions that the page tests share.
 import test_tabs { BrowserTab, css, open_tab }
 import ./ink { Side }
+import ./outlines { Outline, numbers }
 
 // Opens the page, and clears the example that it starts with.
 pub fn open_blank_sheet() -> BrowserTab {
@@ -23,35 +24,23 @@ pub fn drag(tab: BrowserTab, side: Side, path: [(Int, Int)]) {
   tab.pointer_up()
 }
 
-pub fn numbers(text: Str) -> List<Int> {
-  spaced = text.replace("M", " ").replace("L", " ").replace("Z", " ")
-  spaced.words().list().map(word => word.to_int() else panic("that isn't a number"))
-}
-
 pub fn stroke_count(tab: BrowserTab, side: Side = :upright) -> Int {
   tab.count(css(".{side.name} .paper .ink path"))
 }
 
-// The points of a path, in no particular order.
-pub fn corners(path: Str) -> List<(Int, Int)> {
-  numbers(path).chunks(2).list().map(pair => (pair[0], pair[1])).sorted()
-}
-
-// The corners of each stroke's outline in a view.
-pub fn ink(tab: BrowserTab, side: Side) -> List<List<(Int, Int)>> {
-  List.filled_by(stroke_count(tab, side), i => {
-    path = tab.attribute(css(".{side.name} .paper .ink path:nth-child({i + 1})"), "d") else ""
-    corners(path)
+// The outline of each stroke in a picture.
+pub fn ink_in(tab: BrowserTab, picture: Str) -> List<Outline> {
+  List.filled_by(tab.count(css("{picture} .ink path")), i => {
+    Outline(tab.attribute(css("{picture} .ink path:nth-child({i + 1})"), "d") else "")
   })
 }
 
-pub fn are_views_half_turn_apart(tab: BrowserTab) -> Bool {
-  ink(tab, :turned) == ink(tab, :upright).map(outline => outline.map(((x, y)) => (-x, -y)).sorted())
-}
+pub fn ink(tab: BrowserTab, side: Side) -> List<Outline> { ink_in(tab, ".{side.name} .paper") }
 
-// Whether a stroke's outline comes close to a point.
-pub fn passes(outline: [(Int, Int)], x: Int, y: Int) -> Bool {
-  outline.any(corner => (corner.0 - x).abs() < 90 and (corner.1 - y).abs() < 90)
+pub fn are_views_half_turn_apart(tab: BrowserTab) -> Bool {
+  (upright, turned) = (ink(tab, :upright), ink(tab, :turned))
+  upright.size == turned.size
+    and every i in 0..upright.size { turned[i].is_half_turn_of(upright[i]) }
 }
 
 // Each letter of a word with its score, as in "a 96%".

@@ -1,5 +1,5 @@
-import ./helpers { corners }
 import ./ink { at, seen_from }
+import ./outlines { Outline }
 
 test "a downstroke is the nib's edge, swept from top to bottom" {
   expect outline([at(0, -500), at(0, 500)], :broad) == "M54 -542L54 458L-54 542L-54 -458Z"
@@ -17,8 +17,8 @@ test "a dot leaves a diamond" {
 expect centerline([[at(1, 2), at(3, 4)], [at(5, 6)]]) == "M1 2L1 2L3 4M5 6L5 6"
 
 fn turns_with_its_stroke(stroke: Stroke, nib: Nib) -> Bool {
-  turned = corners(outline(seen_from(:turned, [stroke])[0], nib))
-  turned == corners(outline(stroke, nib)).map(((x, y)) => (-x, -y)).sorted()
+  turned = seen_from(:turned, [stroke])[0]
+  Outline(outline(turned, nib)).is_half_turn_of(Outline(outline(stroke, nib)))
 }
 
 test "a stroke that runs along the nib's edge has the same outline either way up" {

@@ -1,5 +1,5 @@
 import test_tabs { css, open_tab, role, wait }
-import ./helpers { draw_in, edges, open_blank_sheet, pair, percent_of }
+import ./helpers { draw_in, edges, ink_in, open_blank_sheet, pair, percent_of }
 
 with test_tabs
 
@@ -16,10 +16,9 @@ test "the review's pictures are the two views" {
   tab = open_tab("/")
   wait(4s)
   tab.click("Check and save")
-  for side in ["upright", "turned"] {
-    shown = tab.attribute(css(".{side} .paper .ink path:first-child"), "d")
-    expect shown is not none
-      and tab.attribute(css(".proof.{side} .ink path:first-child"), "d") == shown
+  for side in Side.all {
+    shown = helpers.ink(tab, side)
+    expect shown.size == 8 and ink_in(tab, ".proof.{side.name}") == shown
   }
 }
 

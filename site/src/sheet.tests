@@ -1,5 +1,6 @@
 import test_tabs { BrowserTab, css, open_tab }
-import ./helpers { corners, drag, numbers, open_blank_sheet, pair, passes, point, stroke_count }
+import ./helpers { drag, open_blank_sheet, pair, point, stroke_count }
+import ./outlines { corners, numbers, passes }
 
 with test_tabs
 

@@ -1,7 +1,6 @@
 import test_tabs { css, wait }
 import ./helpers {
-  open_blank_sheet, clumsy_w, drag, draw_in, ink, pair, passes, point, scores, stroke_count,
-  words_shown,
+  open_blank_sheet, clumsy_w, drag, draw_in, ink, pair, point, scores, stroke_count, words_shown,
 }
 
 with test_tabs
@@ -12,7 +11,7 @@ test "undo and redo go a stroke at a time, by button or by key" {
   drag(tab, :turned, [(3500, 0), (3500, 500)])
   both = ink(tab, :upright)
   tab.click("Undo")
-  expect stroke_count(tab) == 1 and passes(ink(tab, :upright)[0], 3000, 500)
+  expect stroke_count(tab) == 1 and ink(tab, :upright)[0].passes(3000, 500)
   tab.press("ctrl+z")
   expect stroke_count(tab, side: :turned) == 0
 
@@ -37,7 +36,7 @@ test "one sweep of the eraser takes the strokes that it crosses, as one step" {
   for x in [2800, 3200, 3800] { drag(tab, :upright, [(x, -300), (x, 300)]) }
   tab.press("e")
   drag(tab, :turned, [(-2600, 0), (-3400, 0)])
-  expect stroke_count(tab) == 1 and passes(ink(tab, :upright)[0], 3800, 0)
+  expect stroke_count(tab) == 1 and ink(tab, :upright)[0].passes(3800, 0)
 
   // A sweep that touches nothing isn't a step.
   drag(tab, :upright, [(0, 0), (500, 0)])
@@ -70,7 +69,7 @@ test "a second finger doesn't disturb a stroke, and a canceled touch leaves noth
   tab.finger_move(paper, 3000.0, 400.0)
   tab.finger_up()
   [stroke] = ink(tab, :upright) else panic("there's one stroke")
-  expect passes(stroke, 3000, 400) and stroke.all(corner => corner.0 > 2800)
+  expect stroke.passes(3000, 400) and stroke.corners().all(corner => corner.0 > 2800)
 
   tab.finger_down(paper, 0.0, 0.0)
   tab.finger_move(paper, 0.0, 400.0)
