@@ -17,6 +17,7 @@ pub type Corrections { pub readonly layout: Layout, versions: List<Version> }
   claim @versions.size == full_pull + 1
   // No score is stale or made up.
   claim every version in @versions { version.reading == read_ink(@layout, version.strokes) }
+  claim every version in @versions { version.reading.is_of(@layout) }
   claim every pull in 1..@versions.size { is_same_or_better(@versions[pull], @versions[pull - 1]) }
   claim every pull, version in @versions {
     is_within(pull * 30, version.strokes, @versions[0].strokes)
@@ -78,6 +79,7 @@ pub fn Corrections.at(self, pull: Pull) -> read Version {
 pub proof fn more_pull_is_never_worse(corrections: Corrections, less: Pull, more: Pull) {
   require less <= more
   claim corrections.at(less).reading.weaker() <= corrections.at(more).reading.weaker()
+  claim is_same_or_better(corrections.at(more), corrections.at(less))
 }
 
 fn pulled(drawn: [Stroke], proposal: [Stroke], pull: Pull) -> List<Stroke> {

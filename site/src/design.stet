@@ -1,11 +1,11 @@
 // A whole ambigram: two words, and a row of tiles that's centered on the origin.
-import ./correction { Pull }
+import ./correction { Pull, more_pull_is_never_worse }
 import ./cutting { Piece, cut, tile_at }
-import ./ink { Point, Side, Stroke, seen_from, shifted }
+import ./ink { Point, Side, Stroke, is_shifted, seen_from, shifted }
 import ./layout { Forms }
 import ./pairing { Pairing, Shape, pair_up, spell }
 import ./planner { best_layout }
-import ./reading { Reading, read_ink }
+import ./reading { Reading }
 import ./tile { Tile }
 import ./words { Words }
 
@@ -38,7 +38,17 @@ pub fn Design.shapes(self) -> List<Shape> { @tiles.map(tile => tile.pairing.shap
 pub fn Design.is_blank(self) -> Bool { @tiles.all(tile => tile.is_blank()) }
 pub fn Design.half_width(self) -> Int { @tiles.sum(tile => tile.layout().half_width) }
 
-pub fn Design.center(self, tile: Int) -> Int { @left_edge(tile) + @tiles[tile].layout().half_width }
+pub fn Design.center(self, tile: Int) -> Int {
+  require 0 <= tile < @tiles.size
+
+  // The row is centered on the origin, so the tiles to its right and its left make up the
+  // difference.
+  spec to_left = @tiles[..tile].sum(other => other.corrections.layout.half_width)
+  spec to_right = @tiles[tile + 1..].sum(other => other.corrections.layout.half_width)
+  claim result == to_left - to_right
+
+  @left_edge(tile) + @tiles[tile].layout().half_width
+}
 
 fn Design.left_edge(self, tile: Int) -> Int {
   2 * @tiles[..tile].sum(before => before.layout().half_width) - @half_width()
@@ -49,10 +59,15 @@ pub fn Design.tile_at(self, point: Point) -> Int { tile_at(point, @edges()) }
 
 // All the ink on the sheet, with the corrections that this much pull brings.
 pub fn Design.strokes(self, pull: Pull) -> List<Stroke> {
+  claim result == range_list(0, @tiles.size).flat_map(tile => @strokes_of(tile, pull))
+
   List.filled_by(@tiles.size, i => @strokes_of(i, pull)).flatten()
 }
 
 pub fn Design.strokes_of(self, tile: Int, pull: Pull) -> List<Stroke> {
+  require 0 <= tile < @tiles.size
+  claim is_shifted(result, @tiles[tile].corrections.at(pull).strokes, @center(tile))
+
   shifted(@tiles[tile].corrections.at(pull).strokes, @center(tile))
 }
 
@@ -68,16 +83,33 @@ pub fn Design.guide(self, side: Side) -> List<Stroke> {
 
 // How each tile reads, counting a stroke that's still being drawn.
 pub fn Design.readings(self, pull: Pull, wet: [Point] = []) -> List<Reading> {
+  claim @is_read_by(result)
+  claim every i, tile in @tiles {
+    result[i] == tile.reading(pull, @share_of(i, cut(wet, @edges())))
+  }
+
+  claim if wet.is_empty() {
+    every i, tile in @tiles { result[i] == tile.corrections.at(pull).reading }
+  }
+
   pieces = cut(wet, @edges())
-  List.filled_by(@tiles.size, i => {
-    version = @tiles[i].corrections.at(pull)
-    added = @share_of(i, pieces)
-    if added.is_empty() {
-      version.reading
-    } else {
-      read_ink(@tiles[i].layout(), version.strokes + added)
+  List.filled_by(@tiles.size, i => @tiles[i].reading(pull, @share_of(i, pieces)))
+}
+
+pub spec fn Design.is_read_by(self, readings: [Reading]) -> Bool {
+  readings.size == @tiles.size and every i, tile in @tiles { readings[i].is_of(tile.layout()) }
+}
+
+// Moving the slider up changes the ink that's shown only where the weaker score that's shown rises.
+pub proof fn changes_only_for_the_better(design: Design, less: Pull, more: Pull, tile: Int) {
+  require less <= more and 0 <= tile < design.tiles.size
+  claim if design.readings(less) returns before and design.readings(more) returns after {
+    if design.strokes_of(tile, less) returns was and design.strokes_of(tile, more) returns now {
+      after[tile].weaker() > before[tile].weaker() or (after[tile] == before[tile] and now == was)
     }
-  })
+  }
+
+  more_pull_is_never_worse(design.tiles[tile].corrections, less, more)
 }
 
 fn Design.share_of(self, tile: Int, pieces: [Piece]) -> List<Stroke> {

@@ -40,7 +40,18 @@ pub fn map_points(strokes: [Stroke], change: fn(Point) -> Point) -> List<Stroke>
   strokes.map(stroke => stroke.map(point => change(point)))
 }
 
+// Every point of every stroke has moved this far to the right, and nothing else has changed.
+pub spec fn is_shifted(moved: [Stroke], strokes: [Stroke], right: Int) -> Bool {
+  moved.size == strokes.size and every s, stroke in strokes {
+    moved[s].size == stroke.size and every p, point in stroke {
+      moved[s][p].x == point.x + right and moved[s][p].y == point.y
+    }
+  }
+}
+
 pub fn shifted(strokes: [Stroke], right: Int) -> List<Stroke> {
+  claim is_shifted(result, strokes, right)
+
   map_points(strokes, point => Point { x: point.x + right, y: point.y })
 }
 

@@ -103,6 +103,10 @@ pub fn Slot.skeleton(self) -> List<Stroke> {
 // Where a letter's share of the pairing begins and ends. Two letters divide it between them.
 pub fn Layout.share(self, side: Side, position: Int) -> (Int, Int) {
   [first, second] = @slots(side) else return (-@half_width, @half_width)
-  divide = (first.center + first.width / 2 + second.center - second.width / 2) / 2
+  divide = divide_between(first, second)
   if position == 0 { (-@half_width, divide) } else { (divide, @half_width) }
+}
+
+pub fn divide_between(first: Slot, second: Slot) -> Int {
+  (first.center + first.width / 2 + second.center - second.width / 2) / 2
 }

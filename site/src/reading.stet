@@ -1,7 +1,7 @@
 // Reads a pairing's ink from both sides, and scores each of its letters.
 import ./alphabet { forms_of }
-import ./ink { Side, Stroke, seen_from }
-import ./layout { Layout, stretch_toward }
+import ./ink { Side, Stroke, are_half_turn_apart, seen_from }
+import ./layout { Layout, Slot, divide_between, stretch_toward }
 import ./likeness { Sample, mismatch, samples }
 import ./words { Letter }
 
@@ -32,6 +32,12 @@ pub fn Reading.letters(self, side: Side) -> [LetterReading] {
   if side == :upright { @upright } else { @turned }
 }
 
+// It has a score for each of the layout's letters, in order.
+pub spec fn Reading.is_of(self, layout: Layout) -> Bool {
+  @upright.map(it => it.letter) == layout.upright.map(slot => slot.letter)
+    and @turned.map(it => it.letter) == layout.turned.map(slot => slot.letter)
+}
+
 // One side reads only as well as its worst letter.
 pub fn Reading.score(self, side: Side) -> Score {
   claim every letter in @letters(side) { result <= letter.score }
@@ -49,26 +55,32 @@ pub fn Reading.weaker(self) -> Score {
 
 pub fn read_ink(layout: Layout, strokes: [Stroke]) -> Reading {
   // No letter escapes being scored.
-  claim result.upright.map(it => it.letter) == layout.upright.map(slot => slot.letter)
-  claim result.turned.map(it => it.letter) == layout.turned.map(slot => slot.letter)
+  claim result.is_of(layout)
+
+  // One word is read from the ink as it lies, and the other in the same way after a half turn.
+  claim result.upright == read_slots(layout.upright, strokes)
+  claim every turned: List<Stroke> {
+    if are_half_turn_apart(strokes, turned) { result.turned == read_slots(layout.turned, turned) }
+  }
 
   Reading {
-    upright: read_side(layout, :upright, strokes),
-    turned: read_side(layout, :turned, strokes),
+    upright: read_slots(layout.upright, strokes),
+    turned: read_slots(layout.turned, seen_from(:turned, strokes)),
   }
 }
 
-fn read_side(layout: Layout, side: Side, strokes: [Stroke]) -> List<LetterReading> {
-  ink = samples(seen_from(side, strokes))
-  match layout.slots(side) {
+// The strokes are the right way up for these letters.
+fn read_slots(slots: [Slot], strokes: [Stroke]) -> List<LetterReading> {
+  ink = samples(strokes)
+  match slots {
     [first, second] => {
-      divide = F64(layout.share(side, 0).1)
+      divide = F64(divide_between(first, second))
       [
         read_letter(first.letter, ink.filter(sample => sample.x < divide)),
         read_letter(second.letter, ink.filter(sample => sample.x >= divide)),
       ]
     }
-    else => layout.slots(side).map(slot => read_letter(slot.letter, ink))
+    else => slots.map(slot => read_letter(slot.letter, ink))
   }
 }
 

@@ -4,6 +4,7 @@ import ./correction { Corrections, Pull }
 import ./ink { Point, Stroke, map_points }
 import ./layout { Forms, Layout }
 import ./pairing { Pairing }
+import ./reading { Reading, read_ink }
 import ./sketch { sketch }
 
 pub type Tile { pub readonly pairing: Pairing, pub readonly corrections: Corrections }
@@ -21,6 +22,16 @@ pub fn Tile.new(pairing: Pairing, forms: Forms, drawn: [Stroke] = []) -> Tile {
 pub fn Tile.layout(self) -> read Layout { @corrections.layout }
 pub fn Tile.drawn(self) -> [Stroke] { @corrections.drawn() }
 pub fn Tile.is_blank(self) -> Bool { @drawn().is_empty() }
+
+// How the ink reads at a notch of the slider, with any `wet` strokes added to it.
+pub fn Tile.reading(self, pull: Pull, wet: [Stroke]) -> Reading {
+  claim result.is_of(@layout())
+  claim result == read_ink(@layout(), @corrections.at(pull).strokes + wet)
+  claim if wet.is_empty() { result == @corrections.at(pull).reading }
+
+  version = @corrections.at(pull)
+  if wet.is_empty() { version.reading } else { read_ink(@layout(), version.strokes + wet) }
+}
 
 pub fn Tile.is_corrected(self, pull: Pull) -> Bool { @corrections.at(pull).strokes != @drawn() }
 
