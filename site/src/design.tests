@@ -4,6 +4,12 @@ pub fn design_of(first: Str, second: Str) -> Design {
   Design(Words.parse(first, second) catch _ { panic("a test's words can be paired") }, [])
 }
 
+// This takes the forms as they're given, which is far quicker than searching for the best.
+pub fn design_with(words: Words, shapes: [Shape], forms: Forms) -> Design {
+  tiles = pair_up(words, shapes).map(pairing => Frozen.of(Tile(pairing, forms)))
+  Design(words, shapes, spare: tiles)
+}
+
 pub fn line(from: Point, to: Point) -> Stroke {
   var stroke: Stroke = [from]
   draw_line(edit stroke, to, 40.0)

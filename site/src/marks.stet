@@ -1,6 +1,8 @@
 // Lines up every letter of a word with its place on the sheet and its score.
+import ./correction { Pull }
 import ./design { Design }
 import ./ink { Side }
+import ./pairing { turned_letters, upright_letters }
 import ./reading { LetterReading, Reading, percent }
 
 pub type Verdict = blank | weak | clear
@@ -10,16 +12,79 @@ pub data Mark { tile: Int, left: Int, right: Int, reading: LetterReading, verdic
 
 // `readings` has one for each tile. The marks are in the order in which the word is read.
 pub fn marks(design: Design, readings: [Reading], side: Side) -> List<Mark> {
-  tiles = List.filled_by(design.tiles.size, i => i)
-  (if side == :upright { tiles } else { tiles.reversed() }).flat_map(tile => {
-    center = if side == :upright { design.center(tile) } else { -design.center(tile) }
-    letters = readings[tile].letters(side)
-    List.filled_by(letters.size, position => {
-      (left, right) = design.tiles[tile].layout().share(side, position)
-      reading = letters[position]
-      Mark { tile, left: center + left, right: center + right, reading, verdict: verdict(reading) }
-    })
+  require readings.size == design.tiles.size
+
+  // Each letter of the word is marked once, in order, with the score that its own tile gave it.
+  claim if design.is_read_by(readings) {
+    result.map(mark => mark.reading.letter) == design.words.read_from(side)
+  }
+
+  claim every tile, reading in readings {
+    result.filter(mark => mark.tile == tile).map(mark => mark.reading) == reading.letters(side)
+  }
+
+  claim every mark in result { 0 <= mark.tile < readings.size and mark.has_fair_verdict() }
+
+  spec pairings = design.tiles.map(tile => tile.pairing)
+  var found = List<Mark>()
+  for tile, reading in readings {
+    invariant every mark in found { 0 <= mark.tile < tile and mark.has_fair_verdict() }
+    invariant every done in 0..tile {
+      found.filter(mark => mark.tile == done).map(mark => mark.reading)
+        == readings[done].letters(side)
+    }
+
+    invariant if design.is_read_by(readings) {
+      found.map(mark => mark.reading.letter)
+        == if side == :upright {
+          upright_letters(pairings[..tile])
+        } else {
+          turned_letters(pairings[..tile])
+        }
+    }
+
+    own = marks_in(design, tile, reading, side)
+    found = if side == :upright { found + own } else { own + found }
+  }
+
+  found
+}
+
+spec fn Mark.has_fair_verdict(self) -> Bool {
+  (@verdict == :blank) == not @reading.has_ink
+    and (@verdict == :clear) == (@reading.has_ink and @reading.score >= 750)
+}
+
+fn marks_in(design: Design, tile: Int, reading: Reading, side: Side) -> List<Mark> {
+  claim result.map(mark => mark.reading) == reading.letters(side)
+  claim every mark in result { mark.tile == tile and mark.has_fair_verdict() }
+
+  center = if side == :upright { design.center(tile) } else { -design.center(tile) }
+  letters = reading.letters(side)
+  List.filled_by(letters.size, position => {
+    (left, right) = design.tiles[tile].layout().share(side, position)
+    letter = letters[position]
+    Mark {
+      tile,
+      left: center + left,
+      right: center + right,
+      reading: letter,
+      verdict: verdict(letter),
+    }
   })
+}
+
+// The letters of one word that the review lists.
+pub fn doubtful(design: Design, pull: Pull, side: Side) -> List<Mark> {
+  spec all = marks(design, design.readings(pull), side)
+  claim result == all.filter(mark => not mark.reading.has_ink or mark.reading.score < 750)
+
+  // The review never says that a word reads well while one of its pairings doesn't.
+  claim if result.is_empty() {
+    every tile in design.tiles { tile.corrections.at(pull).reading.score(side) >= 750 }
+  }
+
+  marks(design, design.readings(pull), side).filter(mark => mark.verdict != :clear)
 }
 
 fn verdict(reading: LetterReading) -> Verdict {

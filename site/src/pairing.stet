@@ -29,12 +29,12 @@ pub spec fn spell(pairings: [Pairing], words: Words) -> Bool {
   upright_letters(pairings) == words.upright and turned_letters(pairings) == words.turned
 }
 
-spec fn upright_letters(pairings: [Pairing]) -> [Letter] {
+pub spec fn upright_letters(pairings: [Pairing]) -> [Letter] {
   last = pairings.last() else return []
   upright_letters(pairings[..pairings.size - 1]) + last.upright
 }
 
-spec fn turned_letters(pairings: [Pairing]) -> [Letter] {
+pub spec fn turned_letters(pairings: [Pairing]) -> [Letter] {
   last = pairings.last() else return []
   last.turned + turned_letters(pairings[..pairings.size - 1])
 }

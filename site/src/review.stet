@@ -6,7 +6,7 @@ import ./artwork { svg_file, view_box }
 import ./gallery
 import ./ink { Side, seen_from }
 import ./lettering { Highlight, Lettering }
-import ./marks { Mark, marks }
+import ./marks { Mark }
 import ./reading { clear_score, percent }
 import ./studio
 
@@ -84,8 +84,4 @@ pub view Review(on.close) {
   </dialog.Dialog>
 }
 
-// The letters of one word that are weak or missing.
-fn doubtful(side: Side) -> List<Mark> {
-  marks(studio.design, studio.design.readings(studio.pull), side)
-    .filter(mark => mark.verdict != :clear)
-}
+fn doubtful(side: Side) -> List<Mark> { marks.doubtful(studio.design, studio.pull, side) }
