@@ -31,3 +31,19 @@ test "cutting loses no point, and adds none except on an edge" (places: List<(i8
     expect (pieces[i - 1].tile - pieces[i].tile).abs() == 1
   }
 }
+
+// The claims say nothing of a call that panics, or of which tile a piece goes to.
+test "any stroke can be cut, and a point well inside a tile goes to that tile" (
+  places: List<(i8, i8)>,
+  lines: List<i8>,
+) {
+  stroke: Stroke = places.map(((x, y)) => at(Int(x) * 50, Int(y)))
+  row = lines.map(line => Int(line) * 50).sorted()
+  for piece in cut(stroke, row) {
+    left = if piece.tile == 0 { -50_000 } else { row[piece.tile - 1] }
+    right = row.get(piece.tile) else 50_000
+    for point in piece.stroke {
+      expect left <= point.x <= right or row.any(edge => (point.x - edge).abs() < 130)
+    }
+  }
+}

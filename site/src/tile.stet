@@ -10,13 +10,21 @@ import ./sketch { sketch }
 pub type Tile { pub readonly pairing: Pairing, pub readonly corrections: Corrections }
   // The ink is judged against this pairing's own letters.
   claim @corrections.layout.is_for(@pairing)
+  // The rest of a tile follows from its letters, their forms and what was drawn.
+  claim @corrections.layout == Layout(@pairing, @corrections.layout.forms())
+  claim @corrections == corrected(@corrections.layout, @corrections.drawn())
 
 // `drawn` is centered on the origin, as the layout is.
 pub fn Tile.new(pairing: Pairing, forms: Forms, drawn: [Stroke] = []) -> Tile {
   claim result.pairing == pairing and result.drawn() == drawn
+  claim result.layout() == Layout(pairing, forms)
 
   layout = Layout(pairing, forms)
-  Tile { pairing, corrections: Corrections(layout, drawn, compromise(layout, drawn)) }
+  Tile { pairing, corrections: corrected(layout, drawn) }
+}
+
+fn corrected(layout: Layout, drawn: [Stroke]) -> Corrections {
+  Corrections(layout, drawn, compromise(layout, drawn))
 }
 
 pub fn Tile.layout(self) -> read Layout { @corrections.layout }
@@ -35,7 +43,12 @@ pub fn Tile.reading(self, pull: Pull, wet: [Stroke]) -> Reading {
 
 pub fn Tile.is_corrected(self, pull: Pull) -> Bool { @corrections.at(pull).strokes != @drawn() }
 
-pub fn Tile.with_ink(self, drawn: [Stroke]) -> Tile { Tile(@pairing, @layout().forms(), drawn) }
+pub fn Tile.with_ink(self, drawn: [Stroke]) -> Tile {
+  claim result.pairing == @pairing and result.layout() == @layout() and result.drawn() == drawn
+
+  Tile(@pairing, @layout().forms(), drawn)
+}
+
 pub fn Tile.sketched(self) -> Tile { @with_ink(sketch(@layout()).strokes) }
 
 // A sketch that hasn't been touched is made again for the new forms. Any other ink is stretched to
