@@ -19,11 +19,15 @@ pub type Design { pub readonly words: Words, pub readonly tiles: List<Frozen<Til
 // that changing a word doesn't throw away the rest of the work.
 pub fn Design.new(words: Words, shapes: [Shape], take spare: List<Frozen<Tile>> = []) -> Design {
   claim result.words == words
+  claim if (old spare).map(tile => tile.pairing) == pair_up(words, shapes) {
+    result.tiles == old spare
+  }
 
   pairings = pair_up(words, shapes)
   var tiles = List<Frozen<Tile>>()
   for pairing in pairings {
     invariant tiles.map(tile => tile.pairing) == pairings[..tiles.size]
+    invariant if (old spare).map(tile => tile.pairing) == pairings { tiles + spare == old spare }
 
     tiles.push(match spare.find_where(tile => tile.pairing == pairing) {
       some(found) => spare.remove(found)

@@ -11,6 +11,18 @@ pub data Point { x: Coordinate, y: Coordinate }
 // The points that the pen passed through. A stroke of one point is a dot.
 pub type Stroke = List<Point>
 
+// Whether ink can be saved with nothing lost: each stroke has a point, and each number fits an i16.
+pub fn can_be_saved(strokes: [Stroke]) -> Bool {
+  strokes.all(stroke => {
+    not stroke.is_empty() and stroke.all(point => fits_i16(point.x) and fits_i16(point.y))
+  })
+}
+
+fn fits_i16(number: Int) -> Bool { -32_768 <= number <= 32_767 }
+
+// Nothing that's drawn on the sheet comes near the limits of an i16.
+pub fn narrowed(coordinate: Int) -> i16 { i16(coordinate.clamp(-32_768, 32_767)) }
+
 // The two ways of looking at the sheet.
 pub type Side = upright | turned
 

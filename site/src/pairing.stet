@@ -2,6 +2,8 @@
 import json { Json }
 import ./words { Letter, Words, can_pair, spelling }
 
+part proofs/pairing
+
 // How many letters a pairing takes from each word.
 pub table Shape | upright: Size | turned: Size {
   one_to_one    | 1             | 1
@@ -44,18 +46,40 @@ pub spec fn turned_letters(pairings: [Pairing]) -> [Letter] {
 pub fn pair_up(words: Words, wishes: [Shape]) -> List<Pairing> {
   claim spell(result, words)
 
+  // Pairings that keep the rule come back just as they were, if their shapes are wished for.
+  claim every wanted: List<Pairing> {
+    if spell(wanted, words) and wishes == wanted.map(it => it.shape()) { result == wanted }
+  }
+
   var pairings = List<Pairing>()
   var upright = words.upright[..], turned = words.turned[..]
   while not upright.is_empty() {
     invariant can_pair(upright.size, turned.size)
     invariant upright_letters(pairings) + upright == words.upright
     invariant turned + turned_letters(pairings) == words.turned
+    invariant every wanted: List<Pairing> {
+      if spell(wanted, words) and wishes == wanted.map(it => it.shape()) {
+        pairings.is_prefix_of(wanted)
+          and upright == upright_letters(wanted[pairings.size..])
+          and turned == turned_letters(wanted[pairings.size..])
+      }
+    }
+
+    prove every wanted: List<Pairing> {
+      if pairings.size < wanted.size { first_comes_off(wanted[pairings.size..]) }
+    } by {
+      take_first(wanted[pairings.size..])
+    }
 
     shape = next_shape(wishes.get(pairings.size) else :one_to_one, upright.size, turned.size)
     turned_left = turned.size - shape.turned
     pairings.push(Pairing { upright: upright[..shape.upright], turned: turned[turned_left..] })
     upright = upright[shape.upright..]
     turned = turned[..turned_left]
+  }
+
+  prove every wanted: List<Pairing> {
+    if pairings.size < wanted.size { upright_letters(wanted[pairings.size..]).size > 0 }
   }
 
   pairings

@@ -3,12 +3,12 @@
 import json { Json }
 import ./correction { Pull }
 import ./design { Design }
-import ./ink { Point, Stroke }
+import ./ink { Point, Stroke, can_be_saved, narrowed }
 import ./layout { Forms }
 import ./nib { Nib }
 import ./pairing { Shape, pair_up }
 import ./tile { Tile }
-import ./words { Words, spelling }
+import ./words { Words, spelling, spells }
 
 // Each stroke is a list of numbers, in which x and y alternate.
 pub type PackedInk = List<List<i16>>
@@ -23,6 +23,8 @@ pub data SavedTile is Json {
 pub data Saved is Json { upright: Text, turned: Text, tiles: List<SavedTile>, pull: Pull, nib: Nib }
 
 pub fn Saved.new(design: Design, pull: Pull, nib: Nib) -> Saved {
+  claim result.is_record_of(design) and result.pull == pull and result.nib == nib
+
   tiles = design.tiles.map(tile => {
     forms = tile.layout().forms()
     SavedTile {
@@ -42,13 +44,39 @@ pub fn Saved.new(design: Design, pull: Pull, nib: Nib) -> Saved {
   }
 }
 
+spec fn Saved.is_record_of(self, design: Design) -> Bool {
+  spells(@upright, design.words.upright)
+    and spells(@turned, design.words.turned)
+    and @tiles.size == design.tiles.size
+    and every i, tile in design.tiles { @tiles[i].is_record_of(tile) }
+}
+
+spec fn SavedTile.is_record_of(self, tile: Tile) -> Bool {
+  @shape == tile.pairing.shape()
+    and @upright_forms == tile.layout().forms().upright
+    and @turned_forms == tile.layout().forms().turned
+    and packs(@drawn, tile.drawn())
+}
+
+// Any design that's saved opens as it was, with its slider and its nib.
+pub fn opens_as_it_was_saved(design: Design, pull: Pull, nib: Nib) -> Bool {
+  claim result
+
+  saved = json.try_decode<Saved>(json.encode(Saved(design, pull, nib))) else return false
+  saved.design() == design and saved.pull == pull and saved.nib == nib
+}
+
 pub fn Saved.title(self) -> Text {
   if @upright == @turned { @upright } else { "{@upright} / {@turned}" }
 }
 
 // This is none if the words can't be paired, or the tiles aren't theirs.
 pub fn Saved.design(self) -> Design? {
-  words = Words.parse(@upright, @turned) catch _ { return none }
+  claim every design: Design {
+    if @is_record_of(design) { result == design }
+  }
+
+  words = try Words.from_spellings(@upright, @turned)
   shapes = @tiles.map(tile => tile.shape)
   pairings = pair_up(words, shapes)
   if pairings.map(pairing => pairing.shape()) != shapes { return none }
@@ -61,14 +89,32 @@ pub fn Saved.design(self) -> Design? {
   Design(words, shapes, spare: tiles)
 }
 
-pub fn pack(strokes: [Stroke]) -> PackedInk {
-  strokes.map(stroke => stroke.flat_map(point => [narrowed(point.x), narrowed(point.y)]))
+spec fn packs(packed: PackedInk, strokes: [Stroke]) -> Bool {
+  packed.size == strokes.size and every s, stroke in strokes { packs_stroke(packed[s], stroke) }
 }
 
-// Nothing that's drawn on the sheet comes near the limits of an i16.
-fn narrowed(coordinate: Int) -> i16 { i16(coordinate.clamp(-32_768, 32_767)) }
+spec fn packs_stroke(numbers: [i16], stroke: [Point]) -> Bool {
+  numbers.size == 2 * stroke.size
+    and every p, point in stroke { numbers[2 * p] == point.x and numbers[2 * p + 1] == point.y }
+}
+
+pub fn pack(strokes: [Stroke]) -> PackedInk {
+  claim if can_be_saved(strokes) { packs(result, strokes) }
+
+  strokes.map(stroke => {
+    List.filled_by(
+      2 * stroke.size,
+      i => narrowed(if i % 2 == 0 { stroke[i / 2].x } else { stroke[i / 2].y }),
+    )
+  })
+}
 
 pub fn unpack(packed: PackedInk) -> List<Stroke> {
+  claim can_be_saved(result)
+  claim every strokes: List<Stroke> {
+    if can_be_saved(strokes) and packs(packed, strokes) { result == strokes }
+  }
+
   packed.filter(numbers => numbers.size >= 2).map(numbers => {
     List.filled_by(numbers.size / 2, i => Point { x: numbers[2 * i], y: numbers[2 * i + 1] })
   })

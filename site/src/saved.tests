@@ -1,4 +1,4 @@
-import ./design { design_of, line }
+import ./design { design_of, design_with, line }
 import ./ink { at }
 
 test "a design comes back from its text as it was" {
@@ -37,4 +37,51 @@ test "any tile that's saved can be shown and saved again" (tile: SavedTile, pull
   design = saved.design() else panic("the shape fits")
   expect design.strokes(pull).size == design.tiles[0].drawn().size
   expect Saved(design, pull, :fine).design() == design
+}
+
+test "a record's words are read strictly, and aren't tidied as typed ones are" {
+  saved = Saved(design_of("no", "on"), 0, :broad)
+  expect Saved { ..saved, upright: each("No", "n o", "nö", "") }.design() is none
+}
+
+test "ink at the very limit of a record can be given wider or narrower forms" {
+  drawn: PackedInk = [[32_767, 32_767, -32_768, -32_768]]
+  tile = SavedTile { shape: :one_to_one, upright_forms: [1], turned_forms: [1], drawn }
+  saved = Saved { upright: "a", turned: "a", tiles: [tile], pull: 0, nib: :fine }
+  var design = saved.design() else panic("the shape fits")
+  design.choose_forms(0, Forms { upright: [each(0, 2, 3)], turned: [2] })
+  expect opens_as_it_was_saved(design, 0, :fine)
+}
+
+type Edit =
+  | draw(from: (i8, i8), to: (i8, i8))
+  | erase(place: (i8, i8))
+  | sketch(tile: u8)
+  | choose_forms(tile: u8, forms: Forms)
+
+type Edits = List<Edit> where it.size <= 6
+
+// These reach a little beyond the widest view, in each direction.
+fn on_sheet(place: (i8, i8)) -> Point { at(Int(place.0) * 130, Int(place.1) * 10) }
+
+// The claim says nothing of an edit or an opening that panics.
+test "a design can be saved and opened after any edits" (
+  words: Words,
+  shapes: List<Shape>,
+  edits: Edits,
+  pull: Pull,
+  nib: Nib,
+) {
+  set_time_limit(120s)
+  var design = design_with(words, shapes, Forms {})
+  for step in edits {
+    match step {
+      :draw(from, to) => design.draw(line(on_sheet(from), on_sheet(to)))
+      :erase(place) => design.erase([on_sheet(place)], pull)
+      :sketch(tile) => design.sketch(Int(tile) % design.tiles.size)
+      :choose_forms(tile, forms) => design.choose_forms(Int(tile) % design.tiles.size, forms)
+    }
+  }
+
+  expect opens_as_it_was_saved(design, pull, nib)
 }

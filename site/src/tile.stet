@@ -1,7 +1,7 @@
 // One pairing's place on the sheet, with its guides and its ink.
 import ./compromise { compromise }
 import ./correction { Corrections, Pull }
-import ./ink { Point, Stroke, map_points }
+import ./ink { Point, Stroke, can_be_saved, map_points, narrowed }
 import ./layout { Forms, Layout }
 import ./pairing { Pairing }
 import ./reading { Reading, read_ink }
@@ -13,9 +13,11 @@ pub type Tile { pub readonly pairing: Pairing, pub readonly corrections: Correct
   // The rest of a tile follows from its letters, their forms and what was drawn.
   claim @corrections.layout == Layout(@pairing, @corrections.layout.forms())
   claim @corrections == corrected(@corrections.layout, @corrections.drawn())
+  claim can_be_saved(@corrections.drawn())
 
 // `drawn` is centered on the origin, as the layout is.
 pub fn Tile.new(pairing: Pairing, forms: Forms, drawn: [Stroke] = []) -> Tile {
+  require can_be_saved(drawn)  // No view reaches far enough for a pen to break this.
   claim result.pairing == pairing and result.drawn() == drawn
   claim result.layout() == Layout(pairing, forms)
 
@@ -65,8 +67,9 @@ pub fn Tile.with_forms(self, forms: Forms) -> Tile {
   Tile(@pairing, forms, map_points(@drawn(), point => stretched(point, from, to)))
 }
 
-// A flourish beyond the tile's edge moves with that edge, and isn't stretched.
+// A flourish beyond the tile's edge moves with that edge, and isn't stretched. One from a record
+// that was edited by hand may be as far out as can be saved, and then goes no further.
 fn stretched(point: Point, from_half_width: Int, to_half_width: Int) -> Point {
   inside = point.x.clamp(-from_half_width, from_half_width)
-  Point { x: inside * to_half_width / from_half_width + point.x - inside, y: point.y }
+  Point { x: narrowed(inside * to_half_width / from_half_width + point.x - inside), y: point.y }
 }

@@ -74,7 +74,39 @@ fn parse_word(text: Str) -> Word fails Mistake {
 
 fn is_accent(char: Char) -> Bool { 0x300 <= Int(char) <= 0x36f }
 
-pub fn spelling(letters: [Letter]) -> Text { letters.map(letter => Text(letter.name)).join("") }
+pub fn spelling(letters: [Letter]) -> Text {
+  claim spells(result, letters)
+
+  var text = ""
+  for letter in letters { text.push('a' + u8(Int(letter))) }
+  text
+}
+
+pub spec fn spells(text: [u8], letters: [Letter]) -> Bool {
+  text.size == letters.size and every i, letter in letters { text[i] == 'a' + Int(letter) }
+}
+
+// Reads back what `spelling` wrote, and nothing else.
+pub fn Words.from_spellings(first: Str, second: Str) -> Words? {
+  claim every words: Words {
+    if spells(first, words.upright) and spells(second, words.turned) { result == words }
+  }
+
+  (upright, turned) = (try word_spelled(first), try word_spelled(second))
+  if can_pair(upright.size, turned.size) { Words { upright, turned } } else { none }
+}
+
+fn word_spelled(text: Str) -> Word? {
+  claim every word: Word {
+    if spells(text, word) { result == word }
+  }
+
+  if not 1 <= text.size <= max_letters or text.bytes.any(byte => byte is not 'a'..='z') {
+    return none
+  }
+
+  text.bytes.map(byte => Letter.all[Int(byte) - 'a'])
+}
 
 pub fn Mistake.advice(self) -> Text {
   match self {

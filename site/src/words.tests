@@ -3,6 +3,7 @@ fn parsed(first: Str, second: Str) -> Text {
   "{spelling(words.upright)}/{spelling(words.turned)}"
 }
 
+expect spelling(Letter.all) == Letter.all.map(letter => Text(letter.name)).join("")
 expect parsed("true", "false") == "true/false"
 expect parsed(" Zoë ", "Mary Jo") == "zoe/maryjo"
 
