@@ -12,6 +12,10 @@ import ./studio
 import ./toolbar { Toolbar }
 import ./word_form { WordForm }
 
+// The review shows the weak letters, and there's no way to save or download that goes around it.
+claim never uses gallery.save_current except [Review]
+claim never uses Files.download except [Review]
+
 view Page() {
   var is_reviewing = false
 
