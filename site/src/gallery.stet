@@ -14,15 +14,21 @@ data Keepsake is Json { design: Saved, finished: PackedInk, saved_at: Moment }
 
 live keepsakes = storage.records<Keepsake>("gallery")
 
-pub fn save_current() {
+pub action save_current() {
+  restart if running
+
+  // A design whose save failed is still listed, so saving it again has to write it again.
   design = studio.saved()
-  if @keepsakes.all.any((_, kept) => kept.design == design) {
+  listed = @keepsakes.all.keys().first_where(id => @keepsakes.all[id].design == design)
+  if listed is not none and @keepsakes.is_saved {
     return toasts.show("That design is already in your gallery.")
   }
 
+  id = listed else page.uuid()
   finished = pack(studio.design.strokes(studio.pull))
-  @keepsakes.set(page.uuid(), Keepsake { design, finished, saved_at: Clock.now() })
-  toasts.show("Added to your gallery.", kind: :success)
+  @keepsakes.set(id, Keepsake { design, finished, saved_at: Clock.now() })
+  await until @keepsakes.is_saved
+  if @keepsakes.all.has(id) { toasts.show("Added to your gallery.", kind: :success) }
 }
 
 action delete(id: Text) {

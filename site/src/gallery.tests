@@ -60,3 +60,22 @@ test "two tabs that save at the same time both keep their designs" {
   wait(2s)
   expect titles(first).sorted() == ["away / home", "yeah"] and titles(second) == titles(first)
 }
+
+test "a save that fails isn't called a success, and can be tried again" {
+  tab = open_tab("/")
+  tab.set_storage_full(true)
+  tab.click("Check and save")
+  tab.click("Save to gallery")
+  wait(1s)
+  expect tab.is_visible("Your changes couldn't be saved on this device.")
+  expect not tab.is_visible("Added to your gallery.")
+
+  tab.set_storage_full(false)
+  tab.click("Check and save")
+  tab.click("Save to gallery")
+  wait(1s)
+  expect tab.is_visible("Added to your gallery.")
+  tab.reload()
+  wait(1s)
+  expect titles(tab) == ["away / home"]
+}
