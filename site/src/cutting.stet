@@ -35,18 +35,12 @@ pub fn cut(stroke: [Point], edges: [Int]) -> List<Piece> {
     }
 
     invariant 0 <= current.tile <= edges.size and (at == 0 or not current.stroke.is_empty())
-    invariant every i in 1..pieces.size { are_joined(pieces[i - 1], pieces[i], edges) }
     invariant if pieces.last() is some(last) { are_joined(last, current, edges) }
 
     current.stroke.push(point)
     while is_well_inside(point, edges) and tile_at(point, edges) != current.tile {
       invariant is_with_crossings(points_of(pieces) + current.stroke, stroke[..at + 1], edges)
-      invariant every piece in pieces {
-        0 <= piece.tile <= edges.size and not piece.stroke.is_empty()
-      }
 
-      invariant 0 <= current.tile <= edges.size and not current.stroke.is_empty()
-      invariant every i in 1..pieces.size { are_joined(pieces[i - 1], pieces[i], edges) }
       invariant if pieces.last() is some(last) { are_joined(last, current, edges) }
 
       spec whole = current.stroke

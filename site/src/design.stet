@@ -153,7 +153,6 @@ pub fn Design.draw(edit self, stroke: [Point]) {
   pieces = cut(stroke, @edges())
   shares = List.filled_by(@tiles.size, i => @share_of(i, pieces))
   for i, added in shares {
-    invariant @words == before.words and @tiles.size == before.tiles.size
     invariant every t, tile in @tiles {
       tile.layout() == before.tiles[t].layout()
         and tile.drawn()
