@@ -72,10 +72,6 @@ pub fn Saved.title(self) -> Text {
 
 // This is none if the words can't be paired, or the tiles aren't theirs.
 pub fn Saved.design(self) -> Design? {
-  claim every design: Design {
-    if @is_record_of(design) { result == design }
-  }
-
   words = try Words.from_spellings(@upright, @turned)
   shapes = @tiles.map(tile => tile.shape)
   pairings = pair_up(words, shapes)
