@@ -35,10 +35,12 @@ test "a card shows the saved ink, turns around, and opens as it was" {
   expect tab.attribute("Turn away / home around", "aria-pressed") == "true"
 
   tab.type("Nib", "Brush")
+  tab.type("Pull toward a compromise", "2")
   tab.click("yeah")
   tab.click("Open away / home")
   wait(4s)
   expect words_shown(tab) == "away/home" and ink(tab, :upright) == saved
+  expect tab.value("Pull toward a compromise") == "9" and tab.value("Nib") == "fine"
   tab.click("Undo")
   expect words_shown(tab) == "yeah/yeah"
 }
