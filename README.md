@@ -5,8 +5,10 @@ around. You write in one view, while a second pen writes the same strokes upside
 
 It's written in Stet, whose pages are experimental. It has been tried only in Chromium.
 
-    stet run --watch    # serves it at http://127.0.0.1:8080
-    stet release        # writes the site to site/dist
+    stet run --watch          # serves it at http://127.0.0.1:8080
+    stet prove                # proves its claims
+    stet test --scripts       # the tests of what's painted need this flag
+    stet release --scripts    # writes the site to site/dist
 
 ## Using it
 
@@ -25,10 +27,17 @@ stroke that's under way. When a word is too wide for the window, a button closes
 
 ## The rules that it keeps
 
+The proofs are about the values that the views are handed, and about calls that return. None says
+what's drawn on the screen, or that nothing panics. Those are only tested.
+
 **The two views show the same strokes, a half turn apart.** There's one list of strokes, in whole
 numbers. It's proved that turning it gives every stroke a twin, point for point, opposite the
-center (ink.stet). That the views draw those lists, with matching outlines, is only tested: in the
-middle of a stroke, during a replay, and after random sessions.
+center (ink.stet). The rest is only tested:
+
+- The views' outlines have the same corners, joined in the same order. That's tried in the middle of
+  a stroke, during a replay, and after random sessions.
+- In Chromium's screenshots, the ink of the two views is a half turn apart to within a pixel, and so
+  is that of the review's two pictures. That's tried in light and dark mode, and at a phone's width.
 
 **Every letter of both words belongs to one pairing, in order.** It's proved that the pairings of
 every design, including one that's read back from storage, spell the first word from the left and
@@ -36,20 +45,46 @@ the second from the right, and that each is one letter against one or two (pairi
 design.stet). Reading the words from what was typed, and choosing good pairings, are only tested.
 
 **A correction is kept only if it improves the weaker of the two readings.** Each pairing is
-corrected by itself, and a reading is the score of its worst letter on one side. These are proved
-for every pairing, whatever correction is proposed (correction.stet):
+corrected by itself, and a reading is the score of its worst letter on one side. These are proved,
+whatever correction is proposed (correction.stet, reading.stet, design.stet):
 
-- At each notch of the slider, its ink is either the same as at the notch before, or has a strictly
-  better weaker reading. So more pull never lowers the weaker reading.
-- The scores that decide this are those of that very ink, against each of the pairing's letters.
+- At each notch of the slider, a pairing's ink is either the same as at the notch before, or has a
+  strictly better weaker reading. So more pull never lowers the weaker reading.
+- The scores that decide this are those of that very ink, against each of the pairing's letters. One
+  word is read from the ink as it lies, and the other in the same way after a half turn.
 - A correction adds and removes no stroke, and moves no point more than 30% of a small letter's
   height across, or up or down. With the slider at 0 it moves nothing.
+- The ink that a whole design gives for a notch is each pairing's ink at that notch, moved sideways
+  to its place in the row. The scores that it gives are those of that ink, with any stroke that's
+  under way added.
 
-That the proposals help, that joined-up writing stays joined, and that the page shows the ink for
-the slider's notch, are only tested. So is the score itself, which the proofs take as it comes.
+That the views, the review, the download and the gallery's card ask for the slider's notch is only
+tested, at every notch. It's also only tested that the proposals help, and that they leave joined-up
+writing joined. So is the score itself, which the proofs take as it comes.
 
-**Weak letters are highlighted before a design is saved.** This is only tested, as are drawing,
-erasing, undo, saving and the download.
+**Weak letters are highlighted before a design is saved.** It's proved that a word's marks give each
+of its letters once and in order, with the score from its own pairing. It's also proved that the
+review's list has just the letters that are blank or under 75% at the notch that it's given, so it's
+never empty while a pairing is weak on that side (marks.stet). The compiler checks that only the
+review can add the current design to the gallery, or download a file (app.stet). Telling that a
+letter has no ink, placing its mark, and showing the list are only tested. So is the wash, which
+screenshots show behind just the weak letters.
+
+**A stroke that's shared among pairings keeps all of its points.** It's proved that its pieces have
+every point in order, add points only on the lines between pairings, and meet on those lines
+(cutting.stet). Drawing it keeps each point where it was drawn, and loses nothing that was drawn
+before (design.stet). Which pairing gets a piece, and turning the pointer's moves into a stroke, are
+only tested.
+
+**A saved design opens as it was saved.** It's proved that any design, written as JSON and read
+back, has the same words, pairings, forms, ink and corrections, with the same notch and nib
+(saved.stet). That relies on each pairing's ink fitting a record, which is checked whenever the ink
+changes: no stroke is empty, and no point is over 32 small letters' heights from the pairing's
+middle. The corrections are worked out again on opening, so they may differ if the scoring changes.
+Keeping the record in the browser, putting it back on the page, and a card's picture are only tested.
+
+Erasing, undo, sketching and the replay are only tested too, except that "Sketch the rest" is proved
+to leave a drawn pairing alone.
 
 ## What was decided
 
@@ -65,10 +100,13 @@ erasing, undo, saving and the download.
 - New words keep the ink of the pairings that they share with the old ones. Undo brings back the rest.
 - The draft and the gallery stay in this browser. With several tabs open, each has its own design,
   and the one that changed last is what the next visit finds.
+- A design is announced as added to the gallery only once it's stored. If the browser has no room,
+  the page says so, and the design can be saved again.
 
 ## The code
 
-It's all in site/src, and a file's tests are in the .tests file beside it.
+It's all in site/src. A file's tests are in the .tests file beside it, and its longer lemmas in
+site/src/proofs. paint.tests looks at screenshots, which site/drivers/screenshots.mjs reads for it.
 
 | | |
 |-|-|
