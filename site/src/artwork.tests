@@ -12,3 +12,11 @@ test "the file has each stroke's outline" {
   )
   expect file.starts_with(`<svg xmlns="http://www.w3.org/2000/svg" viewBox="-300 -1200 600 2400">`)
 }
+
+test "a fine liner's dot is painted, though its outline has no length" {
+  file = svg_file("i", [[at(0, -800)]], :fine)
+  expect file.contains(`<path d="M0 -800L0 -800L0 -800L0 -800Z"/>`)
+
+  // SVG paints nothing for such a path, unless its ends have caps.
+  expect file.contains(`stroke-linecap="round"`)
+}
