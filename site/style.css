@@ -38,7 +38,7 @@ html, body { background: var(--table) }
 
 .desk { display: grid; gap: 0.6rem; align-content: start; min-width: 0 }
 
-.ink { fill: var(--ink); stroke: var(--ink); stroke-linejoin: round; stroke-linecap: round }
+.ink { fill: var(--ink); stroke: var(--ink) }
 .highlight { fill: var(--weak-wash) }
 
 main { display: grid; grid-template-columns: minmax(0, 1fr) 19rem; gap: 1rem }

@@ -2,8 +2,9 @@
 import ./ink { Stroke }
 import ./nib { Nib, outline }
 
+// Only the color is left to the style sheet, so that a test can hold the download to the rest.
 pub view Lettering(strokes: [Stroke], nib: Nib) {
-  <g class="ink" stroke-width={nib.thickness}>
+  <g class="ink" stroke-width={nib.thickness} stroke-linejoin="round" stroke-linecap="round">
     for i, stroke in strokes key i { <Ribbon stroke={stroke} nib={nib}/> }
   </g>
 }

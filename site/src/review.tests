@@ -1,5 +1,6 @@
 import test_tabs { css, open_tab, role, wait }
 import ./helpers { draw_in, edges, ink_in, open_blank_sheet, pair, percent_of }
+import ./nib { Nib }
 
 with test_tabs
 
@@ -56,4 +57,24 @@ test "the download has the strokes that are shown, with their corrections and th
   expect file.name == "away-home.svg"
   expect file.text()
     .contains("stroke-width=\"90\" stroke-linejoin=\"round\"><path d=\"{shown}\"/></g>")
+}
+
+// These are all of SVG's ways to change how a shape is painted, apart from its color.
+const paint_attributes: List<Text> = [
+  "fill-opacity", "fill-rule", "opacity", "paint-order", "stroke-dasharray", "stroke-dashoffset",
+  "stroke-linecap", "stroke-linejoin", "stroke-miterlimit", "stroke-opacity", "stroke-width",
+  "transform", "vector-effect",
+]
+
+test "the download paints its outlines in the same way as the review, with any nib" {
+  nib = each(Nib.all)
+  tab = open_tab("/")
+  tab.type("Nib", nib.label)
+  tab.click("Check and save")
+  tab.click("Download SVG")
+  file = tab.downloads()[0].text()
+  for name in paint_attributes {
+    in_file = file.cut_text(" {name}=\"").1.map(rest => Text(rest.cut('"').0))
+    expect in_file == tab.attribute(css(".proof.upright .ink"), name)
+  }
 }
