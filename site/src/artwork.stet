@@ -20,7 +20,7 @@ pub fn svg_file(title: Str, strokes: [Stroke], nib: Nib) -> Text {
   file: Html = """
     <svg xmlns="http://www.w3.org/2000/svg" viewBox="{view_box(strokes)}">
     <title>{title}</title>
-    <g fill="#1f1b2b" stroke="#1f1b2b" stroke-width="{nib.thickness}" stroke-linejoin="round">{paths}</g>
+    <g fill="#1f1b2b" stroke="#1f1b2b" stroke-width="{nib.thickness}" stroke-linejoin="round" stroke-linecap="round">{paths}</g>
     </svg>
     """
   file.text()

@@ -55,8 +55,8 @@ test "the download has the strokes that are shown, with their corrections and th
   tab.click("Download SVG")
   [file] = tab.downloads() else panic("there's one download")
   expect file.name == "away-home.svg"
-  expect file.text()
-    .contains("stroke-width=\"90\" stroke-linejoin=\"round\"><path d=\"{shown}\"/></g>")
+  paint = `stroke-width="90" stroke-linejoin="round" stroke-linecap="round"`
+  expect file.text().contains("{paint}><path d=\"{shown}\"/></g>")
 }
 
 // These are all of SVG's ways to change how a shape is painted, apart from its color.
