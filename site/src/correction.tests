@@ -1,5 +1,5 @@
 import ./compromise { compromise }
-import ./ink { seen_from, shifted }
+import ./ink { at, map_points, seen_from, shifted }
 import ./layout { layout_of }
 import ./notation { parse_strokes }
 
@@ -52,4 +52,12 @@ test "a proposal that overshoots is followed only while it helps" {
 test "any ink can be corrected, and never for the worse" (drawn: List<Stroke>) {
   layout = layout_of("m", "on")
   expect weaker_scores(Corrections(layout, drawn, compromise(layout, drawn))).is_sorted()
+}
+
+test "a dot at the top of the paper isn't pushed off it by the letter below" {
+  layout = layout_of("j", "y")
+  short_j = map_points(layout.guide(:upright), point => at(point.x, point.y * 8 / 10))
+  drawn: List<Stroke> = [[at(-300, -1190)]] + short_j
+  corrected = Corrections(layout, drawn, compromise(layout, drawn)).at(full_pull).strokes
+  expect corrected != drawn and corrected[0][0].y >= -1200
 }

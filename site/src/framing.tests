@@ -1,5 +1,7 @@
-import test_tabs { css, open_tab }
-import ./helpers { are_views_half_turn_apart, drag, edges, ink, open_blank_sheet, pair }
+import test_tabs { BrowserTab, css, open_tab }
+import ./helpers {
+  are_views_half_turn_apart, drag, edges, ink, open_blank_sheet, pair, stroke_count,
+}
 import ./outlines { numbers }
 
 with test_tabs
@@ -39,4 +41,20 @@ test "both views are in sight on a laptop" {
   tab.resize(width, height)
   paper = tab.bounding_box(css(".turned .paper"))
   expect paper.y + paper.height <= F64(height)
+}
+
+// How far to each side of the origin the upright view reaches.
+fn reach(tab: BrowserTab) -> Int {
+  -numbers(tab.attribute(css(".upright .paper"), "viewBox") else "")[0]
+}
+
+test "a flourish in the margin can still be seen and erased when the window gets narrower" {
+  tab = open_blank_sheet()
+  drag(tab, :upright, [(3000, 0), (3100, 300)])
+  tab.resize(390, 844)
+  expect reach(tab) >= 3090
+
+  tab.click("Eraser")
+  drag(tab, :upright, [(3000, 0)])
+  expect stroke_count(tab) == 0
 }
