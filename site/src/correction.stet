@@ -1,4 +1,5 @@
 // The rule that a correction is kept only if it improves the weaker of the two readings.
+import ./frame { half_height }
 import ./ink { Coordinate, Point, Side, Stroke }
 import ./layout { Layout }
 import ./reading { Reading, read_ink }
@@ -22,6 +23,7 @@ pub type Corrections { pub readonly layout: Layout, versions: List<Version> }
   claim every pull, version in @versions {
     is_within(pull * 30, version.strokes, @versions[0].strokes)
   }
+  claim every version in @versions { stays_on_paper(version.strokes, @versions[0].strokes) }
 
 spec fn is_same_or_better(later: Version, earlier: Version) -> Bool {
   later == earlier or later.reading.weaker() > earlier.reading.weaker()
@@ -32,6 +34,15 @@ pub spec fn is_within(limit: Int, moved: [Stroke], drawn: [Stroke]) -> Bool {
   moved.size == drawn.size and every s, stroke in drawn {
     moved[s].size == stroke.size and every p, point in stroke {
       (moved[s][p].x - point.x).abs() <= limit and (moved[s][p].y - point.y).abs() <= limit
+    }
+  }
+}
+
+// No point that was between the top and the bottom of the views has been moved out of them.
+spec fn stays_on_paper(moved: [Stroke], drawn: [Stroke]) -> Bool {
+  moved.size == drawn.size and every s, stroke in drawn {
+    moved[s].size == stroke.size and every p, point in stroke {
+      if point.y.abs() <= half_height { moved[s][p].y.abs() <= half_height }
     }
   }
 }

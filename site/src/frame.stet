@@ -1,13 +1,18 @@
 // The part of the sheet that a view shows.
-import ./ink { Point, Side }
+import ./ink { Point, Side, Stroke }
 
 pub const half_height = 1200
 
 pub data Frame { center: Int, half_width: Int }
 
 // A short word isn't blown up to fill the width, or the two views wouldn't fit in the window.
-pub fn Frame.around(ink_half_width: Int, least_half_width: Int) -> Frame {
-  Frame { center: 0, half_width: max(ink_half_width + 150, least_half_width) }
+pub fn Frame.around(row_half_width: Int, strokes: [Stroke], least_half_width: Int) -> Frame {
+  // No ink is out of sight to either side, where it couldn't be erased.
+  claim every stroke in strokes {
+    every point in stroke { (point.x - result.center).abs() <= result.half_width }
+  }
+
+  Frame { center: 0, half_width: max(row_half_width + 150, least_half_width) }
 }
 
 pub fn Frame.left(self, side: Side) -> Int {

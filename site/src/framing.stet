@@ -20,7 +20,8 @@ live least_half_width = match @window_size.0 {
   else => if @window_size.1 < 780 { 5800 } else { 4300 }
 }
 
-live whole = Frame.around(studio.design.half_width(), @least_half_width)
+live whole =
+  Frame.around(studio.design.half_width(), studio.design.strokes(studio.pull), @least_half_width)
 
 pub live can_close_up = @whole.half_width > @least_half_width
 pub live is_close_up = @can_close_up and @wants_close_up

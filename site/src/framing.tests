@@ -2,7 +2,7 @@ import test_tabs { BrowserTab, css, open_tab }
 import ./helpers {
   are_views_half_turn_apart, drag, edges, ink, open_blank_sheet, pair, stroke_count,
 }
-import ./outlines { numbers }
+import ./outlines { corners, numbers }
 
 with test_tabs
 
@@ -57,4 +57,28 @@ test "a flourish in the margin can still be seen and erased when the window gets
   tab.click("Eraser")
   drag(tab, :upright, [(3000, 0)])
   expect stroke_count(tab) == 0
+}
+
+test "the views hold all the ink, whether the window, the words or a close-up put it far out" {
+  tab = open_blank_sheet()
+  tab.type("Pull toward a compromise", "0")
+  match each("window", "words", "close-up") {
+    "window" => {
+      drag(tab, :turned, [(4200, 0), (4200, 300)])
+      tab.resize(700, 900)
+    }
+    "words" => {
+      drag(tab, :upright, [(-4200, 0), (-4200, 300)])
+      pair(tab, "awayooo", "ooohome")
+    }
+    else => {
+      tab.resize(390, 844)
+      tab.click("Close up")
+      drag(tab, :upright, [(-3300, 0), (-3300, 300)])
+      tab.click("Close up")
+    }
+  }
+
+  pen_path = corners(tab.attribute(css(".upright .as-drawn"), "d") else "")
+  expect stroke_count(tab) == 1 and pen_path.all(corner => corner.0.abs() <= reach(tab))
 }
