@@ -95,18 +95,24 @@ pub proof fn more_pull_is_never_worse(corrections: Corrections, less: Pull, more
 
 fn pulled(drawn: [Stroke], proposal: [Stroke], pull: Pull) -> List<Stroke> {
   claim is_within(pull * nudge_per_notch, result, drawn)
+  claim stays_on_paper(result, drawn)
 
   List.filled_by(drawn.size, s => {
     List.filled_by(drawn[s].size, p => {
       point = drawn[s][p]
       target = proposal.get(s)?.get(p) else point
-      Point { x: nudged(point.x, target.x, pull), y: nudged(point.y, target.y, pull) }
+      farthest_y = max(half_height, point.y.abs())
+      Point {
+        x: nudged(point.x, target.x, pull),
+        y: nudged(point.y, target.y.clamp(-farthest_y, farthest_y), pull),
+      }
     })
   })
 }
 
 fn nudged(from: Coordinate, to: Coordinate, pull: Pull) -> Coordinate {
   claim (result - from).abs() <= pull * nudge_per_notch
+  claim min(from, to) <= result <= max(from, to)
 
   farthest = full_pull * nudge_per_notch
   from + (to - from).clamp(-farthest, farthest) * pull / full_pull

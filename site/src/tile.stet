@@ -17,7 +17,7 @@ pub type Tile { pub readonly pairing: Pairing, pub readonly corrections: Correct
 
 // `drawn` is centered on the origin, as the layout is.
 pub fn Tile.new(pairing: Pairing, forms: Forms, drawn: [Stroke] = []) -> Tile {
-  require can_be_saved(drawn)  // No view reaches far enough for a pen to break this.
+  require can_be_saved(drawn)  // A pen can't reach far enough to break this.
   claim result.pairing == pairing and result.drawn() == drawn
   claim result.layout() == Layout(pairing, forms)
 
