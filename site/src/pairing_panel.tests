@@ -69,3 +69,13 @@ test "the same words can be paired another way" {
   tab.click("s/on · u/o · n/m")
   expect words_shown(tab) == "sun/moon" and tab.texts(css(".letter b")) == ["s", "o", "n"]
 }
+
+test "a pairing that's left as it was keeps its ink, when the words are paired another way" {
+  tab = open_blank_sheet()
+  pair(tab, "level", "")
+  tab.click("Previous pairing")
+  tab.click("Sketch this one")
+  tab.click("Pair them another way")
+  tab.click("le/l · v/ve · e/e · l/l")
+  expect scores(tab, :upright).map(it => it.ends_with("%")) == [false, false, false, false, true]
+}
