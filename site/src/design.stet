@@ -38,6 +38,11 @@ pub fn Design.new(words: Words, shapes: [Shape], take spare: List<Frozen<Tile>> 
   Design { words, tiles }
 }
 
+// The same work with other words or other pairings.
+pub fn Design.paired_anew(self, words: Words, shapes: [Shape]) -> Design {
+  Design(words, shapes, spare: @tiles)
+}
+
 pub fn Design.shapes(self) -> List<Shape> { @tiles.map(tile => tile.pairing.shape()) }
 pub fn Design.is_blank(self) -> Bool { @tiles.all(tile => tile.is_blank()) }
 pub fn Design.half_width(self) -> Int { @tiles.sum(tile => tile.layout().half_width) }

@@ -1,4 +1,5 @@
 import ./ink { at, draw_line }
+import ./words { Letter }
 
 pub fn design_of(first: Str, second: Str) -> Design {
   Design(Words.parse(first, second) catch _ { panic("a test's words can be paired") }, [])
@@ -69,7 +70,7 @@ test "the eraser takes the strokes that it touches where they're shown" {
 test "new words keep the ink of the pairings that they share, once each" {
   var design = design_of("no", "on")
   design.draw([at(design.center(1), 0)])
-  expect stroke_counts(Design(Words.parse("oso", "oso"), [], spare: design.tiles)) == [1, 0, 0]
+  expect stroke_counts(design.paired_anew(Words.parse("oso", "oso"), [])) == [1, 0, 0]
 }
 
 test "new forms redo an untouched sketch, but keep a drawing" {
@@ -81,4 +82,96 @@ test "new forms redo an untouched sketch, but keep a drawing" {
   design.draw([at(0, 900)])
   design.choose_forms(0, Forms {})
   expect stroke_counts(design) == [2] and design.strokes(0)[1] == [at(0, 900)]
+}
+
+// With just two letters to choose from, the same pairing often comes up more than once.
+type Spot { shape: Shape, is_o: Bool, is_drawn: Bool }
+type Row = List<Spot> where 1 <= it.size <= 5
+
+fn words_of(row: [Spot]) -> Words {
+  letters = row.map(spot => if spot.is_o { Letter.o } else { Letter.l })
+  var upright = List<Letter>(), turned = List<Letter>()
+  for i, spot in row {
+    upright += List.filled(spot.shape.upright, letters[i])
+    turned = List.filled(spot.shape.turned, letters[i]) + turned
+  }
+
+  Words { upright, turned }
+}
+
+// Each drawn pairing has a dot at a height of its own, by which its ink can be told apart.
+fn design_from(row: [Spot]) -> Design {
+  var design = design_with(words_of(row), row.map(spot => spot.shape), Forms {})
+  for i, spot in row {
+    if spot.is_drawn { design.draw([at(design.center(i), 100 * i)]) }
+  }
+
+  design
+}
+
+test "ink is never copied, or dropped while a pairing of its letters is left blank" (
+  before: Row,
+  after: Row,
+) {
+  set_time_limit(120s)
+  design = design_from(before)
+  changed = design.paired_anew(words_of(after), after.map(spot => spot.shape))
+  for tile in design.tiles {
+    if tile.is_blank() { continue }
+    alike = changed.tiles.filter(other => other.pairing == tile.pairing)
+    expect alike.count(other => other == tile) == 1
+      or (not alike.has(tile) and alike.all(other => not other.is_blank()))
+  }
+}
+
+test "a drawn pairing stays where it is when only the pairings around it change" (
+  row: Row,
+  is_first_split: Bool,
+  is_last_split: Bool,
+) {
+  set_time_limit(120s)
+
+  // "ooo" can be three pairings or two, so the same words are paired in two ways at either end.
+  split = List.filled(3, Spot { shape: :one_to_one, is_o: true, is_drawn: true })
+  merged: List<Spot> = [
+    Spot { ..split[0], shape: :one_to_two },
+    Spot { ..split[0], shape: :two_to_one },
+  ]
+  (first, new_first) = if is_first_split { (split, merged) } else { (merged, split) }
+  (last, new_last) = if is_last_split { (split, merged) } else { (merged, split) }
+  middle = row.first_items(3)
+
+  design = design_from(first + middle + last)
+  changed = design.paired_anew(design.words, (new_first + middle + new_last).map(it => it.shape))
+  for i, spot in middle {
+    expect not spot.is_drawn or changed.tiles[new_first.size + i] == design.tiles[first.size + i]
+  }
+}
+
+test "a drawn pairing stays with its letters when others are added or cut at one end" (
+  row: Row,
+  extra: Spot,
+  is_at_start: Bool,
+) {
+  set_time_limit(120s)
+
+  // No other pairing has an s, so there's no doubt about which end has changed.
+  (words, shapes) = (words_of(row), row.map(spot => spot.shape))
+  (upright, turned) =
+    (List.filled(extra.shape.upright, Letter.s), List.filled(extra.shape.turned, Letter.s))
+  design = design_from(row)
+  longer = if is_at_start {
+    design.paired_anew(
+      Words { upright: upright + words.upright, turned: words.turned + turned },
+      [extra.shape] + shapes,
+    )
+  } else {
+    design.paired_anew(
+      Words { upright: words.upright + upright, turned: turned + words.turned },
+      shapes + [extra.shape],
+    )
+  }
+
+  expect longer.tiles[if is_at_start { 1 } else { 0 }..][..row.size] == design.tiles
+  expect longer.paired_anew(words, shapes) == design
 }

@@ -74,11 +74,11 @@ pub fn choose_form(side: Side, position: Int, form: Int) {
   change(design => design.choose_forms(@selected, forms))
 }
 
-pub fn set_shapes(shapes: [Shape]) { commit(Design(@design.words, shapes, spare: @design.tiles)) }
+pub fn set_shapes(shapes: [Shape]) { commit(@design.paired_anew(@design.words, shapes)) }
 
 pub fn set_words(words: Words) {
   if words == @design.words { return }
-  commit(Design(words, plans_for(words)[0], spare: @design.tiles))
+  commit(@design.paired_anew(words, plans_for(words)[0]))
   @chosen = 0
 }
 
