@@ -2,6 +2,7 @@
 import ./correction { Pull, more_pull_is_never_worse }
 import ./cutting { Piece, cut, tile_at }
 import ./ink { Point, Side, Stroke, is_shifted, seen_from, shifted }
+import ./keeping { kept_tiles }
 import ./layout { Forms }
 import ./pairing { Pairing, Shape, pair_up, spell }
 import ./planner { best_layout }
@@ -15,32 +16,30 @@ pub const eraser_radius = 110.0
 pub type Design { pub readonly words: Words, pub readonly tiles: List<Frozen<Tile>> }
   claim spell(@tiles.map(tile => tile.pairing), @words)
 
-// Each pairing takes over the first unused one of the `spare` tiles that has the same letters, so
-// that changing a word doesn't throw away the rest of the work.
-pub fn Design.new(words: Words, shapes: [Shape], take spare: List<Frozen<Tile>> = []) -> Design {
+pub fn Design.new(words: Words, shapes: [Shape]) -> Design {
   claim result.words == words
-  claim if (old spare).map(tile => tile.pairing) == pair_up(words, shapes) {
-    result.tiles == old spare
-  }
 
-  pairings = pair_up(words, shapes)
-  var tiles = List<Frozen<Tile>>()
-  for pairing in pairings {
-    invariant tiles.map(tile => tile.pairing) == pairings[..tiles.size]
-    invariant if (old spare).map(tile => tile.pairing) == pairings { tiles + spare == old spare }
+  Design { words, tiles: pair_up(words, shapes).map(pairing => blank_tile(pairing)) }
+}
 
-    tiles.push(match spare.find_where(tile => tile.pairing == pairing) {
-      some(found) => spare.remove(found)
-      none => Frozen.of(Tile(pairing, best_layout(pairing).forms()))
-    })
-  }
+pub fn Design.of_tiles(words: Words, take tiles: List<Frozen<Tile>>) -> Design {
+  proved require spell(tiles.map(tile => tile.pairing), words)
 
   Design { words, tiles }
 }
 
-// The same work with other words or other pairings.
+// Changing a word or a pairing doesn't throw away the rest of the work.
 pub fn Design.paired_anew(self, words: Words, shapes: [Shape]) -> Design {
-  Design(words, shapes, spare: @tiles)
+  claim result.words == words
+  claim every tile in result.tiles { tile.is_blank() or @tiles.has(tile) }
+
+  pairings = pair_up(words, shapes)
+  kept = kept_tiles(@tiles, pairings)
+  Design { words, tiles: List.filled_by(pairings.size, i => kept[i] else blank_tile(pairings[i])) }
+}
+
+fn blank_tile(pairing: Pairing) -> Frozen<Tile> {
+  Frozen.of(Tile(pairing, best_layout(pairing).forms()))
 }
 
 pub fn Design.shapes(self) -> List<Shape> { @tiles.map(tile => tile.pairing.shape()) }

@@ -8,7 +8,7 @@ pub fn design_of(first: Str, second: Str) -> Design {
 // This takes the forms as they're given, which is far quicker than searching for the best.
 pub fn design_with(words: Words, shapes: [Shape], forms: Forms) -> Design {
   tiles = pair_up(words, shapes).map(pairing => Frozen.of(Tile(pairing, forms)))
-  Design(words, shapes, spare: tiles)
+  Design.of_tiles(words, tiles)
 }
 
 pub fn line(from: Point, to: Point) -> Stroke {
@@ -70,7 +70,14 @@ test "the eraser takes the strokes that it touches where they're shown" {
 test "new words keep the ink of the pairings that they share, once each" {
   var design = design_of("no", "on")
   design.draw([at(design.center(1), 0)])
-  expect stroke_counts(design.paired_anew(Words.parse("oso", "oso"), [])) == [1, 0, 0]
+  expect stroke_counts(design.paired_anew(Words.parse("oso", "oso"), [])) == [0, 0, 1]
+}
+
+test "when a word loses its first letter, the same letter further on keeps its own ink" {
+  var design = design_of("noon", "")
+  design.draw([at(design.center(0), -300)])
+  design.draw([at(design.center(3), 300)])
+  expect design.paired_anew(Words.parse("oon", "noo"), []).tiles == design.tiles[1..]
 }
 
 test "new forms redo an untouched sketch, but keep a drawing" {

@@ -23,5 +23,5 @@ pub fn opening_design() -> Design {
     Frozen.of(Tile(pairings[i], Forms { upright: [form] }, drawn: parse_strokes(notation)))
   })
 
-  Design(away_home, [], spare: tiles)
+  Design.of_tiles(away_home, tiles)
 }

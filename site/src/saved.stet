@@ -82,7 +82,7 @@ pub fn Saved.design(self) -> Design? {
     Frozen.of(Tile(pairings[i], forms, drawn: unpack(@tiles[i].drawn)))
   })
 
-  Design(words, shapes, spare: tiles)
+  Design.of_tiles(words, tiles)
 }
 
 spec fn packs(packed: PackedInk, strokes: [Stroke]) -> Bool {
