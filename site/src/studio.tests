@@ -54,3 +54,14 @@ test "drawing in one tab doesn't change another" {
   expect words_shown(first) == "away/home" and words_shown(second) == "wow/mom"
   expect stroke_count(second) == 0
 }
+
+test "a drawing is still there after a reload, though another tab has been touched since" {
+  (first, second) = (open_blank_sheet(), open_tab("/"))
+  first.click("Sketch this one")
+  drawing = ink(first, :upright)
+  second.type("Nib", "Brush")
+
+  first.reload()
+  wait(4s)
+  expect drawing.size > 0 and ink(first, :upright) == drawing
+}
