@@ -1,4 +1,4 @@
-import test_tabs { css, open_tab, wait }
+import test_tabs { BrowserTab, css, open_tab, wait }
 import ./helpers {
   are_views_half_turn_apart, clumsy_w, draw_in, ink, open_blank_sheet, pair, scores, stroke_count,
   words_shown,
@@ -64,4 +64,36 @@ test "a drawing is still there after a reload, though another tab has been touch
   first.reload()
   wait(4s)
   expect drawing.size > 0 and ink(first, :upright) == drawing
+}
+
+type Step = clear_or_sketch | pull(Pull) | nib(Nib) | reload
+type Session = List<(Bool, Step)> where it.size <= 5
+
+fn work_shown(tab: BrowserTab) -> (List<Text>, Text, Text) {
+  (scores(tab, :upright), tab.value("Pull toward a compromise"), tab.value("Nib"))
+}
+
+test "a reload keeps a tab's own work, and a new tab finds the latest" (session: Session) {
+  set_time_limit(120s)
+  tabs = [open_tab("/"), open_tab("/")]
+  tabs[0].type("Nib", "Brush")
+  tabs[1].click("Clear this one")
+  var latest = work_shown(tabs[1])
+  for (is_first, step) in session {
+    tab = tabs[if is_first { 0 } else { 1 }]
+    before = work_shown(tab)
+    match step {
+      :clear_or_sketch => tab.click(css(".actions button:enabled"))
+      :pull(pull) => if "{pull}" != before.1 { tab.type("Pull toward a compromise", "{pull}") }
+      :nib(nib) => if nib.name != before.2 { tab.type("Nib", nib.label) }
+      :reload => {
+        tab.reload()
+        expect work_shown(tab) == before
+      }
+    }
+
+    if work_shown(tab) != before { latest = work_shown(tab) }
+  }
+
+  expect work_shown(open_tab("/")) == latest
 }
