@@ -12,13 +12,15 @@ import ./replay
 import ./saved { Saved }
 import ./words { Words }
 
-// The draft is read only as the page opens. Each tab then has a design of its own, and the one that
-// changed last is what a later visit finds.
-live draft = storage.slot<Saved?>("draft", none)
+// Each tab has a design of its own, which a reload brings back. A new tab starts from the one that
+// changed last, in any tab. The drafts are read only as the page opens.
+live own_draft = storage.slot<Saved?>("own-draft", none, area: :session)
+live latest_draft = storage.slot<Saved?>("draft", none)
+live draft: Saved? = if @own_draft.value is none { @latest_draft.value } else { @own_draft.value }
 
-pub var design = @draft.value?.design() else opening_design()
-pub var pull: Pull = @draft.value?.pull else 9
-pub var nib = @draft.value?.nib else Nib.broad
+pub var design = @draft?.design() else opening_design()
+pub var pull: Pull = @draft?.pull else 9
+pub var nib = @draft?.nib else Nib.broad
 
 var history = undo.History<Design>.new(max_steps: 200)
 pub live can_undo = @history.can_undo()
@@ -40,7 +42,9 @@ pub fn saved() -> Saved { Saved(@design, @pull, @nib) }
 // A replay would hide what has just been changed.
 fn after_change() {
   replay.stop()
-  @draft.set(saved())
+  record = saved()
+  @own_draft.set(record)
+  @latest_draft.set(record)
 }
 
 fn change(make_change: fn(edit Design)) {

@@ -66,34 +66,44 @@ test "a drawing is still there after a reload, though another tab has been touch
   expect drawing.size > 0 and ink(first, :upright) == drawing
 }
 
-type Step = clear_or_sketch | pull(Pull) | nib(Nib) | reload
-type Session = List<(Bool, Step)> where it.size <= 5
+type Change = ink | pull | nib
+
+// Each call leaves the work different from how it was.
+fn make(tab: BrowserTab, change: Change) {
+  match change {
+    :ink => tab.click(css(".actions button:enabled"))
+    :pull => tab.press_in("Pull toward a compromise", "left")
+    :nib => tab.type("Nib", if tab.value("Nib") == "brush" { "Fine liner" } else { "Brush" })
+  }
+}
 
 fn work_shown(tab: BrowserTab) -> (List<Text>, Text, Text) {
   (scores(tab, :upright), tab.value("Pull toward a compromise"), tab.value("Nib"))
 }
 
-test "a reload keeps a tab's own work, and a new tab finds the latest" (session: Session) {
+test "whatever two tabs change, a reload keeps each one's work, and a new tab finds the latest" {
   set_time_limit(120s)
-  tabs = [open_tab("/"), open_tab("/")]
-  tabs[0].type("Nib", "Brush")
-  tabs[1].click("Clear this one")
-  var latest = work_shown(tabs[1])
-  for (is_first, step) in session {
-    tab = tabs[if is_first { 0 } else { 1 }]
-    before = work_shown(tab)
-    match step {
-      :clear_or_sketch => tab.click(css(".actions button:enabled"))
-      :pull(pull) => if "{pull}" != before.1 { tab.type("Pull toward a compromise", "{pull}") }
-      :nib(nib) => if nib.name != before.2 { tab.type("Nib", nib.label) }
-      :reload => {
-        tab.reload()
-        expect work_shown(tab) == before
-      }
-    }
+  (first, second) = (open_tab("/"), open_tab("/"))
+  second.click("Next pairing")
+  make(second, :ink)
+  make(first, each(Change.all))
+  second.click("Next pairing")
+  make(second, each(Change.all))
+  expect work_shown(first) != work_shown(second)
 
-    if work_shown(tab) != before { latest = work_shown(tab) }
+  for tab in [second, first] {
+    before = work_shown(tab)
+    tab.reload()
+    expect work_shown(tab) == before
   }
 
-  expect work_shown(open_tab("/")) == latest
+  expect work_shown(open_tab("/")) == work_shown(second)
+}
+
+test "when the draft can't be stored, the page says so once" {
+  tab = open_tab("/")
+  tab.set_storage_full(true)
+  tab.click("Clear this one")
+  wait(1s)
+  expect tab.screen().split_text("Your changes couldn't be saved on this device.").list().size == 2
 }
