@@ -69,3 +69,13 @@ test "a stroke ends when the window is left, and doesn't follow the pointer afte
   expect stroke_count(tab) == 1
     and not passes(drawn_by(tab, ".upright .paper .ink path"), 3800, 400)
 }
+
+test "the turned view holds still under the pen as a narrow letter gets its score" {
+  tab = open_blank_sheet()
+  pair(tab, "oll", "llo")
+  before = tab.bounding_box(css(".turned .paper"))
+  point(tab, :turned, -690, -900)
+  tab.pointer_down()
+  point(tab, :turned, -690, 900)
+  expect tab.bounding_box(css(".turned .paper")) == before
+}
