@@ -79,3 +79,18 @@ test "the turned view holds still under the pen as a narrow letter gets its scor
   point(tab, :turned, -690, 900)
   expect tab.bounding_box(css(".turned .paper")) == before
 }
+
+test "ink and scores move neither view, at any width of window" {
+  set_time_limit(120s)
+  tab = open_blank_sheet()
+  tab.set_reduced_motion(true)
+  pair(tab, each("oll", "swims", "illimitable"), "")
+  tab.click("Sketch the rest")
+  for width in 320..=1400 by 120 {
+    tab.resize(width, 1600)
+    inked = tab.bounding_boxes(css(".paper"))
+    tab.click("Clear the ink")
+    expect tab.bounding_boxes(css(".paper")) == inked
+    tab.click("Undo")
+  }
+}
