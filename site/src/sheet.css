@@ -62,12 +62,16 @@ h2 b { color: var(--side); font: italic 600 1.15rem var(--font-heading) }
   gap: 0 0.35rem;
   min-width: 1.9rem;
   padding: 0.05rem 0;
+  overflow: hidden;
   border-radius: 8px;
   background: none;
   color: var(--muted-foreground);
   font-size: 0.78rem;
   font-variant-numeric: tabular-nums;
 }
+
+/* Any score takes the same room. If one wrapped as it changed, the paper would move under the pen. */
+.score span { flex: none; width: 2rem; text-align: center }
 
 .score b { color: var(--side); font: 600 1.1rem/1.3 var(--font-heading) }
 .score:hover { background: color-mix(in srgb, var(--side) 10%, transparent) }
