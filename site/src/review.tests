@@ -78,3 +78,14 @@ test "the download paints its outlines in the same way as the review, with any n
     expect in_file == tab.attribute(css(".proof.upright .ink"), name)
   }
 }
+
+test "on a small phone, the review opens with its first weak letter in sight" {
+  set_time_limit(120s)
+  tab = open_blank_sheet()
+  tab.resize(375, 550)
+  pair(tab, "lollipop", "")
+  tab.click("Sketch this one")
+  tab.click("Check and save")
+  wait(2s)
+  expect tab.bounding_box(css(".proof.upright .highlight:first-of-type")).y >= 0.0
+}
