@@ -89,3 +89,23 @@ test "on a small phone, the review opens with its first weak letter in sight" {
   wait(2s)
   expect tab.bounding_box(css(".proof.upright .highlight:first-of-type")).y >= 0.0
 }
+
+test "in any window, a review with weak letters opens at its heading and its first picture" {
+  set_time_limit(120s)
+  tab = open_blank_sheet()
+  tab.set_reduced_motion(true)
+  pair(tab, each("lo", "lollipop"), "")
+  tab.click("Sketch this one")
+  for (width, height) in [
+    (320, 450), (375, 550), (740, 300), (768, 950), (1280, 400), (1280, 800),
+  ] {
+    tab.resize(width, height)
+    tab.click("Check and save")
+    window = tab.bounding_box(role(:dialog))
+    for box in [tab.bounding_box(css(".review h2")), tab.bounding_box(css(".proof.upright svg"))] {
+      expect window.y <= box.y and box.y + box.height <= window.y + window.height
+    }
+
+    tab.press("escape")
+  }
+}
