@@ -1,5 +1,5 @@
 .review { width: min(52rem, 100vw - 1.5rem); max-width: none }
-h2 { font: 600 1.5rem var(--font-heading) }
+h2 { font: 600 1.5rem var(--font-heading); outline: none }
 
 .proofs {
   display: grid;

@@ -26,7 +26,9 @@ pub view Review(on.close) {
   }
 
   <dialog.Dialog class="review" aria-labelledby="review-title" on.close={on.close()}>
-    <h2 id="review-title">
+    // A tall review scrolls to whatever has the focus, so with weak letters, that starts at the
+    // top.
+    <h2 id="review-title" tabindex="-1" autofocus={@doubts > 0}>
       match @doubts {
         0 => "It reads both ways up"
         1 => "One letter is weak"
@@ -72,7 +74,7 @@ pub view Review(on.close) {
       <button on.click={download()}><Icon name={icons.download}/>"Download SVG"</button>
       <button
         class="primary"
-        autofocus
+        autofocus={@doubts == 0}
         on.click={
           gallery.save_current()
           on.close()

@@ -109,3 +109,17 @@ test "in any window, a review with weak letters opens at its heading and its fir
     tab.press("escape")
   }
 }
+
+test "Enter saves a design that reads well, but doesn't skip past weak letters" {
+  tab = open_tab("/")
+  tab.click("Check and save")
+  expect tab.is_focused("Save to gallery")
+  tab.press("escape")
+
+  tab.click("Clear this one")
+  tab.click("Check and save")
+  tab.press("enter")
+  expect tab.is_visible("2 letters are weak")
+  tab.press("tab")
+  expect tab.is_focused(css(".proof.upright li button"))
+}
