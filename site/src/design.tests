@@ -46,6 +46,15 @@ test "a joined stroke stays joined, however hard it's pulled" {
   }
 }
 
+test "a stem that's joined to the letter before, and a little off center, is still its own letter" {
+  var design = design_with(Words.parse("ol", "lo"), [], Forms {})
+  stem = design.center(1) - 45
+  design.draw(
+    line(at(design.center(0), 400), at(stem, -1000)) + line(at(stem, -960), at(stem, 500))
+  )
+  expect stroke_counts(design) == [1, 1]
+}
+
 test "a wet stroke reads as it will when it's dry" {
   var design = design_of("nun", "unu")
   stroke = line(at(-320, -500), at(-320, 500))
