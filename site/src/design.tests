@@ -55,6 +55,31 @@ test "a stem that's joined to the letter before, and a little off center, is sti
   expect stroke_counts(design) == [1, 1]
 }
 
+// The wide guide is painted this far to each side of its skeleton (sheet.css).
+const guide_reach = 65
+
+test "ink on a guide goes to that guide's pairing, wherever the stroke comes from or goes" (
+  words: Words,
+  shapes: List<Shape>,
+  forms: Forms,
+  side: Side,
+) {
+  design = design_with(words, shapes, forms)
+  edges = design.edges()
+  for i, tile in design.tiles {
+    across = seen_from(side, tile.layout().guide(side)).flatten().map(point => point.x).sorted()
+    for x in [across[0] - guide_reach, across[across.size - 1] + guide_reach] {
+      on_guide = at(design.center(i) + x, 0)
+      for other in 0..design.tiles.size {
+        elsewhere = at(design.center(other), 100)
+        for stroke in [[elsewhere, on_guide], [on_guide, elsewhere]] {
+          expect cut(stroke, edges).any(piece => piece.tile == i and piece.stroke.has(on_guide))
+        }
+      }
+    }
+  }
+}
+
 test "a wet stroke reads as it will when it's dry" {
   var design = design_of("nun", "unu")
   stroke = line(at(-320, -500), at(-320, 500))
