@@ -3,8 +3,9 @@ import ./ink { Point, Stroke }
 
 part proofs/cutting
 
-// A stroke that strays less than this into the next tile still belongs to its own.
-const overshoot = 130
+// A stroke that strays less than this into the next tile still belongs to its own. Any further
+// would reach that tile's wide guide, which is painted to within about 95 of the edge.
+const overshoot = 90
 
 pub data Piece { tile: Int, stroke: Stroke }
 

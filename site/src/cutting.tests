@@ -3,7 +3,7 @@ import ./ink { at }
 const edges = [-500, 500]
 
 test "a stroke that only pokes into the next tile stays whole" {
-  stroke: Stroke = [at(-620, 0), at(0, 0), at(620, 90)]
+  stroke: Stroke = [at(-589, 0), at(0, 0), at(589, 90)]
   expect cut(stroke, edges) == [Piece { tile: 1, stroke }]
 }
 
@@ -43,7 +43,7 @@ test "any stroke can be cut, and a point well inside a tile goes to that tile" (
     left = if piece.tile == 0 { -50_000 } else { row[piece.tile - 1] }
     right = row.get(piece.tile) else 50_000
     for point in piece.stroke {
-      expect left <= point.x <= right or row.any(edge => (point.x - edge).abs() < 130)
+      expect left <= point.x <= right or row.any(edge => (point.x - edge).abs() < 90)
     }
   }
 }
