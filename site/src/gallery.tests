@@ -54,6 +54,15 @@ test "a deleted design can be put back" {
   expect titles(tab) == ["away / home"]
 }
 
+test "a design that's deleted, saved again and then put back is listed once" {
+  tab = open_tab("/")
+  save(tab)
+  tab.click("Delete away / home")
+  save(tab)
+  tab.click("Put it back")
+  expect titles(tab) == ["away / home"]
+}
+
 test "two tabs that save at the same time both keep their designs" {
   (first, second) = (open_tab("/"), open_tab("/"))
   second.click("yeah")
