@@ -63,6 +63,34 @@ test "a design that's deleted, saved again and then put back is listed once" {
   expect titles(tab) == ["away / home"]
 }
 
+type Step = save | delete | put_back
+
+test "however it's saved, deleted and put back, a design has one card or none" {
+  tab = open_tab("/")
+  var is_kept = false, offers = 0
+  for step in [Step.save, :delete, each(Step.all), each(Step.all), each(Step.all)] {
+    match step {
+      :save => {
+        tab.click("Check and save")
+        tab.click("Save to gallery")
+        is_kept = true
+      }
+      :delete => if is_kept {
+        tab.click("Delete away / home")
+        (is_kept, offers) = (false, offers + 1)
+      }
+      :put_back => if offers > 0 {
+        tab.press("f8")
+        tab.press("enter")
+        (is_kept, offers) = (true, offers - 1)
+      }
+    }
+
+    wait(100ms)
+    expect titles(tab).size == if is_kept { 1 } else { 0 }
+  }
+}
+
 test "two tabs that save at the same time both keep their designs" {
   (first, second) = (open_tab("/"), open_tab("/"))
   second.click("yeah")
