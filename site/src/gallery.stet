@@ -19,7 +19,7 @@ pub action save_current() {
 
   // A design whose save failed is still listed, so saving it again has to write it again.
   design = studio.saved()
-  listed = @keepsakes.all.keys().first_where(id => @keepsakes.all[id].design == design)
+  listed = id_of(design)
   if listed is not none and @keepsakes.is_saved {
     return toasts.show("That design is already in your gallery.")
   }
@@ -37,8 +37,13 @@ action delete(id: Text) {
   kept = copy @keepsakes.all.get(id) else return
   @keepsakes.remove(id)
   if await toasts.show_with_button("Deleted {kept.design.title()}.", "Put it back") {
-    @keepsakes.set(id, kept)
+    @keepsakes.set(id_of(kept.design) else id, kept)
   }
+}
+
+// A design is listed once, so whatever adds one looks for it first.
+fn id_of(design: Saved) -> Text? {
+  @keepsakes.all.keys().first_where(id => @keepsakes.all[id].design == design)
 }
 
 fn open(design: Saved) {

@@ -100,6 +100,14 @@ test "two tabs that save at the same time both keep their designs" {
   expect titles(first).sorted() == ["away / home", "yeah"] and titles(second) == titles(first)
 }
 
+test "two tabs that save the same design list it once" {
+  (first, second) = (open_tab("/"), open_tab("/"))
+  for tab in [first, second] { tab.click("Check and save") }
+  for tab in [first, second] { tab.click("Save to gallery") }
+  wait(2s)
+  expect titles(first) == ["away / home"] and titles(second) == titles(first)
+}
+
 test "a save that fails isn't called a success, and can be tried again" {
   tab = open_tab("/")
   tab.set_storage_full(true)
