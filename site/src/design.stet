@@ -31,7 +31,7 @@ pub fn Design.of_tiles(words: Words, take tiles: List<Frozen<Tile>>) -> Design {
 // Changing a word or a pairing doesn't throw away the rest of the work.
 pub fn Design.paired_anew(self, words: Words, shapes: [Shape]) -> Design {
   claim result.words == words
-  claim every tile in result.tiles { tile.is_blank() or @tiles.has(tile) }
+  claim every tile in result.tiles { tile.corrections.drawn().is_empty() or @tiles.has(tile) }
 
   pairings = pair_up(words, shapes)
   kept = kept_tiles(@tiles, pairings)
@@ -62,7 +62,14 @@ fn Design.left_edge(self, tile: Int) -> Int {
   2 * @tiles[..tile].sum(before => before.layout().half_width) - @half_width()
 }
 
-pub fn Design.edges(self) -> List<Int> { List.filled_by(@tiles.size - 1, i => @left_edge(i + 1)) }
+// Where each tile meets the next.
+pub fn Design.edges(self) -> List<Int> {
+  claim result.size == @tiles.size - 1
+  claim every i, edge in result { edge == @center(i) + @tiles[i].corrections.layout.half_width }
+
+  List.filled_by(@tiles.size - 1, i => @left_edge(i + 1))
+}
+
 pub fn Design.tile_at(self, point: Point) -> Int { tile_at(point, @edges()) }
 
 // All the ink on the sheet, with the corrections that this much pull brings.
@@ -216,7 +223,7 @@ pub fn Design.clear_all(edit self) {
 // Sketches the tiles that are blank, and never touches anyone's own strokes.
 pub fn Design.sketch_the_rest(edit self) {
   claim @tiles.size == (old @tiles).size
-  claim every i, tile in old @tiles { tile.is_blank() or @tiles[i] == tile }
+  claim every i, tile in old @tiles { tile.corrections.drawn().is_empty() or @tiles[i] == tile }
 
   for i in 0..@tiles.size {
     if @tiles[i].is_blank() { @sketch(i) }

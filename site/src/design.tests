@@ -101,6 +101,26 @@ test "the eraser takes the strokes that it touches where they're shown" {
   expect design.strokes(0) == [line(at(320, -500), at(320, 500))]
 }
 
+test "the eraser takes just the strokes that it touches, from any pairing" (
+  dots: List<(i8, i8)>,
+  path: List<(i8, i8)>,
+  pull: Pull,
+) {
+  var design = design_with(Words.parse("nun", "unu"), [], Forms {})
+  for (x, y) in dots.first_items(6) { design.draw([at(Int(x) * 10, Int(y))]) }
+  eraser = path.map(((x, y)) => at(Int(x) * 10, Int(y)))
+
+  var expected = List<Stroke>()
+  drawn = design.strokes(0)
+  for i, shown in design.strokes(pull) {
+    gaps = eraser.map(point => (point.x - shown[0].x).pow(2) + (point.y - shown[0].y).pow(2))
+    if gaps.all(gap => gap > 110 * 110) { expected.push(drawn[i]) }
+  }
+
+  design.erase(eraser, pull)
+  expect design.strokes(0) == expected
+}
+
 test "new words keep the ink of the pairings that they share, once each" {
   var design = design_of("no", "on")
   design.draw([at(design.center(1), 0)])

@@ -56,7 +56,14 @@ pub fn Tile.sketched(self) -> Tile { @with_ink(sketch(@layout()).strokes) }
 // A sketch that hasn't been touched is made again for the new forms. Any other ink is stretched to
 // the tile's new width, which keeps it joined to its neighbors.
 pub fn Tile.with_forms(self, forms: Forms) -> Tile {
-  claim result.pairing == @pairing
+  claim result.pairing == @pairing and result.layout() == Layout(@pairing, forms)
+
+  // Someone's own drawing keeps every stroke and point, each at its own height.
+  claim @drawn() == sketch(@layout()).strokes
+    or (result.drawn().size == @drawn().size and every s, stroke in @drawn() {
+      result.drawn()[s].size == stroke.size
+        and every p, point in stroke { result.drawn()[s][p].y == point.y }
+    })
 
   layout = Layout(@pairing, forms)
   if not @is_blank() and @drawn() == sketch(@layout()).strokes {
