@@ -24,8 +24,6 @@ pub fn kept_tiles(tiles: [Frozen<Tile>], pairings: [Pairing]) -> List<Frozen<Til
     invariant are_in_place(kept, tiles, pairings)
 
     for place, pairing in pairings {
-      invariant are_in_place(kept, tiles, pairings)
-
       if pairing == tile.pairing and has_room(kept[place], tile) {
         kept[place] = tile
         break
