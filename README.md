@@ -10,6 +10,30 @@ It's written in Stet, whose pages are experimental. It has been tried only in Ch
     stet test --scripts       # the tests of what's painted need this flag
     stet release --scripts    # writes the site to site/dist
 
+## Open questions for the owner
+
+The spec doesn't settle these. The first four can harm someone's work, so they need an answer before
+a release.
+
+1. **May a correction make a clear letter weak?** It can, since only the weaker reading has to rise.
+   Trace the plain upright guide exactly, with the slider at its opening 90%, and in 257 of the 676
+   pairs of letters both readings end up weak. For k against c, 100% and 2% become 19% and 17%. The
+   alternative is to refuse such a step, which leaves the slider idle on hard pairs.
+2. **Should a closed tab's design be kept?** Only the one that changed last, in any tab, is there for
+   the next visit. So touching the slider in an old tab replaces the unsaved work of one that has been
+   closed. The alternative is a list of recent drafts.
+3. **Should Undo outlast a reload?** An example, new words, another pairing and opening a design all
+   replace ink without asking, and after a reload it's gone. Undo also leaves the slider and the nib
+   as an opened design set them. The alternatives are to store the history, or to ask first.
+4. **Should a letter be scored by where it lies?** Ink in the margin belongs to the outer pairing,
+   however far out it is. If the words then grow on that side, it lies over or beyond other letters,
+   which aren't scored with it. So "sszo" can show its z first, and still pass the review. The
+   alternative is to share such ink out again, among pairings that it wasn't drawn for.
+5. **Is sketching enough for someone with only a keyboard?** They can sketch, clear, pull and save,
+   but can't draw or erase one stroke. Only 124 of the 676 pairs have a sketch that passes.
+6. **Should a pen win over a hand that lands first?** Whichever touches first draws, and the other is
+   ignored. The alternative is to ignore fingers once a pen has been seen.
+
 ## Using it
 
 1. **Type two words,** or one to read both ways. Their letters are paired from opposite ends, and
@@ -38,6 +62,14 @@ center (ink.stet). The rest is only tested:
   a stroke, during a replay, and after random sessions.
 - In Chromium's screenshots, the ink of the two views is a half turn apart to within a pixel, and so
   is that of the review's two pictures. That's tried in light and dark mode, and at a phone's width.
+- The download has the same outlines as the views, and the same attributes for painting them. No test
+  looks at its pixels.
+- Ink and scores move neither view on the page, in windows from 320 to 1400 pixels wide.
+
+**No ink is out of sight.** It's proved that the frame around the whole word reaches every point that
+it's given, to either side (frame.stet), and that a correction moves no point off the top or the
+bottom of the paper (correction.stet). That the frame is given the ink that's shown is only tested.
+A close-up shows just a part, and ink at the very edge can be cut in half.
 
 **Every letter of both words belongs to one pairing, in order.** It's proved that the pairings of
 every design, including one that's read back from storage, spell the first word from the left and
@@ -66,15 +98,16 @@ writing joined. So is the score itself, which the proofs take as it comes.
 of its letters once and in order, with the score from its own pairing. It's also proved that the
 review's list has just the letters that are blank or under 75% at the notch that it's given, so it's
 never empty while a pairing is weak on that side (marks.stet). The compiler checks that only the
-review can add the current design to the gallery, or download a file (app.stet). Telling that a
-letter has no ink, placing its mark, and showing the list are only tested. So is the wash, which
+review calls `save_current` or downloads a file (app.stet), though it wouldn't stop new code in
+gallery.stet from writing a record by itself. Telling that a letter has no ink, placing its mark,
+showing the list, and opening the review at its top are only tested. So is the wash, which
 screenshots show behind just the weak letters.
 
 **A stroke that's shared among pairings keeps all of its points.** It's proved that its pieces have
 every point in order, add points only on the lines between pairings, and meet on those lines
 (cutting.stet). Drawing it keeps each point where it was drawn, and loses nothing that was drawn
-before (design.stet). Which pairing gets a piece, and turning the pointer's moves into a stroke, are
-only tested.
+before (design.stet). Turning the pointer's moves into a stroke is only tested. So is which pairing
+gets a piece: ink on a pairing's guide always goes to that pairing.
 
 **A saved design opens as it was saved.** It's proved that any design, written as JSON and read
 back, has the same words, pairings, forms, ink and corrections, with the same notch and nib
@@ -82,6 +115,12 @@ back, has the same words, pairings, forms, ink and corrections, with the same no
 changes: no stroke is empty, and no point is over 32 small letters' heights from the pairing's
 middle. The corrections are worked out again on opening, so they may differ if the scoring changes.
 Keeping the record in the browser, putting it back on the page, and a card's picture are only tested.
+
+**Changing a word or a form keeps the drawing.** It's proved that after new words or pairings, any
+ink is that of an old pairing with the same letters, unchanged (design.stet). That it's kept at all,
+and stays with its own letters, is only tested. It's proved that choosing another form keeps every
+stroke and point at its height, unless the ink is an untouched sketch (tile.stet). How far it's
+stretched sideways isn't proved.
 
 Erasing, undo, sketching and the replay are only tested too, except that "Sketch the rest" is proved
 to leave a drawn pairing alone.
@@ -97,9 +136,12 @@ to leave a drawn pairing alone.
   brings it down to where the weaker one was.
 - A sketch is asked for, and isn't a correction. It fills only blank pairings, and is made again if
   you choose another form before touching it.
-- New words keep the ink of the pairings that they share with the old ones. Undo brings back the rest.
+- New words keep the ink of the pairings that they share with the old ones. Where a pairing comes up
+  twice, ink stays with its own letters if it can, and otherwise takes the first such place that's
+  blank. Undo brings back the rest.
+- The views widen to show a flourish. The pen stops 20 small letters' heights from the middle.
 - The draft and the gallery stay in this browser. With several tabs open, each has its own design,
-  and the one that changed last is what the next visit finds.
+  which a reload keeps. The one that changed last is what a new tab or the next visit finds.
 - A design is announced as added to the gallery only once it's stored. If the browser has no room,
   the page says so, and the design can be saved again.
 
@@ -110,7 +152,7 @@ site/src/proofs. paint.tests looks at screenshots, which site/drivers/screenshot
 
 | | |
 |-|-|
-| The rules | words, pairing, ink, correction, tile, design |
+| The rules | words, pairing, ink, correction, tile, keeping, design |
 | Reading | alphabet, notation, layout, likeness, reading, marks |
 | Proposing | planner, compromise, sketch |
 | Geometry and files | cutting, frame, nib, artwork, saved, opening |
