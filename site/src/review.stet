@@ -26,8 +26,7 @@ pub view Review(on.close) {
   }
 
   <dialog.Dialog class="review" aria-labelledby="review-title" on.close={on.close()}>
-    // A tall review scrolls to whatever has the focus, so with weak letters, that starts at the
-    // top.
+    // A tall review scrolls to whatever has the focus, which mustn't hide the weak letters.
     <h2 id="review-title" tabindex="-1" autofocus={@doubts > 0}>
       match @doubts {
         0 => "It reads both ways up"
