@@ -61,3 +61,17 @@ test "a dot at the top of the paper isn't pushed off it by the letter below" {
   corrected = Corrections(layout, drawn, compromise(layout, drawn)).at(full_pull).strokes
   expect corrected != drawn and corrected[0][0].y >= -1200
 }
+
+fn percents(corrections: Corrections, pull: Pull) -> List<Int> {
+  Side.all.map(side => corrections.at(pull).reading.score(side) / 10)
+}
+
+test "a traced k stays clear, however hard it's pulled toward a c" {
+  layout = layout_of("k", "c")
+  traced = layout.guide(:upright)
+  corrections = Corrections(layout, traced, compromise(layout, traced))
+  expect percents(corrections, 0) == [100, 2] and percents(corrections, 5) == [76, 11]
+  for pull in 6..=full_pull {
+    expect percents(corrections, pull) == [76, 11] and corrections.at(pull) == corrections.at(5)
+  }
+}
