@@ -20,6 +20,11 @@ pub type Corrections { pub readonly layout: Layout, versions: List<Version> }
   claim every version in @versions { version.reading == read_ink(@layout, version.strokes) }
   claim every version in @versions { version.reading.is_of(@layout) }
   claim every pull in 1..@versions.size { is_same_or_better(@versions[pull], @versions[pull - 1]) }
+  claim every pull in 1..@versions.size {
+    every less in 0..pull {
+      stays_clear(@versions[pull].reading, @versions[less].reading)
+    }
+  }
   claim every pull, version in @versions {
     is_within(pull * 30, version.strokes, @versions[0].strokes)
   }
@@ -27,6 +32,16 @@ pub type Corrections { pub readonly layout: Layout, versions: List<Version> }
 
 spec fn is_same_or_better(later: Version, earlier: Version) -> Bool {
   later == earlier or later.reading.weaker() > earlier.reading.weaker()
+}
+
+// Each letter of either word that scored 75% or more still does.
+pub spec fn stays_clear(later: Reading, earlier: Reading) -> Bool {
+  every side: Side {
+    later.letters(side).size == earlier.letters(side).size
+      and every i, letter in earlier.letters(side) {
+        letter.score < 750 or later.letters(side)[i].score >= 750
+      }
+  }
 }
 
 // No stroke or point has been added or lost, and none has moved further than the limit.
@@ -91,6 +106,7 @@ pub proof fn more_pull_is_never_worse(corrections: Corrections, less: Pull, more
   require less <= more
   claim corrections.at(less).reading.weaker() <= corrections.at(more).reading.weaker()
   claim is_same_or_better(corrections.at(more), corrections.at(less))
+  claim stays_clear(corrections.at(more).reading, corrections.at(less).reading)
 }
 
 fn pulled(drawn: [Stroke], proposal: [Stroke], pull: Pull) -> List<Stroke> {

@@ -1,7 +1,8 @@
 import ./compromise { compromise }
 import ./ink { at, map_points, seen_from, shifted }
-import ./layout { layout_of }
+import ./layout { Forms, layout_of }
 import ./notation { parse_strokes }
+import ./pairing { Pairing }
 
 // An n that's too short, and floats above the baseline.
 fn clumsy_n() -> List<Stroke> {
@@ -73,5 +74,22 @@ test "a traced k stays clear, however hard it's pulled toward a c" {
   expect percents(corrections, 0) == [100, 2] and percents(corrections, 5) == [76, 11]
   for pull in 6..=full_pull {
     expect percents(corrections, pull) == [76, 11] and corrections.at(pull) == corrections.at(5)
+  }
+}
+
+test "whichever guide is traced, a letter that's clear stays so as the pull grows" (
+  pairing: Pairing,
+  forms: Forms,
+  side: Side,
+) {
+  set_time_limit(120s)
+  layout = Layout(pairing, forms)
+  traced = seen_from(side, layout.guide(side))
+  corrections = Corrections(layout, traced, compromise(layout, traced))
+  for pull in 1..=full_pull {
+    (before, after) = (corrections.at(pull - 1).reading, corrections.at(pull).reading)
+    for i, letter in before.upright + before.turned {
+      expect letter.score < 750 or (after.upright + after.turned)[i].score >= 750
+    }
   }
 }
