@@ -15,10 +15,6 @@ It's written in Stet, whose pages are experimental. It has been tried only in Ch
 The spec doesn't settle these. The first four can harm someone's work, so they need an answer before
 a release.
 
-1. **May a correction make a clear letter weak?** It can, since only the weaker reading has to rise.
-   Trace the plain upright guide exactly, with the slider at its opening 90%, and in 257 of the 676
-   pairs of letters both readings end up weak. For k against c, 100% and 2% become 19% and 17%. The
-   alternative is to refuse such a step, which leaves the slider idle on hard pairs.
 2. **Should a closed tab's design be kept?** Only the one that changed last, in any tab, is there for
    the next visit. So touching the slider in an old tab replaces the unsaved work of one that has been
    closed. The alternative is a list of recent drafts.
@@ -76,12 +72,14 @@ every design, including one that's read back from storage, spell the first word 
 the second from the right, and that each is one letter against one or two (pairing.stet,
 design.stet). Reading the words from what was typed, and choosing good pairings, are only tested.
 
-**A correction is kept only if it improves the weaker of the two readings.** Each pairing is
-corrected by itself, and a reading is the score of its worst letter on one side. These are proved,
-whatever correction is proposed (correction.stet, reading.stet, design.stet):
+**A correction is kept only if it improves the weaker reading, and makes no clear letter weak.** Each
+pairing is corrected by itself, and a reading is the score of its worst letter on one side. These are
+proved, whatever correction is proposed (correction.stet, reading.stet, design.stet):
 
 - At each notch of the slider, a pairing's ink is either the same as at the notch before, or has a
   strictly better weaker reading. So more pull never lowers the weaker reading.
+- A letter of either word that scores 75% or more at one notch does so at every higher one. A step
+  that would help is passed over for no other reason.
 - The scores that decide this are those of that very ink, against each of the pairing's letters. One
   word is read from the ink as it lies, and the other in the same way after a half turn.
 - A correction adds and removes no stroke, and moves no point more than 30% of a small letter's
@@ -132,8 +130,8 @@ to leave a drawn pairing alone.
 - A score measures how near the ink lies to the letter's closest skeleton, and drops if another
   letter's is nearer. Under 75% is weak. It's a rough guide: it can pass a letter that a person would
   stumble on, and many pairs of letters have no sketch that passes. A weak design can still be saved.
-- A correction may cost the stronger reading something, even enough to make it weak, but never
-  brings it down to where the weaker one was.
+- A correction may cost a clear letter something, down to 75%. So the slider may sit idle on a hard
+  pair: a traced k against a c stops changing at 50%.
 - A sketch is asked for, and isn't a correction. It fills only blank pairings, and is made again if
   you choose another form before touching it.
 - New words keep the ink of the pairings that they share with the old ones. Where a pairing comes up

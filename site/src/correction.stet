@@ -1,8 +1,9 @@
-// The rule that a correction is kept only if it improves the weaker of the two readings.
+// The rule that a correction is kept only if it improves the weaker of the two readings, and makes
+// no clear letter weak.
 import ./frame { half_height }
 import ./ink { Coordinate, Point, Side, Stroke }
 import ./layout { Layout }
-import ./reading { Reading, read_ink }
+import ./reading { LetterReading, Reading, read_ink }
 
 // The slider's notches, from the ink as it was drawn to the whole compromise.
 pub const full_pull = 10
@@ -36,12 +37,13 @@ spec fn is_same_or_better(later: Version, earlier: Version) -> Bool {
 
 // Each letter of either word that scored 75% or more still does.
 pub spec fn stays_clear(later: Reading, earlier: Reading) -> Bool {
-  every side: Side {
-    later.letters(side).size == earlier.letters(side).size
-      and every i, letter in earlier.letters(side) {
-        letter.score < 750 or later.letters(side)[i].score >= 750
-      }
-  }
+  letters_stay_clear(later.upright, earlier.upright)
+    and letters_stay_clear(later.turned, earlier.turned)
+}
+
+spec fn letters_stay_clear(later: [LetterReading], earlier: [LetterReading]) -> Bool {
+  later.size == earlier.size
+    and every i, letter in earlier { letter.score < 750 or later[i].score >= 750 }
 }
 
 // No stroke or point has been added or lost, and none has moved further than the limit.
@@ -66,20 +68,45 @@ spec fn stays_on_paper(moved: [Stroke], drawn: [Stroke]) -> Bool {
 pub fn Corrections.new(layout: Layout, drawn: [Stroke], proposal: [Stroke]) -> Corrections {
   claim result.layout == layout and result.drawn() == drawn
 
-  // A step toward the proposal that would help is never passed over.
+  // A step toward the proposal that would help is passed over only to spare a clear letter.
   claim every pull in 1..=full_pull {
-    result.at(pull).reading.weaker() >= read_ink(layout, pulled(drawn, proposal, pull)).weaker()
+    step = read_ink(layout, pulled(drawn, proposal, pull))
+    result.at(pull).reading.weaker() >= step.weaker()
+      or not stays_clear(step, result.at(pull - 1).reading)
   }
 
   var versions: List<Version> = [Version { strokes: drawn, reading: read_ink(layout, drawn) }]
   for pull in 1..=full_pull {
+    invariant every more in 1..versions.size {
+      every less in 0..more { stays_clear(versions[more].reading, versions[less].reading) }
+    }
+
+    invariant every done in 1..versions.size {
+      step = read_ink(layout, pulled(drawn, proposal, done))
+      versions[done].reading.weaker() >= step.weaker()
+        or not stays_clear(step, versions[done - 1].reading)
+    }
+
     strokes = pulled(drawn, proposal, pull)
     candidate = Version { strokes, reading: read_ink(layout, strokes) }
     kept = versions[pull - 1]
-    versions.push(if candidate.reading.weaker() > kept.reading.weaker() { candidate } else { kept })
+    versions.push(if is_worth_keeping(candidate.reading, kept.reading) { candidate } else { kept })
   }
 
   Corrections { layout, versions }
+}
+
+fn is_worth_keeping(after: Reading, before: Reading) -> Bool {
+  after.weaker() > before.weaker()
+    and not weakens_any(after.upright, before.upright)
+    and not weakens_any(after.turned, before.turned)
+}
+
+fn weakens_any(after: [LetterReading], before: [LetterReading]) -> Bool {
+  require after.size == before.size
+  claim result == not letters_stay_clear(after, before)
+
+  any i, letter in before { not letter.is_weak() and after[i].is_weak() }
 }
 
 pub fn Corrections.drawn(self) -> [Stroke] { @versions[0].strokes }

@@ -1,5 +1,5 @@
 // A whole ambigram: two words, and a row of tiles that's centered on the origin.
-import ./correction { Pull, more_pull_is_never_worse }
+import ./correction { Pull, more_pull_is_never_worse, stays_clear }
 import ./cutting { Piece, cut, tile_at }
 import ./ink { Point, Side, Stroke, is_shifted, seen_from, shifted }
 import ./keeping { kept_tiles }
@@ -115,13 +115,18 @@ pub spec fn Design.is_read_by(self, readings: [Reading]) -> Bool {
   readings.size == @tiles.size and every i, tile in @tiles { readings[i].is_of(tile.layout()) }
 }
 
-// Moving the slider up changes the ink that's shown only where the weaker score that's shown rises.
+// Moving the slider up changes the ink that's shown only where the weaker score that's shown rises,
+// and a letter that's shown as clear stays so.
 pub proof fn changes_only_for_the_better(design: Design, less: Pull, more: Pull, tile: Int) {
   require less <= more and 0 <= tile < design.tiles.size
   claim if design.readings(less) returns before and design.readings(more) returns after {
     if design.strokes_of(tile, less) returns was and design.strokes_of(tile, more) returns now {
       after[tile].weaker() > before[tile].weaker() or (after[tile] == before[tile] and now == was)
     }
+  }
+
+  claim if design.readings(less) returns before and design.readings(more) returns after {
+    stays_clear(after[tile], before[tile])
   }
 
   more_pull_is_never_worse(design.tiles[tile].corrections, less, more)

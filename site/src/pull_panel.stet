@@ -25,7 +25,7 @@ pub view PullPanel() {
       } else if @inked > 0 {
         "Corrected {@corrected} of {@inked.with_noun("pairing", "pairings")}. "
       }
-      "A correction is kept only if it helps the weaker reading."
+      "A correction is kept only if it helps the weaker reading, and makes no clear letter weak."
     </p>
   </section>
 }
