@@ -99,3 +99,17 @@ test "the nib and the guides change both views, and typing a word presses no too
   tab.click("Guides")
   expect tab.count(css(".guide")) == 0
 }
+
+test "a mouse takes over from a resting finger, and only its line is added" {
+  tab = open_blank_sheet()
+  paper = css(".upright .paper")
+  tab.finger_down(paper, -3000.0, -400.0)
+  tab.finger_move(paper, -3000.0, 400.0)
+  drag(tab, :upright, [(3000, -400), (3000, 400)])
+  tab.finger_up()
+  expect stroke_count(tab) == 1 and ink(tab, :upright)[0].passes(3000, 400)
+  expect ink(tab, :upright)[0].corners().all(corner => corner.0 > 2800)
+
+  tab.click("Undo")
+  expect stroke_count(tab) == 0
+}
