@@ -113,3 +113,60 @@ test "a mouse takes over from a resting finger, and only its line is added" {
   tab.click("Undo")
   expect stroke_count(tab) == 0
 }
+
+// A finger comes down before the mouse or after it, and leaves during the mouse's stroke or after
+// it.
+table Rest        | comes_first: Bool | leaves_first: Bool {
+  around          | true              | false
+  before_and_into | true              | true
+  inside          | false             | true
+  into_and_after  | false             | false
+}
+
+test "with either tool, the mouse does just what it would alone, whatever a finger does" {
+  set_time_limit(120s)
+  tab = open_blank_sheet()
+  for x in [-3000, 3000] { drag(tab, :upright, [(x, 0)]) }
+  dots = ink(tab, :upright)
+  tab.click(each("Pen", "Eraser"))
+  drag(tab, :upright, [(3000, -400), (3000, 0), (3000, 400)])
+  alone = ink(tab, :upright)
+  tab.click("Undo")
+  expect alone != dots
+
+  // The finger goes over the first dot, and the mouse over the second.
+  paper = css(".turned .paper")
+  for rest in Rest.all {
+    if rest.comes_first {
+      tab.finger_down(paper, 3000.0, -400.0)
+      tab.finger_move(paper, 3000.0, 100.0)
+    }
+
+    point(tab, :upright, 3000, -400)
+    tab.pointer_down()
+    if not rest.comes_first { tab.finger_down(paper, 3000.0, -400.0) }
+    point(tab, :upright, 3000, 0)
+    tab.finger_move(paper, 3000.0, 400.0)
+    if rest.leaves_first { tab.finger_up() }
+    point(tab, :upright, 3000, 400)
+    tab.pointer_up()
+    if not rest.leaves_first {
+      tab.finger_move(paper, 3000.0, -400.0)
+      tab.finger_up()
+    }
+
+    expect ink(tab, :upright) == alone
+    tab.click("Undo")
+    expect ink(tab, :upright) == dots
+  }
+}
+
+test "a mouse that presses a button also drops a finger's stroke" {
+  tab = open_blank_sheet()
+  tab.finger_down(css(".upright .paper"), -3000.0, -400.0)
+  tab.finger_move(css(".upright .paper"), -3000.0, 400.0)
+  expect stroke_count(tab) == 1
+  tab.click("Eraser")
+  tab.finger_up()
+  expect stroke_count(tab) == 0
+}
