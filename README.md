@@ -27,8 +27,6 @@ a release.
    alternative is to share such ink out again, among pairings that it wasn't drawn for.
 5. **Is sketching enough for someone with only a keyboard?** They can sketch, clear, pull and save,
    but can't draw or erase one stroke. Only 124 of the 676 pairs have a sketch that passes.
-6. **Should a pen win over a hand that lands first?** Whichever touches first draws, and the other is
-   ignored. The alternative is to ignore fingers once a pen has been seen.
 
 ## Using it
 
@@ -137,6 +135,8 @@ to leave a drawn pairing alone.
 - New words keep the ink of the pairings that they share with the old ones. Where a pairing comes up
   twice, ink stays with its own letters if it can, and otherwise takes the first such place that's
   blank. Undo brings back the rest.
+- A pen or a mouse wins over a finger. When it presses, anywhere on the page, a finger's unfinished
+  stroke or erasing is dropped. Among fingers, the first one draws.
 - The views widen to show a flourish. The pen stops 20 small letters' heights from the middle.
 - The draft and the gallery stay in this browser. With several tabs open, each has its own design,
   which a reload keeps. The one that changed last is what a new tab or the next visit finds.

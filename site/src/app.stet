@@ -5,6 +5,7 @@ import ./framing
 import ./gallery { Gallery }
 import ./ink { Side }
 import ./pairing_panel { PairingPanel }
+import ./pens
 import ./pull_panel { PullPanel }
 import ./review { Review }
 import ./sheet { Sheet }
@@ -19,7 +20,7 @@ claim never uses Files.download except [Review]
 view Page() {
   var is_reviewing = false
 
-  <div id="top" class="studio" on.keydown={toolbar.press_key(event)}>
+  <div id="top" class="studio" on.keydown={toolbar.press_key(event)} on.pointerdown={if not event.touch { pens.drop_finger() }}>
     <header class="masthead">
       <h1>"Words Both Ways Up"</h1>
       <p>"Type two words. Write one, and a second pen writes the other upside down."</p>

@@ -12,7 +12,7 @@ const longest_step = 48.0
 pub type Tool = pen | eraser
 
 // Points are on the upright sheet, whichever view the hand is in.
-data Gesture { pointer: Int, tool: Tool, path: Stroke }
+data Gesture { pointer: Int, is_finger: Bool, tool: Tool, path: Stroke }
 pub data Hand { side: Side, at: Point }
 
 pub var tool = Tool.pen
@@ -60,10 +60,11 @@ task lift_on_blur {
 }
 
 // A second finger, or the heel of a hand, doesn't disturb a stroke that's under way.
-pub fn press(pointer: Int, at: Hand) {
+pub fn press(pointer: Int, at: Hand, is_finger: Bool) {
+  if not is_finger { drop_finger() }
   if is_busy_with_another(pointer) { return }
   replay.stop()
-  @gesture = Gesture { pointer, tool: @tool, path: [at.at] }
+  @gesture = Gesture { pointer, is_finger, tool: @tool, path: [at.at] }
   @hand = at
 
   // A close-up follows the selection, so changing that would move the paper under the pen.
@@ -101,6 +102,11 @@ pub fn cancel(pointer: Int) {
 pub fn abandon() {
   @gesture = none
   @hand = none
+}
+
+// A finger that's down when a pen or a mouse presses is taken for a resting hand.
+pub fn drop_finger() {
+  if @gesture?.is_finger == true { abandon() }
 }
 
 pub fn leave() {

@@ -28,7 +28,7 @@ pub view Sheet(side: Side, frame: Frame) {
       viewBox={frame.view_box(side)}
       role="img"
       aria-label="Paper for drawing “{@word}”"
-      on.pointerdown={if event.button == 0 { pens.press(event.id, hand_at(event)) }}
+      on.pointerdown={if event.button == 0 { pens.press(event.id, hand_at(event), event.touch) }}
       on.pointermove={pens.move(event.id, hand_at(event))}
       on.pointerup={pens.lift(event.id, hand_at(event))}
       on.pointercancel={pens.cancel(event.id)}
