@@ -126,3 +126,18 @@ test "a save that fails isn't called a success, and can be tried again" {
   wait(1s)
   expect titles(tab) == ["away / home"]
 }
+
+// A record as the gallery has always written it.
+const dot_record = `{"design":{"upright":"o","turned":"o","tiles":[{"shape":"one_to_one","upright_forms":[0],"turned_forms":[0],"drawn":[[0,0]]}],"pull":9,"nib":"broad"},"finished":[[0,0]],"saved_at":"2027-01-01T09:00:00Z"}`
+
+test "a record that can't be read is counted, and left stored" {
+  tab = open_tab("/")
+  tab.store_file("gallery/whole", dot_record)
+  tab.store_file("gallery/damaged", dot_record[..40])
+  tab.reload()
+  wait(1s)
+  expect titles(tab) == ["o"]
+  expect tab.is_visible("1 design couldn't be read. It's still stored in this browser.")
+  expect tab.stored_file("gallery/whole")?.text() == dot_record
+  expect tab.stored_file("gallery/damaged")?.text() == dot_record[..40]
+}
