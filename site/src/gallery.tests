@@ -141,3 +141,30 @@ test "a record that can't be read is counted, and left stored" {
   expect tab.stored_file("gallery/whole")?.text() == dot_record
   expect tab.stored_file("gallery/damaged")?.text() == dot_record[..40]
 }
+
+test "every stored record has a card or is counted, and saving and deleting leave it alone" {
+  damaged: List<List<u8>> = [
+    [],
+    [0xff, 0xfe],
+    concat(["null"]),
+    concat([dot_record.replace(`"pull":9`, `"pull":11`)]),
+    concat([dot_record.replace("broad", "quill")]),
+  ]
+
+  count = each(0, 2, 5)
+  tab = open_tab("/")
+  for i in 0..count { tab.store_file("gallery/{i}", damaged[i]) }
+  tab.reload()
+  save(tab)
+  expect titles(tab) == ["away / home"]
+  tab.click("Delete away / home")
+  wait(1s)
+  said = tab.texts(css(".gallery .unreadable"))
+  if count == 0 {
+    expect said == []
+  } else {
+    expect said == ["{count} designs couldn't be read. They're still stored in this browser."]
+  }
+
+  for i in 0..count { expect tab.stored_file("gallery/{i}")?.body == damaged[i] }
+}
