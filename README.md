@@ -142,6 +142,7 @@ to leave a drawn pairing alone.
   which a reload keeps. The one that changed last is what a new tab or the next visit finds.
 - A design is announced as added to the gallery only once it's stored. If the browser has no room,
   the page says so, and the design can be saved again.
+- The gallery says how many of its records couldn't be read, and leaves them stored.
 
 ## The code
 

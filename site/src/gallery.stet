@@ -64,12 +64,22 @@ pub view Gallery() {
     } else if not @keepsakes.is_loading {
       <p class="note">"Designs that you save are kept here, in this browser."</p>
     }
+    <Unreadable count={@keepsakes.unreadable.size}/>
     <ul tabindex="-1">
       for (_, id) in @newest_first key id {
         if @keepsakes.all.get(id) is some(kept) { <Card kept={kept} on.delete={delete(id)}/> }
       }
     </ul>
   </section>
+}
+
+view Unreadable(count: Int) {
+  if count > 0 {
+    <p class="alert warning unreadable" role="status">
+      "{count.with_noun("design", "designs")} couldn't be read. "
+      "{if count == 1 { "It's" } else { "They're" }} still stored in this browser."
+    </p>
+  }
 }
 
 view Card(kept: Keepsake, on.delete) {
