@@ -1,4 +1,4 @@
-import test_tabs { BrowserTab, css, open_tab }
+import test_tabs { BoundingBox, BrowserTab, css, open_tab }
 import ./helpers { drag, open_blank_sheet, pair, point, stroke_count }
 import ./outlines { corners, numbers, passes }
 
@@ -93,4 +93,25 @@ test "ink and scores move neither view, at any width of window" {
     expect tab.bounding_boxes(css(".paper")) == inked
     tab.click("Undo")
   }
+}
+
+// Each score's text fits its own box, which is in sight, and has clear space to each side.
+fn expect_scores_apart(tab: BrowserTab) {
+  expect not tab.overflows_horizontally(css(".scores, .score, .score span"))
+  boxes = tab.bounding_boxes(css(".score span"))
+  for i, box in boxes {
+    widened = BoundingBox { ..box, x: box.x - 3.0, width: box.width + 6.0 }
+    expect box.height >= 14.0 and not boxes[..i].any(other => other.overlaps(widened))
+  }
+}
+
+test "twelve full scores stay apart on a phone" {
+  set_time_limit(120s)
+  tab = open_blank_sheet()
+  tab.set_reduced_motion(true)
+  tab.resize(390, 844)
+  pair(tab, "oooooooooooo", "")
+  tab.click("Sketch the rest")
+  expect tab.texts(css(".turned .score span")) == List.filled(12, Text("100%"))
+  expect_scores_apart(tab)
 }
