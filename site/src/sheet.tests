@@ -115,3 +115,16 @@ test "twelve full scores stay apart on a phone" {
   expect tab.texts(css(".turned .score span")) == List.filled(12, Text("100%"))
   expect_scores_apart(tab)
 }
+
+test "the scores stay apart and in sight, for wide and narrow letters in any window" {
+  set_time_limit(120s)
+  tab = open_blank_sheet()
+  tab.set_reduced_motion(true)
+  (first, second) = each(("zoo", "ooz"), ("illimitable", "loom oil"), ("oooooooooooo", "oooooo"))
+  pair(tab, first, second)
+  tab.click("Sketch the rest")
+  for width in [320, 390, 480, 599, 600, 768, 900, 1400] {
+    tab.resize(width, 1600)
+    expect_scores_apart(tab)
+  }
+}
