@@ -58,7 +58,8 @@ center (ink.stet). The rest is only tested:
   is that of the review's two pictures. That's tried in light and dark mode, and at a phone's width.
 - The download has the same outlines as the views, and the same attributes for painting them. No test
   looks at its pixels.
-- Ink and scores move neither view on the page, in windows from 320 to 1400 pixels wide.
+- Ink and scores move neither view on the page, in windows from 320 to 1400 pixels wide. The scores
+  stay apart and in sight there, in two rows if one is too narrow.
 
 **No ink is out of sight.** It's proved that the frame around the whole word reaches every point that
 it's given, to either side (frame.stet), and that a correction moves no point off the top or the

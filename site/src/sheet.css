@@ -51,7 +51,7 @@ h2 b { color: var(--side); font: italic 600 1.15rem var(--font-heading) }
 
 .as-drawn { fill: none; stroke: var(--ink); stroke-width: 12; stroke-linecap: round; opacity: 0.35 }
 
-.scores { display: flex; overflow-x: auto; padding-bottom: 0.4rem }
+.scores { --room: 2.6rem; display: flex; flex-wrap: wrap; padding-bottom: 0.4rem }
 
 .score {
   display: flex;
@@ -59,8 +59,10 @@ h2 b { color: var(--side); font: italic 600 1.15rem var(--font-heading) }
   flex-wrap: wrap;
   align-items: baseline;
   justify-content: center;
-  gap: 0 0.35rem;
-  min-width: 1.9rem;
+  gap: 0 0.1rem;
+
+  /* If one row can't give every score its room, this jumps to its limit, and makes two even rows. */
+  min-width: clamp(var(--room), (var(--count) * var(--room) - 100%) * 999, 99% / var(--half));
   padding: 0.05rem 0;
   overflow: hidden;
   border-radius: 8px;
@@ -71,7 +73,7 @@ h2 b { color: var(--side); font: italic 600 1.15rem var(--font-heading) }
 }
 
 /* Any score takes the same room. If one wrapped as it changed, the paper would move under the pen. */
-.score span { flex: none; width: 2rem; text-align: center }
+.score span { flex: none; width: 2.3rem; text-align: center }
 
 .score b { color: var(--side); font: 600 1.1rem/1.3 var(--font-heading) }
 .score:hover { background: color-mix(in srgb, var(--side) 10%, transparent) }

@@ -59,7 +59,7 @@ pub table title(side: Side) -> Str {
 view Scores(letters: [Mark], side: Side, frame: Frame) {
   live spare = max(frame.half_width - studio.design.half_width(), 0)
 
-  <div class="scores">
+  <div class="scores" style.--count={letters.size} style.--half={letters.size.ceil_div(2)}>
     <span style.flex-grow={@spare}></span>
     for i, letter in letters key i {
       <button
