@@ -1,5 +1,5 @@
 import test_tabs { css, open_tab, role, wait }
-import ./helpers { draw_in, edges, ink_in, open_blank_sheet, pair, percent_of }
+import ./helpers { draw_in, edges, ink_in, open_blank_sheet, pair, percent_of, scores }
 import ./nib { Nib }
 
 with test_tabs
@@ -122,4 +122,34 @@ test "Enter saves a design that reads well, but doesn't skip past weak letters" 
   expect tab.is_visible("2 letters are weak")
   tab.press("tab")
   expect tab.is_focused(css(".proof.upright li button"))
+}
+
+test "a z that's drawn in the margin is out of place once letters are put before it" {
+  set_time_limit(120s)
+  left = each(3000, 1100)
+  tab = open_blank_sheet()
+  tab.set_reduced_motion(true)
+  pair(tab, "zo", "oz")
+  z = [(-320, -500), (320, -500), (-320, 500), (320, 500)]
+  draw_in(tab, 0, z.map(((x, y)) => (x - left, y)))
+  expect scores(tab, :upright)[0] == "z 100%" and tab.count(css(".highlight")) == 0
+
+  pair(tab, "sszo", "ozss")
+  tab.click("Sketch the rest")
+  lines = edges(tab)
+  expect scores(tab, :upright)[2] == "z 100%" and scores(tab, :turned)[1] == "z 100%"
+  tab.click("Check and save")
+  expect tab.is_visible("2 letters are out of place") and tab.is_visible("Save anyway")
+  for (side, x) in [("upright", lines[2] + 20), ("turned", -lines[3] + 20)] {
+    expect tab.texts(css(".proof.{side} li")) == ["z is out of place"]
+    expect tab.attribute(css(".proof.{side} .highlight"), "x") == "{x}"
+    expect tab.attribute(css(".{side} .paper .highlight"), "x") == "{x}"
+  }
+
+  expect tab.texts(css(".score.is-out-of-place b")) == ["z", "z"]
+  tab.click(css(".proof.turned li button"))
+  tab.click("Clear this one")
+  tab.click("Sketch this one")
+  tab.click("Check and save")
+  expect tab.is_visible("It reads both ways up") and tab.count(css(".highlight")) == 0
 }
