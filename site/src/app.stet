@@ -20,7 +20,12 @@ claim never uses Files.download except [Review]
 view Page() {
   var is_reviewing = false
 
-  <div id="top" class="studio" on.keydown={toolbar.press_key(event)} on.pointerdown={if not event.touch { pens.drop_finger() }}>
+  <div
+    id="top"
+    class="studio"
+    on.keydown={toolbar.press_key(event)}
+    on.pointerdown={if not event.touch { pens.drop_finger() }}
+  >
     <header class="masthead">
       <h1>"Words Both Ways Up"</h1>
       <p>"Type two words. Write one, and a second pen writes the other upside down."</p>

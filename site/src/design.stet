@@ -72,6 +72,16 @@ pub fn Design.edges(self) -> List<Int> {
 
 pub fn Design.tile_at(self, point: Point) -> Int { tile_at(point, @edges()) }
 
+// All of a tile's ink, as it was drawn, is short of the middles of the tiles beside it.
+pub spec fn Design.lies_between_neighbors(self, tile: Int) -> Bool {
+  every stroke in @tiles[tile].corrections.drawn() {
+    every point in stroke {
+      (tile == 0 or @center(tile) + point.x > @center(tile - 1))
+        and (tile == @tiles.size - 1 or @center(tile) + point.x < @center(tile + 1))
+    }
+  }
+}
+
 // All the ink on the sheet, with the corrections that this much pull brings.
 pub fn Design.strokes(self, pull: Pull) -> List<Stroke> {
   claim result == range_list(0, @tiles.size).flat_map(tile => @strokes_of(tile, pull))

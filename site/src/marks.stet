@@ -84,6 +84,11 @@ pub fn doubtful(design: Design, pull: Pull, side: Side) -> List<Mark> {
     every tile in design.tiles { tile.corrections.at(pull).reading.score(side) >= 750 }
   }
 
+  // Nor does it while a pairing's ink reaches the middle of the next.
+  claim if result.is_empty() {
+    every tile in 0..design.tiles.size { design.lies_between_neighbors(tile) }
+  }
+
   marks(design, design.readings(pull), side).filter(mark => mark.verdict != :clear)
 }
 
