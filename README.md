@@ -21,10 +21,6 @@ a release.
 3. **Should Undo outlast a reload?** An example, new words, another pairing and opening a design all
    replace ink without asking, and after a reload it's gone. Undo also leaves the slider and the nib
    as an opened design set them. The alternatives are to store the history, or to ask first.
-4. **Should a letter be scored by where it lies?** Ink in the margin belongs to the outer pairing,
-   however far out it is. If the words then grow on that side, it lies over or beyond other letters,
-   which aren't scored with it. So "sszo" can show its z first, and still pass the review. The
-   alternative is to share such ink out again, among pairings that it wasn't drawn for.
 5. **Is sketching enough for someone with only a keyboard?** They can sketch, clear, pull and save,
    but can't draw or erase one stroke. Only 124 of the 676 pairs have a sketch that passes.
 
@@ -37,8 +33,8 @@ a release.
    "Sketch the rest" suggests strokes for the blank pairings, which is also the way in by keyboard.
 3. **Move the slider** to pull the strokes toward a compromise. What you drew is kept, so moving it
    back undoes the pull.
-4. **Check and save.** Weak letters are highlighted first. You can then keep the design in the
-   page's gallery, or download it as an SVG file.
+4. **Check and save.** Letters that are weak or out of place are highlighted first. You can then keep
+   the design in the page's gallery, or download it as an SVG file.
 
 P is the pen, E the eraser and G the guides. Ctrl+Z undoes, Ctrl+Shift+Z redoes, and Escape drops a
 stroke that's under way. When a word is too wide for the window, a button closes in on one pairing.
@@ -91,14 +87,25 @@ That the views, the review, the download and the gallery's card ask for the slid
 tested, at every notch. It's also only tested that the proposals help, and that they leave joined-up
 writing joined. So is the score itself, which the proofs take as it comes.
 
-**Weak letters are highlighted before a design is saved.** It's proved that a word's marks give each
-of its letters once and in order, with the score from its own pairing. It's also proved that the
-review's list has just the letters that are blank or under 75% at the notch that it's given, so it's
-never empty while a pairing is weak on that side (marks.stet). The compiler checks that only the
+**Nothing is saved or downloaded before its weak and out-of-place letters are shown.** It's proved
+that a word's marks give each of its letters once and in order, with the score from its own pairing.
+It's also proved that the review's list has just the letters that are blank, out of place, or under
+75% at the notch that it's given, so it's never empty while a pairing is weak on that side or out of
+place (marks.stet). The compiler checks that only the
 review calls `save_current` or downloads a file (app.stet), though it wouldn't stop new code in
 gallery.stet from writing a record by itself. Telling that a letter has no ink, placing its mark,
 showing the list, and opening the review at its top are only tested. So is the wash, which
 screenshots show behind just the weak letters.
+
+**A pairing is out of place if any of its ink, as drawn, reaches or passes the middle of a
+neighboring pairing.** That can happen to ink in the margin when the words grow. Its letters in both
+words are then highlighted in their own places, and the review lists them whatever they score. No
+ink moves, no score changes, and a flourish into an empty margin is fine. It's proved that just those
+letters are marked as out of place (design.stet, marks.stet).
+
+The rule has a limit. It only asks whether the pen's path got as far as that middle. Ink that stops
+short can still overlap the next letter, or change places with it, and pass. A harmless flourish that
+gets that far is listed, even if it runs above the next letter or that pairing is blank.
 
 **A stroke that's shared among pairings keeps all of its points.** It's proved that its pieces have
 every point in order, add points only on the lines between pairings, and meet on those lines

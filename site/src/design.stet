@@ -72,6 +72,17 @@ pub fn Design.edges(self) -> List<Int> {
 
 pub fn Design.tile_at(self, point: Point) -> Int { tile_at(point, @edges()) }
 
+// Ink in the margin belongs to the outer tile, so it lies among other letters if the words grow.
+pub fn Design.is_out_of_place(self, tile: Int) -> Bool {
+  require 0 <= tile < @tiles.size
+  claim result == not @lies_between_neighbors(tile)
+
+  (drawn, center) = (@tiles[tile].drawn(), @center(tile))
+  left = if tile > 0 { @center(tile - 1) - center } else { Int.min_value() }
+  right = if tile + 1 < @tiles.size { @center(tile + 1) - center } else { Int.max_value() }
+  drawn.any(stroke => stroke.any(point => not left < point.x < right))
+}
+
 // All of a tile's ink, as it was drawn, is short of the middles of the tiles beside it.
 pub spec fn Design.lies_between_neighbors(self, tile: Int) -> Bool {
   every stroke in @tiles[tile].corrections.drawn() {

@@ -14,7 +14,7 @@ view Ribbon(stroke: Stroke, nib: Nib) {
   <path d={outline(stroke, nib)}/>
 }
 
-// The wash behind a weak letter.
+// The wash behind a letter that's weak or out of place.
 pub view Highlight(left: Int, right: Int) {
   <rect class="highlight" x={left + 20} y="-1100" width={right - left - 40} height="2200" rx="90"/>
 }

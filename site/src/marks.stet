@@ -8,7 +8,14 @@ import ./reading { LetterReading, Reading, percent }
 pub type Verdict = blank | weak | clear
 
 // `left` and `right` are as seen from the side that the letter is read from.
-pub data Mark { tile: Int, left: Int, right: Int, reading: LetterReading, verdict: Verdict }
+pub data Mark {
+  tile: Int,
+  left: Int,
+  right: Int,
+  reading: LetterReading,
+  verdict: Verdict,
+  is_out_of_place: Bool,
+}
 
 // `readings` has one for each tile. The marks are in the order in which the word is read.
 pub fn marks(design: Design, readings: [Reading], side: Side) -> List<Mark> {
@@ -24,11 +31,18 @@ pub fn marks(design: Design, readings: [Reading], side: Side) -> List<Mark> {
   }
 
   claim every mark in result { 0 <= mark.tile < readings.size and mark.has_fair_verdict() }
+  claim every mark in result {
+    mark.is_out_of_place == not design.lies_between_neighbors(mark.tile)
+  }
 
   spec pairings = design.tiles.map(tile => tile.pairing)
   var found = List<Mark>()
   for tile, reading in readings {
     invariant every mark in found { 0 <= mark.tile < tile and mark.has_fair_verdict() }
+    invariant every mark in found {
+      mark.is_out_of_place == not design.lies_between_neighbors(mark.tile)
+    }
+
     invariant every done in 0..tile {
       found.filter(mark => mark.tile == done).map(mark => mark.reading)
         == readings[done].letters(side)
@@ -58,7 +72,11 @@ spec fn Mark.has_fair_verdict(self) -> Bool {
 fn marks_in(design: Design, tile: Int, reading: Reading, side: Side) -> List<Mark> {
   claim result.map(mark => mark.reading) == reading.letters(side)
   claim every mark in result { mark.tile == tile and mark.has_fair_verdict() }
+  claim every mark in result {
+    mark.is_out_of_place == not design.lies_between_neighbors(tile)
+  }
 
+  is_out_of_place = design.is_out_of_place(tile)
   center = if side == :upright { design.center(tile) } else { -design.center(tile) }
   letters = reading.letters(side)
   List.filled_by(letters.size, position => {
@@ -70,6 +88,7 @@ fn marks_in(design: Design, tile: Int, reading: Reading, side: Side) -> List<Mar
       right: center + right,
       reading: letter,
       verdict: verdict(letter),
+      is_out_of_place,
     }
   })
 }
@@ -77,7 +96,11 @@ fn marks_in(design: Design, tile: Int, reading: Reading, side: Side) -> List<Mar
 // The letters of one word that the review lists.
 pub fn doubtful(design: Design, pull: Pull, side: Side) -> List<Mark> {
   spec all = marks(design, design.readings(pull), side)
-  claim result == all.filter(mark => not mark.reading.has_ink or mark.reading.score < 750)
+  claim result == all.filter(
+    mark => not mark.reading.has_ink
+      or mark.reading.score < 750
+      or not design.lies_between_neighbors(mark.tile)
+  )
 
   // The review never says that a word reads well while one of its pairings doesn't.
   claim if result.is_empty() {
@@ -89,7 +112,17 @@ pub fn doubtful(design: Design, pull: Pull, side: Side) -> List<Mark> {
     every tile in 0..design.tiles.size { design.lies_between_neighbors(tile) }
   }
 
-  marks(design, design.readings(pull), side).filter(mark => mark.verdict != :clear)
+  readings = design.readings(pull)
+  found = marks(design, readings, side)
+
+  // Each tile has a mark, since it has a letter of each word.
+  prove every i, tile in design.tiles { readings[i].letters(side).size > 0 }
+  prove every tile in 0..design.tiles.size { found.filter(mark => mark.tile == tile).size > 0 }
+  prove every tile in 0..design.tiles.size {
+    any mark in found { mark.tile == tile }
+  }
+
+  found.filter(mark => mark.verdict != :clear or mark.is_out_of_place)
 }
 
 fn verdict(reading: LetterReading) -> Verdict {
@@ -102,6 +135,11 @@ pub fn Mark.score_text(self) -> Text {
 }
 
 pub fn Mark.remark(self) -> Text {
+  if not @is_out_of_place { return @how_it_reads() }
+  if @verdict == :clear { "is out of place" } else { "is out of place, and {@how_it_reads()}" }
+}
+
+fn Mark.how_it_reads(self) -> Text {
   match (@verdict, @reading.rival) {
     (:blank, _) => "isn't drawn yet"
     (:weak, some(rival)) => "looks more like “{rival.name}”"

@@ -8,7 +8,7 @@
 }
 
 .letter b { margin-right: 0.15rem; color: var(--side); font: 600 1.35rem/1 var(--font-heading) }
-.letter.is-weak p { color: var(--weak) }
+.letter:is(.is-weak, .is-out-of-place) p { color: var(--weak) }
 .figure { font-variant-numeric: tabular-nums }
 
 .gauge { position: relative; height: 5px; border-radius: 3px; background: var(--rule) }

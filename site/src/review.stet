@@ -1,4 +1,5 @@
-// The last look at a design, which shows its weak letters. It's the only way to save or download.
+// The last look at a design, which shows the letters that are weak or out of place. It's the only
+// way to save or download.
 import browser
 import icons { Icon }
 import widgets/dialog
@@ -12,7 +13,10 @@ import ./studio
 
 pub view Review(on.close) {
   live strokes = studio.design.strokes(studio.pull)
-  live doubts = Side.all.sum(side => doubtful(side).size)
+  live listed = Side.all.flat_map(side => doubtful(side))
+  live doubts = @listed.size
+  live weak = @listed.count(letter => letter.verdict != :clear)
+  live misplaced = @listed.count(letter => letter.is_out_of_place)
 
   fn download() {
     saved = studio.saved()
@@ -27,13 +31,7 @@ pub view Review(on.close) {
 
   <dialog.Dialog class="review" aria-labelledby="review-title" on.close={on.close()}>
     // A tall review scrolls to whatever has the focus, which mustn't hide the weak letters.
-    <h2 id="review-title" tabindex="-1" autofocus={@doubts > 0}>
-      match @doubts {
-        0 => "It reads both ways up"
-        1 => "One letter is weak"
-        else => "{@doubts} letters are weak"
-      }
-    </h2>
+    <h2 id="review-title" tabindex="-1" autofocus={@doubts > 0}>{heading(@weak, @misplaced)}</h2>
     <div class="proofs">
       for side in Side.all {
         <div class="proof {side.name}">
@@ -65,7 +63,13 @@ pub view Review(on.close) {
       if @doubts == 0 {
         "Every letter scores at least {percent(clear_score)}% against its skeleton. A friend is still the best judge."
       } else {
-        "A letter is weak if it scores under {percent(clear_score)}%. Choose one to work on it, or trust your own eye."
+        if @weak > 0 {
+          "A letter is weak if it scores under {percent(clear_score)}%. "
+        }
+        if @misplaced > 0 {
+          "A letter is out of place if its pairing's ink reaches the middle of one beside it. "
+        }
+        "Choose one to work on it, or trust your own eye."
       }
     </p>
     <footer>
@@ -83,6 +87,16 @@ pub view Review(on.close) {
       </button>
     </footer>
   </dialog.Dialog>
+}
+
+// A pairing has a letter of each word, so no letter is out of place alone.
+table heading(weak: Int, misplaced: Int) -> Text {
+  0 | 0 => "It reads both ways up"
+  1 | 0 => "One letter is weak"
+  _ | 0 => "{weak} letters are weak"
+  0 | _ => "{misplaced} letters are out of place"
+  1 | _ => "One letter is weak, and {misplaced} are out of place"
+  _ | _ => "{weak} letters are weak, and {misplaced} are out of place"
 }
 
 fn doubtful(side: Side) -> List<Mark> { marks.doubtful(studio.design, studio.pull, side) }

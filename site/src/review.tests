@@ -153,3 +153,12 @@ test "a z that's drawn in the margin is out of place once letters are put before
   tab.click("Check and save")
   expect tab.is_visible("It reads both ways up") and tab.count(css(".highlight")) == 0
 }
+
+test "the heading counts weak letters and those that are out of place apart" {
+  tab = open_blank_sheet()
+  pair(tab, "z", "")
+  draw_in(tab, 0, [(2680, -500), (3320, -500), (2680, 500), (3320, 500)])
+  pair(tab, "zoo", "ooz")
+  tab.click("Check and save")
+  expect tab.texts(css(".review h2")) == ["4 letters are weak, and 2 are out of place"]
+}

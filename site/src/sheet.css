@@ -78,4 +78,5 @@ h2 b { color: var(--side); font: italic 600 1.15rem var(--font-heading) }
 .score b { color: var(--side); font: 600 1.1rem/1.3 var(--font-heading) }
 .score:hover { background: color-mix(in srgb, var(--side) 10%, transparent) }
 .score[aria-pressed="true"] { box-shadow: inset 0 0 0 1.5px var(--side) }
-.score.is-weak { background: var(--weak-wash); color: var(--weak); font-weight: 700 }
+.score:is(.is-weak, .is-out-of-place) { background: var(--weak-wash); color: var(--weak) }
+.score.is-weak { font-weight: 700 }

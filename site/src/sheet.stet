@@ -35,7 +35,7 @@ pub view Sheet(side: Side, frame: Frame) {
       on.pointerleave={pens.leave()}
     >
       for i, letter in @letters key i {
-        if letter.verdict == :weak { <Highlight left={letter.left} right={letter.right}/> }
+        if letter.verdict == :weak or letter.is_out_of_place { <Highlight left={letter.left} right={letter.right}/> }
       }
       if toolbar.shows_guides {
         <Ruling side={side} frame={frame}/>
@@ -64,6 +64,7 @@ view Scores(letters: [Mark], side: Side, frame: Frame) {
     for i, letter in letters key i {
       <button
         class="plain score is-{letter.verdict.name}"
+        class.is-out-of-place={letter.is_out_of_place}
         style.flex-grow={letter.right - letter.left}
         aria-pressed={letter.tile == studio.selected}
         aria-label="Letter {i + 1} of the {side.name} word, {letter.reading.letter.name}, {letter.remark()}"
