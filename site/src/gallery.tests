@@ -168,3 +168,27 @@ test "every stored record has a card or is counted, and saving and deleting leav
 
   for i in 0..count { expect tab.stored_file("gallery/{i}")?.body == damaged[i] }
 }
+
+test "only the review's save adds a design, whatever else is pressed over a weak one" {
+  set_time_limit(120s)
+  tab = open_tab("/")
+  save(tab)
+  card = ink_in(tab, ".gallery")
+  tab.click("Clear this one")
+  for control in each(
+    "Open away / home; Undo; Redo",
+    "Turn away / home around; Replay; Guides; Eraser",
+    "Delete away / home; Put it back",
+    "Check and save; Download SVG; Keep drawing",
+    "Check and save; a isn't drawn yet",
+    "yeah; Pair the letters",
+    "Clear the ink; Sketch this one; Sketch the rest",
+  ).split_text("; ") {
+    tab.click(control)
+  }
+
+  wait(1s)
+  tab.reload()
+  wait(1s)
+  expect titles(tab) == ["away / home"] and ink_in(tab, ".gallery") == card
+}
