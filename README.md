@@ -91,11 +91,13 @@ writing joined. So is the score itself, which the proofs take as it comes.
 that a word's marks give each of its letters once and in order, with the score from its own pairing.
 It's also proved that the review's list has just the letters that are blank, out of place, or under
 75% at the notch that it's given, so it's never empty while a pairing is weak on that side or out of
-place (marks.stet). The compiler checks that only the
-review calls `save_current` or downloads a file (app.stet), though it wouldn't stop new code in
-gallery.stet from writing a record by itself. Telling that a letter has no ink, placing its mark,
-showing the list, and opening the review at its top are only tested. So is the wash, which
-screenshots show behind just the weak letters.
+place (marks.stet).
+Telling that a letter has no ink, placing its mark, showing the list, and opening the review at its
+top are only tested. So is the wash, which screenshots show behind just the weak letters.
+
+**Only the review adds a design to the gallery,** apart from "Put it back". The compiler checks that
+only the review makes a gallery record or downloads a file (app.stet, keepsake.stet). That wouldn't
+stop code that forged a record as JSON, so it's also tested that other controls add nothing.
 
 **A pairing is out of place if any of its ink, as drawn, reaches or passes the middle of a
 neighboring pairing.** That can happen to ink in the margin when the words grow. Its letters in both
@@ -162,7 +164,7 @@ site/src/proofs. paint.tests looks at screenshots, which site/drivers/screenshot
 | The rules | words, pairing, ink, correction, tile, keeping, design |
 | Reading | alphabet, notation, layout, likeness, reading, marks |
 | Proposing | planner, compromise, sketch |
-| Geometry and files | cutting, frame, nib, artwork, saved, opening |
+| Geometry and files | cutting, frame, nib, artwork, saved, keepsake, opening |
 | State | studio, pens, framing, replay |
 | Views | app, word_form, toolbar, sheet, lettering, pull_panel, pairing_panel, review, gallery |
 

@@ -4,6 +4,7 @@ import widgets/tooltips
 import ./framing
 import ./gallery { Gallery }
 import ./ink { Side }
+import ./keepsake { Keepsake }
 import ./pairing_panel { PairingPanel }
 import ./pens
 import ./pull_panel { PullPanel }
@@ -13,7 +14,9 @@ import ./studio
 import ./toolbar { Toolbar }
 import ./word_form { WordForm }
 
-// The review shows the weak letters, and there's no way to save or download that goes around it.
+// The review shows the doubtful letters, and there's no way to save or download that goes around
+// it.
+claim never uses Keepsake.new except [gallery.save_current]
 claim never uses gallery.save_current except [Review]
 claim never uses Files.download except [Review]
 

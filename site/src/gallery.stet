@@ -1,16 +1,13 @@
 // The designs that have been saved in this browser.
 import icons { Icon }
-import json { Json }
 import page
 import storage
 import widgets/toasts
 import ./artwork { view_box }
+import ./keepsake { Keepsake }
 import ./lettering { Lettering }
-import ./saved { PackedInk, Saved, pack, unpack }
+import ./saved { Saved, unpack }
 import ./studio
-
-// The corrected ink is kept beside the design, so that a card needs no corrections worked out.
-data Keepsake is Json { design: Saved, finished: PackedInk, saved_at: Moment }
 
 live keepsakes = storage.records<Keepsake>("gallery")
 
@@ -25,8 +22,7 @@ pub action save_current() {
   }
 
   id = listed else page.uuid()
-  finished = pack(studio.design.strokes(studio.pull))
-  @keepsakes.set(id, Keepsake { design, finished, saved_at: Clock.now() })
+  @keepsakes.set(id, Keepsake(design, studio.design.strokes(studio.pull), Clock.now()))
   await until @keepsakes.is_saved
   if @keepsakes.all.has(id) { toasts.show("Added to your gallery.", kind: :success) }
 }

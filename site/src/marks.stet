@@ -116,7 +116,7 @@ pub fn doubtful(design: Design, pull: Pull, side: Side) -> List<Mark> {
   found = marks(design, readings, side)
 
   // Each tile has a mark, since it has a letter of each word.
-  prove every i, tile in design.tiles { readings[i].letters(side).size > 0 }
+  prove every i in 0..design.tiles.size { readings[i].letters(side).size > 0 }
   prove every tile in 0..design.tiles.size { found.filter(mark => mark.tile == tile).size > 0 }
   prove every tile in 0..design.tiles.size {
     any mark in found { mark.tile == tile }

@@ -80,7 +80,10 @@ fn gain() -> Text {
 }
 
 view LetterCard(side: Side, slot: Slot, mark: Mark, on.choose: Int) {
-  <div class="letter {side.name} is-{mark.verdict.name}" class.is-out-of-place={mark.is_out_of_place}>
+  <div
+    class="letter {side.name} is-{mark.verdict.name}"
+    class.is-out-of-place={mark.is_out_of_place}
+  >
     <p>
       <span><b>{slot.letter.name}</b>" {mark.remark()}"</span> <span class="figure">
         {mark.score_text()}

@@ -35,7 +35,9 @@ pub view Sheet(side: Side, frame: Frame) {
       on.pointerleave={pens.leave()}
     >
       for i, letter in @letters key i {
-        if letter.verdict == :weak or letter.is_out_of_place { <Highlight left={letter.left} right={letter.right}/> }
+        if letter.verdict == :weak or letter.is_out_of_place {
+          <Highlight left={letter.left} right={letter.right}/>
+        }
       }
       if toolbar.shows_guides {
         <Ruling side={side} frame={frame}/>
