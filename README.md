@@ -52,8 +52,9 @@ center (ink.stet). The rest is only tested:
   a stroke, during a replay, and after random sessions.
 - In Chromium's screenshots, the ink of the two views is a half turn apart to within a pixel, and so
   is that of the review's two pictures. That's tried in light and dark mode, and at a phone's width.
-- The download has the same outlines as the views, and the same attributes for painting them. No test
-  looks at its pixels.
+- The download has the same outlines as the views, and the same attributes for painting them. Painted
+  in Chromium with each nib, it has the ink of the review's upright picture to within a pixel, and
+  nothing else.
 - Ink and scores move neither view on the page, in windows from 320 to 1400 pixels wide. The scores
   stay apart and in sight there, in two rows if one is too narrow.
 
@@ -158,6 +159,7 @@ to leave a drawn pairing alone.
 
 It's all in site/src. A file's tests are in the .tests file beside it, and its longer lemmas in
 site/src/proofs. paint.tests looks at screenshots, which site/drivers/screenshots.mjs reads for it.
+That script also paints the download, with the `chromium` on the PATH or the one at CHROME_PATH.
 
 | | |
 |-|-|

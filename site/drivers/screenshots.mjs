@@ -1,7 +1,11 @@
 #!/usr/bin/env node
 // Answers the Screenshots port in site/src/pictures.tests. A page test can save a screenshot, but
-// it can't read the disk, so this hands the pixels back to it.
-import { readFileSync } from "node:fs"
+// it can't read the disk, so this hands the pixels back to it. Nor can it open a download, so this
+// paints one in a Chromium of its own.
+import { execFileSync } from "node:child_process"
+import { mkdtempSync, readFileSync, rmSync, writeFileSync } from "node:fs"
+import { tmpdir } from "node:os"
+import { resolve } from "node:path"
 import { createInterface } from "node:readline"
 import { inflateSync } from "node:zlib"
 
@@ -44,10 +48,27 @@ function crop(name, left, top, width, height) {
   return pixels.toString("base64")
 }
 
+// Chromium's sandbox won't start as root. The page is the test's own, and has no script.
+function paint(name, html) {
+  const folder = mkdtempSync(resolve(tmpdir(), "paint-"))
+  try {
+    writeFileSync(`${folder}/page.html`, html)
+    const flags = ["--headless", "--no-sandbox", "--disable-gpu", "--window-size=800,600"]
+    const files = [`--user-data-dir=${folder}`, `--screenshot=${resolve("tmp/screenshots", name)}.png`]
+    const chromium = process.env.CHROME_PATH ?? process.env.CHROME ?? "chromium"
+    execFileSync(chromium, [...flags, ...files, `${folder}/page.html`], { stdio: "ignore", timeout: 60_000 })
+    return null
+  } finally {
+    rmSync(folder, { recursive: true, force: true, maxRetries: 5 })
+  }
+}
+
+const operations = { "Screenshots.crop": crop, "Screenshots.paint": paint }
+
 for await (const line of createInterface({ input: process.stdin })) {
   const call = JSON.parse(line)
   try {
-    console.log(JSON.stringify({ ok: call.reset ? null : crop(...call.args) }))
+    console.log(JSON.stringify({ ok: call.reset ? null : operations[call.op](...call.args) }))
   } catch (error) {
     console.log(JSON.stringify({ stop: error.message }))
   }

@@ -1,7 +1,8 @@
 // These read screenshots through a script, so they run only with `stet test --scripts`.
-import test_tabs { BrowserTab, open_blank_tab, wait }
+import test_tabs { BrowserTab, css, open_blank_tab, wait }
 import ./helpers { drag, edges }
 import ./ink { Side }
+import ./nib { Nib }
 import ./pictures { Picture, Screenshots }
 
 with test_tabs
@@ -98,4 +99,21 @@ test "a card in the gallery is painted a half turn around once it's pressed" {
   wait(2s)
   expect Picture(tab, ".gallery .picture svg", "card").is_half_turn_of(before)
   expect not before.is_half_turn_of(before)
+}
+
+test "the download is painted like the review's upright picture, without its highlights" {
+  set_time_limit(120s)
+  (nib, has_dot) = (each(Nib.all), each(false, true))
+  tab = open_uncorrected(:day)
+  tab.type("Nib", nib.label)
+  if has_dot { drag(tab, :upright, [(0, -950)]) } else { tab.type("Pull toward a compromise", "9") }
+  tab.click("Check and save")
+  tab.click("Download SVG")
+  wait(2s)
+  expect (tab.count(css(".proof.upright .highlight")) > 0) == has_dot
+
+  review = Picture(tab, ".proof.upright svg", "review-{nib.name}-{has_dot}")
+  file = review.file_in_place(tab.downloads()[0].text(), "download-{nib.name}-{has_dot}")
+  expect file.has_same_ink_as(review) and file.has_only_ink_of(review)
+  expect file.has_ink_at(0, -950) == has_dot
 }

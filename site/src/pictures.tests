@@ -1,9 +1,13 @@
 // Looks at what Chromium has painted, which a style sheet can change without changing the markup.
+import codec
 import test_tabs { BrowserTab, css }
 import ./outlines { numbers }
 
-// This gives the red, green and blue bytes of a part of a screenshot, row by row.
 pub port Screenshots {
+  // Saves a screenshot of a page of HTML.
+  paint(name: Str, html: Str)
+
+  // Gives the red, green and blue bytes of a part of a screenshot, row by row.
   crop(name: Str, left: Int, top: Int, width: Int, height: Int) -> List<u8>
 }
 
@@ -13,6 +17,9 @@ const faint_ink = 100
 
 // A wash has to differ this much from the paper in red, green or blue, or it's too faint to see.
 const visible_wash = 30
+
+// The edge of a thin line can differ this much, by how it lies on the grid of pixels.
+const same_shade = 40
 
 type Color = (Int, Int, Int)
 
@@ -35,6 +42,21 @@ pub fn Picture.new(tab: BrowserTab, selector: Str, name: Str) -> Picture {
     scale: min(box.width / F64(across), box.height / F64(down)),
     center_x: F64(x) + F64(across) / 2.0,
   }
+}
+
+// Paints an SVG file on white, where its ink should lie over that of a picture with a thin border.
+pub fn Picture.file_in_place(self, file: Str, name: Str) -> Picture {
+  view_box = file.split_text("viewBox=\"").list()[1].cut('"').0
+  [_, _, across, down] = numbers(view_box) else panic("that isn't a viewBox")
+  scale = @scale * F64(@height - 2) / F64(@height)
+  Screenshots.paint(name, """
+    <body style="margin: 0"><svg width="{@width}" height="{@height}">
+    <image x="{-across / 2}" y="{-down / 2}" width="{across}" height="{down}"
+      transform="translate({F64(@width) / 2.0} {F64(@height) / 2.0}) scale({scale})"
+      href="data:image/svg+xml;base64,{codec.base64(file)}"/>
+    </svg>
+    """)
+  Picture { ..self, pixels: Screenshots.crop(name, 0, 0, @width, @height) }
 }
 
 fn whole(number: F64) -> Int { number.round().to_int_clamped() }
@@ -99,4 +121,37 @@ pub fn Picture.is_washed(self, left: Int, right: Int) -> Bool {
   (red, green, blue) = counts.keys().max_by(color => counts[color]) else panic("that has no width")
   paper = @paper()
   [red - paper.0, green - paper.1, blue - paper.2].any(change => change.abs() >= visible_wash)
+}
+
+// By day, the paper and the wash are both as red as white is, so comparing red sees just the ink.
+pub fn Picture.has_same_ink_as(self, other: Picture) -> Bool {
+  @has_shades_in(other) and other.has_shades_in(self)
+}
+
+// No pixel is darker or paler than all those around the same place in the other picture. The rim,
+// with its border and its rounded corners, is left out.
+fn Picture.has_shades_in(self, other: Picture) -> Bool {
+  for row in 5..@height - 5 {
+    for column in 5..@width - 5 {
+      red = @color(column, row).0
+      if red == other.color(column, row).0 { continue }
+      near = List.filled_by(9, i => other.color(column + i % 3 - 1, row + i / 3 - 1).0)
+      if near.all(it => it > red + same_shade) or near.all(it => it < red - same_shade) {
+        return false
+      }
+    }
+  }
+
+  true
+}
+
+// Whether every pixel is white, the other picture's darkest color, or a blend of the two.
+pub fn Picture.has_only_ink_of(self, other: Picture) -> Bool {
+  ink = other.pixels.chunks(3).list().min_by(pixel => pixel[0]) else panic("a picture has pixels")
+  @pixels.chunks(3).list().all(pixel => {
+    shade = F64(255 - pixel[0]) / F64(255 - ink[0])
+    every i in 1..3 {
+      (F64(255 - pixel[i]) - shade * F64(255 - ink[i])).abs() <= 4.0
+    }
+  })
 }
