@@ -192,3 +192,15 @@ test "only the review's save adds a design, whatever else is pressed over a weak
   wait(1s)
   expect titles(tab) == ["away / home"] and ink_in(tab, ".gallery") == card
 }
+
+test "undoing Open brings back the slider and the nib" {
+  tab = open_tab("/")
+  save(tab)
+  tab.click("yeah")
+  tab.type("Nib", "Brush")
+  tab.type("Pull toward a compromise", "2")
+  tab.click("Open away / home")
+  tab.click("Undo")
+  expect words_shown(tab) == "yeah/yeah"
+  expect tab.value("Pull toward a compromise") == "2" and tab.value("Nib") == "brush"
+}
