@@ -107,3 +107,28 @@ test "when the draft can't be stored, the page says so once" {
   wait(1s)
   expect tab.screen().split_text("Your changes couldn't be saved on this device.").list().size == 2
 }
+
+test "Undo and Redo move the slider and the nib only across Open, even of the same ink" {
+  set_time_limit(120s)
+  tab = open_tab("/")
+  tab.click("Check and save")
+  tab.click("Save to gallery")
+  saved = work_shown(tab)
+  is_same_ink = each(true, false)
+  if not is_same_ink { make(tab, :ink) }
+  make(tab, each(Change.pull, :nib))
+  mine = work_shown(tab)
+
+  tab.click("Open away / home")
+  make(tab, :ink)
+  make(tab, :nib)
+  tab.click("Undo")
+  expect work_shown(tab) == (saved.0, saved.1, "brush")
+  tab.click("Undo")
+  expect work_shown(tab) == mine and tab.is_disabled("Undo") == is_same_ink
+  tab.click("Redo")
+  expect work_shown(tab) == (saved.0, saved.1, "brush")
+  make(tab, :nib)
+  tab.click("Redo")
+  expect tab.value("Nib") == "fine"
+}
