@@ -148,6 +148,8 @@ to leave a drawn pairing alone.
   blank. Undo brings back the rest.
 - A pen or a mouse wins over a finger. When it presses, anywhere on the page, a finger's unfinished
   stroke or erasing is dropped. Among fingers, the first one draws.
+- Undoing Open brings back the slider and the nib too, and no other Undo moves them. Undo doesn't
+  outlast a reload.
 - The views widen to show a flourish. The pen stops 20 small letters' heights from the middle.
 - The draft and the gallery stay in this browser. With several tabs open, each has its own design,
   which a reload keeps. The one that changed last is what a new tab or the next visit finds.

@@ -22,7 +22,13 @@ pub var design = @draft?.design() else opening_design()
 pub var pull: Pull = @draft?.pull else 9
 pub var nib = @draft?.nib else Nib.broad
 
-var history = undo.History<Design>.new(max_steps: 200)
+// What brought a design about. Only opening one sets the slider and the nib, so only undoing or
+// redoing that does.
+type Cause = editing | opening
+data Step { design: Design, pull: Pull, nib: Nib, cause: Cause }
+
+var cause = Cause.editing
+var history = undo.History<Step>.new(max_steps: 200)
 pub live can_undo = @history.can_undo()
 pub live can_redo = @history.can_redo()
 
@@ -30,10 +36,24 @@ pub live can_redo = @history.can_redo()
 var chosen = 0
 pub live selected = min(@chosen, @design.tiles.size - 1)
 
+fn current_step() -> Step {
+  Step { design: @design, pull: @pull, nib: @nib, cause: @cause }
+}
+
+fn commit(take design: Design) {
+  commit_step(Step { design, pull: @pull, nib: @nib, cause: :editing })
+}
+
 // Every change to the design comes through here, as one step for Undo.
-fn commit(take changed: Design) {
-  if changed == @design { return }
-  @history.record(replace(edit @design, changed))
+fn commit_step(take step: Step) {
+  if step.design == @design and step.pull == @pull and step.nib == @nib { return }
+  @history.record(current_step())
+  go_to(step, across: step.cause)
+}
+
+fn go_to(step: Step, across: Cause) {
+  if across == :opening { (@pull, @nib) = (step.pull, step.nib) }
+  (@design, @cause) = (step.design, step.cause)
   after_change()
 }
 
@@ -54,11 +74,13 @@ fn change(make_change: fn(edit Design)) {
 }
 
 pub fn undo_step() {
-  if @history.undo(edit @design) { after_change() }
+  var step = current_step()
+  if @history.undo(edit step) { go_to(step, across: @cause) }
 }
 
 pub fn redo_step() {
-  if @history.redo(edit @design) { after_change() }
+  var step = current_step()
+  if @history.redo(edit step) { go_to(step, across: step.cause) }
 }
 
 pub fn draw(stroke: [Point]) { change(design => design.draw(stroke)) }
@@ -95,8 +117,9 @@ pub fn show_example(words: Words) {
 
 // Returns false if the record is damaged.
 pub fn open(record: Saved) -> Bool {
-  commit(record.design() else return false)
-  (@pull, @nib, @chosen) = (record.pull, record.nib, 0)
+  opened = record.design() else return false
+  commit_step(Step { design: opened, pull: record.pull, nib: record.nib, cause: :opening })
+  @chosen = 0
   after_change()
   true
 }
