@@ -1,0 +1,1 @@
+// Unsaved work, as it's kept in this browser.
