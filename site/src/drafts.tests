@@ -1,5 +1,6 @@
 import test_tabs { BrowserTab, css, open_tab, wait }
-import ./helpers { clumsy_w, draw_in, ink, ink_in, pair, words_shown }
+import ./helpers { clumsy_w, draw_in, ink, ink_in, pair, scores, words_shown }
+import ./outlines { Outline }
 
 with test_tabs
 
@@ -70,4 +71,120 @@ test "a drawing that's replaced from the gallery is a draft, and Undo brings it 
   expect titles(tab) == ["love / hate"] and titles(tab, list: ".gallery") == ["away / home"]
   tab.click("Undo")
   expect words_shown(tab) == "love/hate" and settings(tab) == ("brush", "2")
+}
+
+// The rest is a plain model of the list, which goes only by what the page shows.
+data Work { title: Text, ink: List<Outline>, settings: (Text, Text), inked: Int }
+
+fn work_shown(tab: BrowserTab) -> Work {
+  wait(3s)  // A replay is over by then.
+  (first, second) = (tab.value("First word"), tab.value("Second word"))
+  Work {
+    title: if first == second { first } else { "{first} / {second}" },
+    ink: ink(tab, :upright),
+    settings: settings(tab),
+    inked: scores(tab, :upright).count(score => score.ends_with("%")),
+  }
+}
+
+// `tab` is none once no open tab can change it.
+data Held { work: Work, tab: Int? }
+
+fn expected_drafts(held: [Held], gallery: [Work]) -> List<Work> {
+  var listed = List<Work>()
+  for Held { work, .. } in held.reversed() {
+    is_example = work.title == "yeah" and work.inked == 4
+    if work.inked > 0 and not is_example and not gallery.has(work) and not listed.has(work) {
+      listed.push(work)
+    }
+  }
+
+  listed
+}
+
+type Action =
+  | ink
+  | pull
+  | new_words
+  | example
+  | clear
+  | open_oldest
+  | delete_newest
+  | save
+  | reload
+  | close_for_new_tab
+
+type Session = List<(Action, Bool)> where it.size <= 8
+
+// Returns whether the action took ink away in one of the ways that leave a draft.
+fn act(tab: BrowserTab, action: Action, before: Work) -> Bool {
+  match action {
+    :ink => tab.click(css(".actions button:enabled"))
+    :pull => tab.press_in("Pull toward a compromise", "left")
+    :new_words => pair(
+      tab,
+      if before.title == "no / on" { "nos" } else { "no" },
+      if before.title == "no / on" { "son" } else { "on" },
+    )
+    :example => tab.click("yeah")
+    :clear => if before.inked > 0 { tab.click("Clear the ink") }
+    :open_oldest => if titles(tab) != [] { tab.click(css(".drafts li:last-child h3 + button")) }
+    :save => if before.inked > 0 { save(tab) }
+    :reload => tab.reload()
+    :delete_newest | :close_for_new_tab => {}
+  }
+
+  after = work_shown(tab)
+  match action {
+    :example | :clear | :open_oldest => after != before
+    :new_words => after.inked < before.inked
+    else => false
+  }
+}
+
+test "whatever two tabs do, Recent drafts lists just what a plain model does" (session: Session) {
+  set_time_limit(120s)
+  first = open_tab("/")
+  first.set_frame_rate(2)
+  pair(first, "nos", "son")
+  first.click("Sketch the rest")
+  var tabs = [first, open_tab("/")], gallery = List<Work>()
+  var held: List<Held> = [
+    Held { work: work_shown(tabs[0]), tab: 0 },
+    Held { work: work_shown(tabs[1]), tab: 1 },
+  ]
+  for (action, is_second) in session {
+    at = if is_second { 1 } else { 0 }
+    before = work_shown(tabs[at])
+    if act(tabs[at], action, before) { held.push(Held { work: before, tab: none }) }
+    match action {
+      :save => gallery.push(before)
+      :delete_newest => if expected_drafts(held, gallery).first() is some(newest) {
+        tabs[at].click(css(".drafts li:first-child button.icon"))
+        held.retain(other => other.work != newest)
+      }
+      :close_for_new_tab => {
+        tabs[at].close()
+        tabs[at] = open_tab("/")
+        for edit other in held {
+          if other.tab == at { other.tab = none }
+        }
+      }
+      else => {}
+    }
+
+    after = work_shown(tabs[at])
+    if after != before or action == :close_for_new_tab {
+      held.retain(other => other.tab != at)
+      held.push(Held { work: after, tab: at })
+    }
+
+    expected = expected_drafts(held, gallery)
+    for tab in tabs {
+      expect titles(tab) == expected.map(work => work.title)
+      for i, work in expected {
+        expect ink_in(tab, ".drafts li:nth-child({i + 1})") == work.ink
+      }
+    }
+  }
 }
