@@ -3,9 +3,9 @@ import storage
 import extra/undo
 import ./correction { Pull }
 import ./design { Design }
+import ./examples
 import ./ink { Point, Side }
 import ./nib { Nib }
-import ./opening { opening_design }
 import ./pairing { Shape }
 import ./planner { plans_for }
 import ./replay
@@ -18,7 +18,7 @@ live own_draft = storage.slot<Saved?>("own-draft", none, area: :session)
 live latest_draft = storage.slot<Saved?>("draft", none)
 live draft: Saved? = if @own_draft.value is none { @latest_draft.value } else { @own_draft.value }
 
-pub var design = @draft?.design() else opening_design()
+pub var design = @draft?.design() else examples.first_visit
 pub var pull: Pull = @draft?.pull else 9
 pub var nib = @draft?.nib else Nib.broad
 
@@ -109,9 +109,7 @@ pub fn set_words(words: Words) {
 }
 
 pub fn show_example(words: Words) {
-  var example = Design(words, plans_for(words)[0])
-  example.sketch_the_rest()
-  commit(example)
+  commit(examples.example(words))
   @chosen = 0
 }
 

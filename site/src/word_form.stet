@@ -1,14 +1,9 @@
 // Choosing the two words.
 import icons { Icon }
+import ./examples { ideas }
 import ./replay
 import ./studio
 import ./words { Words, spelling }
-
-// Most of these sketch well, and some leave a letter or two to work on.
-const ideas: List<(Text, Text)> = [
-  ("away", "home"), ("storm", "waves"), ("dear", "idea"), ("iris", "star"), ("wild", "mind"),
-  ("yeah", "yeah"),
-]
 
 pub view WordForm() {
   var first = ""
