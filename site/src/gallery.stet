@@ -1,12 +1,10 @@
 // The designs that have been saved in this browser.
-import icons { Icon }
 import page
 import storage
 import widgets/toasts
-import ./artwork { view_box }
+import ./cards { Card, Shelf }
 import ./keepsake { Keepsake }
-import ./lettering { Lettering }
-import ./saved { Saved, unpack }
+import ./saved { Saved }
 import ./studio
 
 live keepsakes = storage.records<Keepsake>("gallery")
@@ -52,56 +50,25 @@ fn open(design: Saved) {
 
 pub view Gallery() {
   live newest_first = @keepsakes.all.map((id, kept) => (kept.saved_at, copy id)).sorted().reversed()
-
-  <section class="gallery" aria-labelledby="gallery">
-    <h2 id="gallery">"Your gallery"</h2>
-    if not @newest_first.is_empty() {
-      <p class="note">"Press a design to turn it around."</p>
-    } else if not @keepsakes.is_loading {
-      <p class="note">"Designs that you save are kept here, in this browser."</p>
-    }
-    <Unreadable count={@keepsakes.unreadable.size}/>
-    <ul tabindex="-1">
-      for (_, id) in @newest_first key id {
-        if @keepsakes.all.get(id) is some(kept) { <Card kept={kept} on.delete={delete(id)}/> }
-      }
-    </ul>
-  </section>
-}
-
-view Unreadable(count: Int) {
-  if count > 0 {
-    <p class="alert warning unreadable" role="status">
-      "{count.with_noun("design", "designs")} couldn't be read. "
-      "{if count == 1 { "It's" } else { "They're" }} still stored in this browser."
-    </p>
+  live note: Str? = if not @newest_first.is_empty() {
+    "Press a design to turn it around."
+  } else if not @keepsakes.is_loading {
+    "Designs that you save are kept here, in this browser."
+  } else {
+    none
   }
-}
 
-view Card(kept: Keepsake, on.delete) {
-  var is_turned = false
-  live strokes = unpack(kept.finished)
-  live title = kept.design.title()
-
-  <li>
-    <button
-      class="plain picture"
-      aria-label="Turn {@title} around"
-      aria-pressed={@is_turned}
-      on.click={@is_turned = not @is_turned}
-    >
-      <svg viewBox={view_box(@strokes)} aria-hidden="true">
-        <Lettering strokes={@strokes} nib={kept.design.nib}/>
-      </svg>
-    </button>
-    <div>
-      <h3>{@title}</h3>
-      <button class="ghost small" aria-label="Open {@title}" on.click={open(kept.design)}>
-        "Open"
-      </button>
-      <button class="ghost icon small" aria-label="Delete {@title}" on.click={on.delete()}>
-        <Icon name={icons.trash_2}/>
-      </button>
-    </div>
-  </li>
+  <Shelf class="gallery" title="Your gallery" note={@note} unreadable={@keepsakes.unreadable.size}>
+    for (_, id) in @newest_first key id {
+      if @keepsakes.all.get(id) is some(kept) {
+        <Card
+          design={kept.design}
+          finished={kept.finished}
+          name={kept.design.title()}
+          on.open={open(kept.design)}
+          on.delete={delete(id)}
+        />
+      }
+    }
+  </Shelf>
 }

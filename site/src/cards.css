@@ -1,4 +1,4 @@
-.gallery { display: grid; gap: 0.5rem; margin-top: 0.8rem }
+section { display: grid; gap: 0.5rem; margin-top: 0.8rem }
 h2 { margin: 0; font: 600 1.25rem var(--font-heading) }
 
 ul {

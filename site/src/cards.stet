@@ -1,0 +1,45 @@
+// A list of designs, as the gallery and the recent drafts both show it.
+import icons { Icon }
+import ./artwork { view_box }
+import ./lettering { Lettering }
+import ./saved { PackedInk, Saved, unpack }
+
+pub view Shelf(title: Str, note: Str?, unreadable: Int, children: view(), ...section) {
+  <section aria-label={title} ...>
+    <h2>{title}</h2>
+    if note is some(text) { <p class="note">{text}</p> }
+    if unreadable > 0 {
+      <p class="alert warning unreadable" role="status">
+        "{unreadable.with_noun("design", "designs")} couldn't be read. "
+        "{if unreadable == 1 { "It's" } else { "They're" }} still stored in this browser."
+      </p>
+    }
+    <ul tabindex="-1">children()</ul>
+  </section>
+}
+
+// `name` is what the buttons call the design, for a screen reader.
+pub view Card(design: Saved, finished: PackedInk, name: Str, on.open, on.delete) {
+  var is_turned = false
+  live strokes = unpack(finished)
+
+  <li>
+    <button
+      class="plain picture"
+      aria-label="Turn {name} around"
+      aria-pressed={@is_turned}
+      on.click={@is_turned = not @is_turned}
+    >
+      <svg viewBox={view_box(@strokes)} aria-hidden="true">
+        <Lettering strokes={@strokes} nib={design.nib}/>
+      </svg>
+    </button>
+    <div>
+      <h3>{design.title()}</h3>
+      <button class="ghost small" aria-label="Open {name}" on.click={on.open()}>"Open"</button>
+      <button class="ghost icon small" aria-label="Delete {name}" on.click={on.delete()}>
+        <Icon name={icons.trash_2}/>
+      </button>
+    </div>
+  </li>
+}
