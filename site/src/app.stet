@@ -1,6 +1,7 @@
 // The page's outline.
 import widgets/toasts
 import widgets/tooltips
+import ./drafts { RecentDrafts }
 import ./framing
 import ./gallery { Gallery }
 import ./ink { Side }
@@ -48,6 +49,7 @@ view Page() {
       </aside>
     </main>
     <Gallery/>
+    <RecentDrafts/>
     if @is_reviewing { <Review on.close={@is_reviewing = false}/> }
     <toasts.ToastList/>
     <tooltips.Tooltips/>

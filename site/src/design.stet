@@ -38,6 +38,13 @@ pub fn Design.paired_anew(self, words: Words, shapes: [Shape]) -> Design {
   Design { words, tiles: List.filled_by(pairings.size, i => kept[i] else blank_tile(pairings[i])) }
 }
 
+// Two tiles can be alike, so each has to be there as often as it was.
+pub fn Design.has_all_ink_of(self, other: Design) -> Bool {
+  other.tiles.all(tile => {
+    tile.is_blank() or @tiles.count(it => it == tile) >= other.tiles.count(it => it == tile)
+  })
+}
+
 fn blank_tile(pairing: Pairing) -> Frozen<Tile> {
   Frozen.of(Tile(pairing, best_layout(pairing).forms()))
 }

@@ -1,1 +1,111 @@
-// Unsaved work, as it's kept in this browser.
+// The unsaved designs that are kept in this browser.
+import page
+import storage
+import ./cards { Card, Shelf }
+import ./correction { Pull }
+import ./design { Design }
+import ./examples { is_untouched_example }
+import ./gallery
+import ./nib { Nib }
+import ./recent { Draft, max_drafts }
+import ./saved { Saved, pack }
+import ./studio
+
+// A record is never changed, but only added or removed. So no tab can overwrite another's work,
+// even one that was duplicated from it, and has the same `own_id`.
+live records = storage.records<Draft>("drafts")
+live listed = recent.listed(@records.all, gallery.designs)
+
+// The record of this tab's latest design, which its next change replaces.
+live stored_own_id = storage.slot<Text?>("own-draft-id", none, area: :session)
+var own_id = @stored_own_id.value
+
+// This waits for the record, so that after a reload, one that's missing was removed on purpose.
+task store_own_id {
+  restart on @own_id
+
+  await until @records.is_saved
+  if @stored_own_id.value != @own_id { @stored_own_id.set(@own_id) }
+}
+
+// A design may not be listed yet if the tab is new, if there was no room, or if it's from before
+// the page had this list.
+task list_what_was_found {
+  latest = studio.latest
+  await until not @records.is_loading and not gallery.is_loading
+  if latest is some(found) and found != studio.saved() and ids_of(found).is_empty() {
+    if found.design() is some(design) { set_aside(design, found.pull, found.nib) }
+  }
+
+  if not studio.has_own_draft or is_own_record_stale() { keep_latest() }
+}
+
+fn is_own_record_stale() -> Bool {
+  id = @own_id else return true
+  @records.all.get(id) is some(record) and record.design != studio.saved()
+}
+
+// Keeps this tab's latest design, in place of its last.
+pub fn keep_latest() {
+  if @own_id is some(id) { @records.remove(id) }
+  @own_id = add(studio.design, studio.pull, studio.nib)
+  remove_spent()
+}
+
+// Keeps a design that no later change will replace.
+pub fn set_aside(design: Design, pull: Pull, nib: Nib) {
+  for id in ids_of(Saved(design, pull, nib)) { @records.remove(id) }
+  _ = add(design, pull, nib)
+}
+
+fn add(design: Design, pull: Pull, nib: Nib) -> Text? {
+  if design.is_blank() or is_untouched_example(design) { return none }
+  id = page.uuid()
+  kept_at = recent.next_moment(@records.all, Clock.now())
+  @records.set(id, Draft {
+    design: Saved(design, pull, nib),
+    finished: pack(design.strokes(pull)),
+    kept_at,
+  })
+
+  id
+}
+
+// A design may be in the gallery without being stored yet. This tab's record stays in any case, so
+// that its design is listed again if it's deleted from the gallery.
+fn remove_spent() {
+  if @records.is_loading or not gallery.is_stored { return }
+  for id in recent.spent(@records.all, gallery.designs) {
+    if id != @own_id { @records.remove(id) }
+  }
+}
+
+fn ids_of(design: Saved) -> List<Text> {
+  @records.all.keys().filter(id => @records.all[id].design == design)
+}
+
+fn delete(design: Saved) {
+  for id in ids_of(design) { @records.remove(id) }
+  studio.forget(design)
+}
+
+pub view RecentDrafts() {
+  <Shelf
+    class="drafts"
+    title="Recent drafts"
+    note="Your newest {max_drafts} unsaved designs are kept here, in this browser."
+    unreadable={@records.unreadable.size}
+  >
+    for id in @listed key id {
+      if @records.all.get(id) is some(draft) {
+        <Card
+          design={draft.design}
+          finished={draft.finished}
+          name="the draft {draft.design.title()}"
+          on.open={gallery.open(draft.design)}
+          on.delete={delete(draft.design)}
+        />
+      }
+    }
+  </Shelf>
+}

@@ -1,3 +1,4 @@
+import random
 import test_tabs { BrowserTab, css, open_tab, wait }
 import ./helpers { clumsy_w, draw_in, ink, ink_in, pair, scores, words_shown }
 import ./outlines { Outline }
@@ -74,13 +75,14 @@ test "a drawing that's replaced from the gallery is a draft, and Undo brings it 
 }
 
 // The rest is a plain model of the list, which goes only by what the page shows.
-data Work { title: Text, ink: List<Outline>, settings: (Text, Text), inked: Int }
+data Work { title: Text, drawn: Text, ink: List<Outline>, settings: (Text, Text), inked: Int }
 
 fn work_shown(tab: BrowserTab) -> Work {
   wait(3s)  // A replay is over by then.
   (first, second) = (tab.value("First word"), tab.value("Second word"))
   Work {
     title: if first == second { first } else { "{first} / {second}" },
+    drawn: tab.attribute(css(".upright .as-drawn"), "d") else "",
     ink: ink(tab, :upright),
     settings: settings(tab),
     inked: scores(tab, :upright).count(score => score.ends_with("%")),
@@ -90,16 +92,18 @@ fn work_shown(tab: BrowserTab) -> Work {
 // `tab` is none once no open tab can change it.
 data Held { work: Work, tab: Int? }
 
-fn expected_drafts(held: [Held], gallery: [Work]) -> List<Work> {
-  var listed = List<Work>()
+fn expected_drafts(held: [Held], gallery: [Work], examples: [Text]) -> List<Work> {
+  var works = List<Work>()
   for Held { work, .. } in held.reversed() {
-    is_example = work.title == "yeah" and work.inked == 4
-    if work.inked > 0 and not is_example and not gallery.has(work) and not listed.has(work) {
-      listed.push(work)
+    if work.inked > 0
+        and not examples.has(work.drawn)
+        and not gallery.has(work)
+        and not works.has(work) {
+      works.push(work)
     }
   }
 
-  listed
+  works
 }
 
 type Action =
@@ -113,8 +117,6 @@ type Action =
   | save
   | reload
   | close_for_new_tab
-
-type Session = List<(Action, Bool)> where it.size <= 8
 
 // Returns whether the action took ink away in one of the ways that leave a draft.
 fn act(tab: BrowserTab, action: Action, before: Work) -> Bool {
@@ -142,10 +144,15 @@ fn act(tab: BrowserTab, action: Action, before: Work) -> Bool {
   }
 }
 
-test "whatever two tabs do, Recent drafts lists just what a plain model does" (session: Session) {
+// A session takes seconds, so these come from a few seeds, and aren't generated by the hundred.
+test "whatever two tabs do, Recent drafts lists just what a plain model does" {
   set_time_limit(120s)
+  var rng = random.new(u64(each(0..8)))
   first = open_tab("/")
   first.set_frame_rate(2)
+  opening = work_shown(first).drawn
+  first.click("yeah")
+  examples = [opening, work_shown(first).drawn]
   pair(first, "nos", "son")
   first.click("Sketch the rest")
   var tabs = [first, open_tab("/")], gallery = List<Work>()
@@ -153,13 +160,13 @@ test "whatever two tabs do, Recent drafts lists just what a plain model does" (s
     Held { work: work_shown(tabs[0]), tab: 0 },
     Held { work: work_shown(tabs[1]), tab: 1 },
   ]
-  for (action, is_second) in session {
-    at = if is_second { 1 } else { 0 }
+  for _ in 0..16 {
+    (action, at) = (Action.all[rng.below(Action.all.size)], rng.below(2))
     before = work_shown(tabs[at])
     if act(tabs[at], action, before) { held.push(Held { work: before, tab: none }) }
     match action {
       :save => gallery.push(before)
-      :delete_newest => if expected_drafts(held, gallery).first() is some(newest) {
+      :delete_newest => if expected_drafts(held, gallery, examples).first() is some(newest) {
         tabs[at].click(css(".drafts li:first-child button.icon"))
         held.retain(other => other.work != newest)
       }
@@ -174,12 +181,13 @@ test "whatever two tabs do, Recent drafts lists just what a plain model does" (s
     }
 
     after = work_shown(tabs[at])
-    if after != before or action == :close_for_new_tab {
+    was_opened = action == :open_oldest and not expected_drafts(held, gallery, examples).is_empty()
+    if after != before or was_opened or action == :close_for_new_tab {
       held.retain(other => other.tab != at)
       held.push(Held { work: after, tab: at })
     }
 
-    expected = expected_drafts(held, gallery)
+    expected = expected_drafts(held, gallery, examples)
     for tab in tabs {
       expect titles(tab) == expected.map(work => work.title)
       for i, work in expected {

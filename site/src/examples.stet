@@ -24,5 +24,6 @@ pub fn example(words: Words) -> Design {
 }
 
 pub fn is_untouched_example(design: Design) -> Bool {
-  ideas.has((spelling(design.words.upright), spelling(design.words.turned))) and (design == @first_visit or design == example(design.words))
+  ideas.has((spelling(design.words.upright), spelling(design.words.turned)))
+    and (design == @first_visit or design == example(design.words))
 }

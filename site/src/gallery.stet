@@ -9,6 +9,10 @@ import ./studio
 
 live keepsakes = storage.records<Keepsake>("gallery")
 
+pub live designs = @keepsakes.all.values().map(kept => kept.design)
+pub live is_loading = @keepsakes.is_loading
+pub live is_stored = not @keepsakes.is_loading and @keepsakes.is_saved
+
 pub action save_current() {
   restart if running
 
@@ -40,7 +44,7 @@ fn id_of(design: Saved) -> Text? {
   @keepsakes.all.keys().first_where(id => @keepsakes.all[id].design == design)
 }
 
-fn open(design: Saved) {
+pub fn open(design: Saved) {
   if studio.open(design) {
     Window.scroll_to("top")
   } else {

@@ -3,6 +3,7 @@ import storage
 import extra/undo
 import ./correction { Pull }
 import ./design { Design }
+import ./drafts
 import ./examples
 import ./ink { Point, Side }
 import ./nib { Nib }
@@ -17,14 +18,16 @@ import ./words { Words }
 live own_draft = storage.slot<Saved?>("own-draft", none, area: :session)
 live latest_draft = storage.slot<Saved?>("draft", none)
 live draft: Saved? = if @own_draft.value is none { @latest_draft.value } else { @own_draft.value }
+pub live latest = @latest_draft.value
+pub live has_own_draft = @own_draft.value is not none
 
 pub var design = @draft?.design() else examples.first_visit
 pub var pull: Pull = @draft?.pull else 9
 pub var nib = @draft?.nib else Nib.broad
 
-// What brought a design about. Only opening one sets the slider and the nib, so only undoing or
-// redoing that does.
-type Cause = editing | opening
+// What brought a design about. Replacing or opening one leaves the one before as a draft. Only
+// opening one sets the slider and the nib, so only undoing or redoing that does.
+type Cause = editing | replacing | opening
 data Step { design: Design, pull: Pull, nib: Nib, cause: Cause }
 
 var cause = Cause.editing
@@ -40,14 +43,19 @@ fn current_step() -> Step {
   Step { design: @design, pull: @pull, nib: @nib, cause: @cause }
 }
 
-fn commit(take design: Design) {
-  commit_step(Step { design, pull: @pull, nib: @nib, cause: :editing })
+fn commit(take design: Design, cause: Cause = :editing) {
+  commit_step(Step { design, pull: @pull, nib: @nib, cause })
 }
 
 // Every change to the design comes through here, as one step for Undo.
 fn commit_step(take step: Step) {
   if step.design == @design and step.pull == @pull and step.nib == @nib { return }
   @history.record(current_step())
+  advance_to(step)
+}
+
+fn advance_to(step: Step) {
+  if step.cause != :editing { drafts.set_aside(@design, @pull, @nib) }
   go_to(step, across: step.cause)
 }
 
@@ -65,12 +73,18 @@ fn after_change() {
   record = saved()
   @own_draft.set(record)
   @latest_draft.set(record)
+  drafts.keep_latest()
 }
 
-fn change(make_change: fn(edit Design)) {
+// The next visit mustn't start from a draft that has been deleted, or it would be listed again.
+pub fn forget(record: Saved) {
+  if @latest == record { @latest_draft.set(none) }
+}
+
+fn change(make_change: fn(edit Design), cause: Cause = :editing) {
   var changed = copy @design
   make_change(edit changed)
-  commit(changed)
+  commit(changed, cause: cause)
 }
 
 pub fn undo_step() {
@@ -80,14 +94,14 @@ pub fn undo_step() {
 
 pub fn redo_step() {
   var step = current_step()
-  if @history.redo(edit step) { go_to(step, across: step.cause) }
+  if @history.redo(edit step) { advance_to(step) }
 }
 
 pub fn draw(stroke: [Point]) { change(design => design.draw(stroke)) }
 
 pub fn erase(path: [Point]) { change(design => design.erase(path, @pull)) }
 
-pub fn clear_all() { change(design => design.clear_all()) }
+pub fn clear_all() { change(design => design.clear_all(), cause: :replacing) }
 pub fn sketch_the_rest() { change(design => design.sketch_the_rest()) }
 
 pub fn clear_selected() { change(design => design.clear(@selected)) }
@@ -100,16 +114,21 @@ pub fn choose_form(side: Side, position: Int, form: Int) {
   change(design => design.choose_forms(@selected, forms))
 }
 
-pub fn set_shapes(shapes: [Shape]) { commit(@design.paired_anew(@design.words, shapes)) }
+fn pair_anew(words: Words, shapes: [Shape]) {
+  changed = @design.paired_anew(words, shapes)
+  commit(changed, cause: if changed.has_all_ink_of(@design) { :editing } else { :replacing })
+}
+
+pub fn set_shapes(shapes: [Shape]) { pair_anew(@design.words, shapes) }
 
 pub fn set_words(words: Words) {
   if words == @design.words { return }
-  commit(@design.paired_anew(words, plans_for(words)[0]))
+  pair_anew(words, plans_for(words)[0])
   @chosen = 0
 }
 
 pub fn show_example(words: Words) {
-  commit(examples.example(words))
+  commit(examples.example(words), cause: :replacing)
   @chosen = 0
 }
 
