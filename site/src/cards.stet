@@ -4,10 +4,11 @@ import ./artwork { view_box }
 import ./lettering { Lettering }
 import ./saved { PackedInk, Saved, unpack }
 
-pub view Shelf(title: Str, note: Str?, unreadable: Int, children: view(), ...section) {
+pub view Shelf(title: Str, note: Str?, unreadable: Int, warning: Str? = none, children: view(), ...section) {
   <section aria-label={title} ...>
     <h2>{title}</h2>
     if note is some(text) { <p class="note">{text}</p> }
+    if warning is some(text) { <p class="alert warning" role="status">{text}</p> }
     if unreadable > 0 {
       <p class="alert warning unreadable" role="status">
         "{unreadable.with_noun("design", "designs")} couldn't be read. "

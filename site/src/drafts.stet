@@ -14,19 +14,22 @@ import ./studio
 // A record is never changed, but only added or removed. So no tab can overwrite another's work,
 // even one that was duplicated from it, and has the same `own_id`.
 live records = storage.records<Draft>("drafts")
-live listed = recent.listed(@records.all, gallery.designs)
 
-// The record of this tab's latest design, which its next change replaces.
+// These records have newer ones, but stay until those are stored, in case there's no room.
+var outdated = Set<Text>()
+
+live current = {
+  var all = copy @records.all
+  all.retain((id, _) => not @outdated.has(id))
+  all
+}
+
+live listed = recent.listed(@current, gallery.designs)
+
+// The record of this tab's latest design, which its next change replaces. Its id is stored only
+// once the record is, so if that's missing after a reload, it was removed on purpose.
 live stored_own_id = storage.slot<Text?>("own-draft-id", none, area: :session)
 var own_id = @stored_own_id.value
-
-// This waits for the record, so that after a reload, one that's missing was removed on purpose.
-task store_own_id {
-  restart on @own_id
-
-  await until @records.is_saved
-  if @stored_own_id.value != @own_id { @stored_own_id.set(@own_id) }
-}
 
 // A design may not be listed yet if the tab is new, if there was no room, or if it's from before
 // the page had this list.
@@ -37,25 +40,31 @@ task list_what_was_found {
     if found.design() is some(design) { set_aside(design, found.pull, found.nib) }
   }
 
-  if not studio.has_own_draft or is_own_record_stale() { keep_latest() }
+  // A record that has fallen behind the tab may be all that's left of a design that it replaced.
+  if studio.has_own_draft and is_own_record_behind() { @own_id = none }
+  if not studio.has_own_draft or @own_id is none { keep_latest() }
 }
 
-fn is_own_record_stale() -> Bool {
-  id = @own_id else return true
+fn is_own_record_behind() -> Bool {
+  id = @own_id else return false
   @records.all.get(id) is some(record) and record.design != studio.saved()
 }
 
 // Keeps this tab's latest design, in place of its last.
 pub fn keep_latest() {
-  if @own_id is some(id) { @records.remove(id) }
+  if @own_id is some(id) {
+    if id == @stored_own_id.value { @outdated.add(id) } else { @records.remove(id) }
+  }
+
   @own_id = add(studio.design, studio.pull, studio.nib)
-  remove_spent()
+  tidy()
 }
 
 // Keeps a design that no later change will replace.
 pub fn set_aside(design: Design, pull: Pull, nib: Nib) {
-  for id in ids_of(Saved(design, pull, nib)) { @records.remove(id) }
+  for id in ids_of(Saved(design, pull, nib)) { @outdated.add(id) }
   _ = add(design, pull, nib)
+  tidy()
 }
 
 fn add(design: Design, pull: Pull, nib: Nib) -> Text? {
@@ -71,9 +80,16 @@ fn add(design: Design, pull: Pull, nib: Nib) -> Text? {
   id
 }
 
-// A design may be in the gallery without being stored yet. This tab's record stays in any case, so
-// that its design is listed again if it's deleted from the gallery.
-fn remove_spent() {
+action tidy() {
+  restart if running
+
+  await until @records.is_saved
+  if @stored_own_id.value != @own_id { @stored_own_id.set(@own_id) }
+  for id in @outdated { @records.remove(id) }
+  @outdated = Set()
+
+  // A design can be in the gallery without being stored yet. This tab's record stays in any case,
+  // so that its design is listed again if it's deleted from the gallery.
   if @records.is_loading or not gallery.is_stored { return }
   for id in recent.spent(@records.all, gallery.designs) {
     if id != @own_id { @records.remove(id) }
@@ -89,12 +105,16 @@ fn delete(design: Saved) {
   studio.forget(design)
 }
 
+const no_room =
+  "There's no room to store your latest drafts, so they may be lost if this tab closes."
+
 pub view RecentDrafts() {
   <Shelf
     class="drafts"
     title="Recent drafts"
     note="Your newest {max_drafts} unsaved designs are kept here, in this browser."
     unreadable={@records.unreadable.size}
+    warning={if @records.has_failed { no_room } else { none }}
   >
     for id in @listed key id {
       if @records.all.get(id) is some(draft) {

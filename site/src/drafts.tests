@@ -1,7 +1,11 @@
+import json
 import random
-import test_tabs { BrowserTab, css, open_tab, wait }
+import test_tabs { BrowserTab, css, open_blank_tab, open_tab, wait }
+import ./examples { ideas }
 import ./helpers { clumsy_w, draw_in, ink, ink_in, pair, scores, words_shown }
+import ./layout { layout_of }
 import ./outlines { Outline }
+import ./saved { SavedTile }
 
 with test_tabs
 
@@ -72,6 +76,158 @@ test "a drawing that's replaced from the gallery is a draft, and Undo brings it 
   expect titles(tab) == ["love / hate"] and titles(tab, list: ".gallery") == ["away / home"]
   tab.click("Undo")
   expect words_shown(tab) == "love/hate" and settings(tab) == ("brush", "2")
+}
+
+test "no example is a draft until its ink is changed, whatever its slider and its nib" {
+  set_time_limit(120s)
+  tab = open_tab("/")
+  tab.type("Nib", "Brush")
+  for (first, second) in ideas {
+    tab.click(if first == second { first } else { "{first} / {second}" })
+    tab.press_in("Pull toward a compromise", "left")
+    tab.reload()
+    expect titles(tab) == []
+  }
+
+  tab.click("Clear this one")
+  expect titles(tab) == ["yeah"]
+}
+
+test "new words and another pairing leave a draft only if they remove ink, even of a twin" {
+  tab = open_tab("/")
+  pair(tab, "oo", "")
+  tab.click("Sketch the rest")
+  pair(tab, "ooo", "")
+  expect titles(tab) == ["ooo"]
+  pair(tab, "o", "")
+  expect titles(tab) == ["o", "ooo"]
+
+  pair(tab, "sun", "moon")
+  tab.click("Sketch the rest")
+  tab.click("Pair them another way")
+  tab.click("s/on · u/o · n/m")
+  expect titles(tab) == ["sun / moon", "sun / moon", "o", "ooo"]
+}
+
+test "redoing a replacement keeps what it replaces" {
+  tab = open_tab("/")
+  tab.click("Clear this one")
+  tab.click("Clear the ink")
+  tab.click("Undo")
+  tab.type("Nib", "Brush")
+  tab.click("Redo")
+  expect titles(tab) == ["away / home", "away / home"]
+  expect tab.attribute(css(".drafts li:first-child .ink"), "stroke-width") == "90"
+}
+
+test "the newest 20 are kept, and one that's pushed out doesn't come back" {
+  set_time_limit(120s)
+  tab = open_tab("/")
+  letters = "abcdefghijklmnopqrstu".bytes.map(byte => "{Char(byte)}")
+  for i, letter in letters {
+    if i == 20 { expect titles(tab) == letters[..20].reversed() }
+    pair(tab, letter, "")
+    tab.click("Sketch this one")
+  }
+
+  tab.reload()
+  expect titles(tab) == letters[1..].reversed()
+  expect tab.is_visible("Your newest 20 unsaved designs are kept here, in this browser.")
+  tab.click("Open the draft b")
+  tab.click("Delete the draft k")
+  expect titles(tab).join("") == "butsrqponmljihgfedc"
+}
+
+test "a deleted draft stays deleted, after a reload and in a new tab, but stays on the sheet" {
+  tab = open_tab("/")
+  start_love_hate(tab)
+  tab.click("Sketch this one")
+  tab.click("Delete the draft love / hate")
+  tab.reload()
+  expect titles(tab) == [] and words_shown(tab) == "love/hate"
+  expect titles(open_tab("/")) == []
+}
+
+test "a tab that was duplicated doesn't overwrite the other's work" {
+  first = open_tab("/")
+  start_love_hate(first)
+  first.click("Sketch this one")
+  wait(1s)
+  second = open_blank_tab()
+  for key in first.stored_keys(:session) {
+    second.store(:session, key, first.stored(:session, key))
+  }
+
+  second.visit("/")
+  first.type("Nib", "Fine liner")
+  second.click("Sketch the rest")
+  expect titles(first) == ["love / hate", "love / hate"]
+}
+
+test "drafts from before there was a list are in it, and open with today's corrections" {
+  drawn = pack(layout_of("k", "c").guide(:upright))
+  tile = SavedTile { shape: :one_to_one, upright_forms: [0], turned_forms: [0], drawn }
+  traced = Saved { upright: "k", turned: "c", tiles: [tile], pull: 9, nib: :fine }
+  tab = open_blank_tab()
+  tab.store(:local, "draft", json.encode(traced))
+  tab.store(:session, "own-draft", json.encode(Saved { ..traced, turned: "x" }))
+  tab.visit("/")
+  expect titles(tab) == ["k / x", "k / c"]
+  tab.click("Open the draft k / c")
+  expect scores(tab, :upright) + scores(tab, :turned) == ["k 76%", "c 11%"]
+}
+
+test "a draft that can't be read is counted, and left stored" {
+  tab = open_tab("/")
+  tab.store_file("drafts/damaged", "null")
+  tab.reload()
+  tab.click("Clear this one")
+  expect titles(tab) == ["away / home"] and tab.stored_file("drafts/damaged")?.text() == "null"
+  expect tab.has_text(css(".drafts"), "1 design couldn't be read.")
+}
+
+test "a design that the gallery couldn't store, or that's deleted from it, is still a draft" {
+  tab = open_tab("/")
+  tab.click("Clear this one")
+  wait(1s)
+  if each(true, false) {
+    tab.set_storage_full(true)
+    save(tab)
+    tab.click("yeah")
+    tab.reload()
+  } else {
+    save(tab)
+    tab.click("Delete away / home")
+  }
+
+  expect titles(tab) == ["away / home"] and titles(tab, list: ".gallery") == []
+}
+
+test "if a reload finds a design that there was no room to list, the one before it is kept too" {
+  (tab, elsewhere) = (open_tab("/"), open_tab("/", browser: "another"))
+  tab.click("Clear this one")
+  start_love_hate(elsewhere)
+  elsewhere.click("Sketch this one")
+  tab.store(:session, "own-draft", elsewhere.stored(:session, "own-draft"))
+  tab.reload()
+  expect titles(tab) == ["love / hate", "away / home"]
+}
+
+test "the page says when there's no room for a draft, and stores it once there is" {
+  tab = open_tab("/")
+  tab.set_storage_full(true)
+  tab.click("Clear this one")
+  tab.click("yeah")
+  wait(1s)
+  expect tab.is_visible("Your changes couldn't be saved on this device.")
+  expect tab.has_text(css(".drafts"), "There's no room to store your latest drafts")
+
+  tab.set_storage_full(false)
+  tab.click("Clear this one")
+  wait(1s)
+  expect not tab.has_text(css(".drafts"), "There's no room to store your latest drafts")
+  tab.reload()
+  expect titles(tab) == ["yeah", "away / home"]
 }
 
 // The rest is a plain model of the list, which goes only by what the page shows.
