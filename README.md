@@ -10,34 +10,24 @@ It's written in Stet, whose pages are experimental. It has been tried only in Ch
     stet test --scripts       # the tests of what's painted need this flag
     stet release --scripts    # writes the site to site/dist
 
-## Open questions for the owner
-
-The spec doesn't settle these. The first four can harm someone's work, so they need an answer before
-a release.
-
-2. **Should a closed tab's design be kept?** Only the one that changed last, in any tab, is there for
-   the next visit. So touching the slider in an old tab replaces the unsaved work of one that has been
-   closed. The alternative is a list of recent drafts.
-3. **Should Undo outlast a reload?** An example, new words, another pairing and opening a design all
-   replace ink without asking, and after a reload it's gone. Undo also leaves the slider and the nib
-   as an opened design set them. The alternatives are to store the history, or to ask first.
-5. **Is sketching enough for someone with only a keyboard?** They can sketch, clear, pull and save,
-   but can't draw or erase one stroke. Only 124 of the 676 pairs have a sketch that passes.
-
 ## Using it
 
 1. **Type two words,** or one to read both ways. Their letters are paired from opposite ends, and
    sometimes one stands against two. The panel offers other pairings, and other forms of each letter.
 2. **Write over the guides,** in either view, with a mouse, a pen or a finger. The wide guide is the
    word that you're looking at, and the dotted one is the other. Every letter is scored as you draw.
-   "Sketch the rest" suggests strokes for the blank pairings, which is also the way in by keyboard.
+   "Sketch the rest" suggests strokes for the blank pairings.
 3. **Move the slider** to pull the strokes toward a compromise. What you drew is kept, so moving it
    back undoes the pull.
 4. **Check and save.** Letters that are weak or out of place are highlighted first. You can then keep
    the design in the page's gallery, or download it as an SVG file.
+5. **Go back to unsaved work** in Recent drafts, below the gallery.
 
 P is the pen, E the eraser and G the guides. Ctrl+Z undoes, Ctrl+Shift+Z redoes, and Escape drops a
 stroke that's under way. When a word is too wide for the window, a button closes in on one pairing.
+
+One limit: with only a keyboard, you can sketch, clear, pull and save, but can't draw or erase a
+single stroke. Most pairs of letters have no sketch that passes.
 
 ## The rules that it keeps
 
@@ -58,19 +48,19 @@ center (ink.stet). The rest is only tested:
 - Ink and scores move neither view on the page, in windows from 320 to 1400 pixels wide. The scores
   stay apart and in sight there, in two rows if one is too narrow.
 
-**No ink is out of sight.** It's proved that the frame around the whole word reaches every point that
-it's given, to either side (frame.stet), and that a correction moves no point off the top or the
-bottom of the paper (correction.stet). That the frame is given the ink that's shown is only tested.
-A close-up shows just a part, and ink at the very edge can be cut in half.
+**No ink is out of sight.** It's proved that the frame around the whole word reaches every point
+that it's given, to either side (frame.stet), and that a correction moves no point off the top or
+the bottom of the paper (correction.stet). That the frame is given the ink that's shown is only
+tested. A close-up shows just a part, and ink at the very edge can be cut in half.
 
 **Every letter of both words belongs to one pairing, in order.** It's proved that the pairings of
 every design, including one that's read back from storage, spell the first word from the left and
 the second from the right, and that each is one letter against one or two (pairing.stet,
 design.stet). Reading the words from what was typed, and choosing good pairings, are only tested.
 
-**A correction is kept only if it improves the weaker reading, and makes no clear letter weak.** Each
-pairing is corrected by itself, and a reading is the score of its worst letter on one side. These are
-proved, whatever correction is proposed (correction.stet, reading.stet, design.stet):
+**A correction is kept only if it improves the weaker reading, and makes no clear letter weak.**
+Each pairing is corrected by itself, and a reading is the score of its worst letter on one side.
+These are proved, whatever correction is proposed (correction.stet, reading.stet, design.stet):
 
 - At each notch of the slider, a pairing's ink is either the same as at the notch before, or has a
   strictly better weaker reading. So more pull never lowers the weaker reading.
@@ -92,9 +82,9 @@ writing joined. So is the score itself, which the proofs take as it comes.
 that a word's marks give each of its letters once and in order, with the score from its own pairing.
 It's also proved that the review's list has just the letters that are blank, out of place, or under
 75% at the notch that it's given, so it's never empty while a pairing is weak on that side or out of
-place (marks.stet).
-Telling that a letter has no ink, placing its mark, showing the list, and opening the review at its
-top are only tested. So is the wash, which screenshots show behind just the weak letters.
+place (marks.stet). Telling that a letter has no ink, placing its mark, showing the list, and
+opening the review at its top are only tested. So is the wash, which screenshots show behind just
+the weak letters.
 
 **Only the review adds a design to the gallery,** apart from "Put it back". The compiler checks that
 only the review makes a gallery record or downloads a file (app.stet, keepsake.stet). That wouldn't
@@ -103,12 +93,12 @@ stop code that forged a record as JSON, so it's also tested that other controls 
 **A pairing is out of place if any of its ink, as drawn, reaches or passes the middle of a
 neighboring pairing.** That can happen to ink in the margin when the words grow. Its letters in both
 words are then highlighted in their own places, and the review lists them whatever they score. No
-ink moves, no score changes, and a flourish into an empty margin is fine. It's proved that just those
-letters are marked as out of place (design.stet, marks.stet).
+ink moves, no score changes, and a flourish into an empty margin is fine. It's proved that just
+those letters are marked as out of place (design.stet, marks.stet).
 
 The rule has a limit. It only asks whether the pen's path got as far as that middle. Ink that stops
-short can still overlap the next letter, or change places with it, and pass. A harmless flourish that
-gets that far is listed, even if it runs above the next letter or that pairing is blank.
+short can still overlap the next letter, or change places with it, and pass. A harmless flourish
+that gets that far is listed, even if it runs above the next letter or that pairing is blank.
 
 **A stroke that's shared among pairings keeps all of its points.** It's proved that its pieces have
 every point in order, add points only on the lines between pairings, and meet on those lines
@@ -120,8 +110,21 @@ gets a piece: ink on a pairing's guide always goes to that pairing.
 back, has the same words, pairings, forms, ink and corrections, with the same notch and nib
 (saved.stet). That relies on each pairing's ink fitting a record, which is checked whenever the ink
 changes: no stroke is empty, and no point is over 32 small letters' heights from the pairing's
-middle. The corrections are worked out again on opening, so they may differ if the scoring changes.
-Keeping the record in the browser, putting it back on the page, and a card's picture are only tested.
+middle. The corrections are worked out again on opening, so an older design follows today's rule,
+and may differ from its card, which shows it as it was saved. Keeping the record in the browser,
+putting it back on the page, and a card's picture are only tested.
+
+**An unsaved drawing that's replaced, or whose tab is closed, can be opened again as it was,** until
+you delete it or 20 newer drafts push it out. Recent drafts holds each tab's latest design. It also
+holds a design as it was before an example, "Clear the ink" or Open replaced it, or before new words
+or another pairing removed any of its ink. It leaves out blank designs, untouched examples and those
+in the gallery. If there's no room for a draft, the page says so.
+
+Of the drafts that it's given, it's proved that the list has the newest 20 that aren't in the
+gallery, newest first and each once. It's also proved that one is picked to be thrown away only if
+it's in the gallery or behind those 20 (recent.stet). Which designs become drafts, which one a tab's
+next change replaces, and storing and opening them are only tested, partly against a plain model in
+sessions with two tabs.
 
 **Changing a word or a form keeps the drawing.** It's proved that after new words or pairings, any
 ink is that of an old pairing with the same letters, unchanged (design.stet). That it's kept at all,
@@ -151,11 +154,17 @@ to leave a drawn pairing alone.
 - Undoing Open brings back the slider and the nib too, and no other Undo moves them. Undo doesn't
   outlast a reload.
 - The views widen to show a flourish. The pen stops 20 small letters' heights from the middle.
-- The draft and the gallery stay in this browser. With several tabs open, each has its own design,
-  which a reload keeps. The one that changed last is what a new tab or the next visit finds.
+- The drafts and the gallery stay in this browser. With several tabs open, each has its own design,
+  which a reload keeps. The one that changed last is what a new tab or the next visit finds, unless
+  its draft was deleted.
+- Designs that differ only in their slider or nib are different, as drafts and in the gallery. But an
+  example stays untouched until its words, pairings, forms or ink change.
+- The eraser, "Clear this one" and Undo edit a tab's design, and leave no extra draft.
+- Deleting a draft can't be undone, and leaves the sheet alone. A design that's deleted from the
+  gallery is a draft again if it's still on the sheet.
 - A design is announced as added to the gallery only once it's stored. If the browser has no room,
   the page says so, and the design can be saved again.
-- The gallery says how many of its records couldn't be read, and leaves them stored.
+- The gallery and Recent drafts say how many records couldn't be read, and leave them stored.
 
 ## The code
 
@@ -165,12 +174,12 @@ That script also paints the download, with the `chromium` on the PATH or the one
 
 | | |
 |-|-|
-| The rules | words, pairing, ink, correction, tile, keeping, design |
+| The rules | words, pairing, ink, correction, tile, keeping, design, recent |
 | Reading | alphabet, notation, layout, likeness, reading, marks |
 | Proposing | planner, compromise, sketch |
 | Geometry and files | cutting, frame, nib, artwork, saved, keepsake, opening |
-| State | studio, pens, framing, replay |
-| Views | app, word_form, toolbar, sheet, lettering, pull_panel, pairing_panel, review, gallery |
+| State | studio, pens, framing, replay, examples |
+| Views | app, word_form, toolbar, sheet, lettering, pull_panel, pairing_panel, review, gallery, drafts, cards |
 
 The page uses Stet's look, icons, dialog, menus, toasts, tooltips, shortcuts and extra/undo. It
 leaves out extra/zoomable and extra/gestures, because they pan on a drag, and here a drag draws.
