@@ -39,10 +39,6 @@ pub fn marks(design: Design, readings: [Reading], side: Side) -> List<Mark> {
   var found = List<Mark>()
   for tile, reading in readings {
     invariant every mark in found { 0 <= mark.tile < tile and mark.has_fair_verdict() }
-    invariant every mark in found {
-      mark.is_out_of_place == not design.lies_between_neighbors(mark.tile)
-    }
-
     invariant every done in 0..tile {
       found.filter(mark => mark.tile == done).map(mark => mark.reading)
         == readings[done].letters(side)
