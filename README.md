@@ -150,7 +150,8 @@ to leave a drawn pairing alone.
   twice, ink stays with its own letters if it can, and otherwise takes the first such place that's
   blank. Undo brings back the rest.
 - A pen or a mouse wins over a finger. When it presses, anywhere on the page, a finger's unfinished
-  stroke or erasing is dropped. Among fingers, the first one draws.
+  stroke or erasing is dropped. Among fingers, the first one draws. The tests use a mouse, as they
+  have no pen.
 - Undoing Open brings back the slider and the nib too, and no other Undo moves them. Undo doesn't
   outlast a reload.
 - The views widen to show a flourish. The pen stops 20 small letters' heights from the middle.

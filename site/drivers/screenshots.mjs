@@ -54,9 +54,9 @@ function paint(name, html) {
   try {
     writeFileSync(`${folder}/page.html`, html)
     const flags = ["--headless", "--no-sandbox", "--disable-gpu", "--window-size=800,600"]
-    const files = [`--user-data-dir=${folder}`, `--screenshot=${resolve("tmp/screenshots", name)}.png`]
+    flags.push(`--user-data-dir=${folder}`, `--screenshot=${resolve("tmp/screenshots", name)}.png`)
     const chromium = process.env.CHROME_PATH ?? process.env.CHROME ?? "chromium"
-    execFileSync(chromium, [...flags, ...files, `${folder}/page.html`], { stdio: "ignore", timeout: 60_000 })
+    execFileSync(chromium, [...flags, `${folder}/page.html`], { stdio: "ignore", timeout: 60_000 })
     return null
   } finally {
     rmSync(folder, { recursive: true, force: true, maxRetries: 5 })

@@ -4,7 +4,14 @@ import ./artwork { view_box }
 import ./lettering { Lettering }
 import ./saved { PackedInk, Saved, unpack }
 
-pub view Shelf(title: Str, note: Str?, unreadable: Int, warning: Str? = none, children: view(), ...section) {
+pub view Shelf(
+  title: Str,
+  note: Str?,
+  unreadable: Int,
+  warning: Str? = none,
+  children: view(),
+  ...section,
+) {
   <section aria-label={title} ...>
     <h2>{title}</h2>
     if note is some(text) { <p class="note">{text}</p> }

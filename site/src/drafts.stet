@@ -36,7 +36,8 @@ var own_id = @stored_own_id.value
 task list_what_was_found {
   latest = studio.latest
   await until not @records.is_loading and not gallery.is_loading
-  if latest is some(found) and found != studio.saved() and ids_of(found).is_empty() {
+  is_own = studio.has_own_draft and latest == studio.saved()
+  if latest is some(found) and not is_own and ids_of(found).is_empty() {
     if found.design() is some(design) { set_aside(design, found.pull, found.nib) }
   }
 

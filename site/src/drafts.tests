@@ -177,6 +177,16 @@ test "drafts from before there was a list are in it, and open with today's corre
   expect scores(tab, :upright) + scores(tab, :turned) == ["k 76%", "c 11%"]
 }
 
+test "a closed tab's draft from before there was a list outlasts a new tab's work on it" {
+  (tab, elsewhere) = (open_blank_tab(), open_tab("/", browser: "another"))
+  elsewhere.click("Clear this one")
+  tab.store(:local, "draft", elsewhere.stored(:local, "draft"))
+  tab.visit("/")
+  expect titles(tab) == ["away / home"]
+  tab.click("Sketch this one")
+  expect titles(tab) == ["away / home", "away / home"]
+}
+
 test "a draft that can't be read is counted, and left stored" {
   tab = open_tab("/")
   tab.store_file("drafts/damaged", "null")
