@@ -19,15 +19,40 @@ It's written in Stet, whose pages are experimental. It has been tried only in Ch
    "Sketch the rest" suggests strokes for the blank pairings.
 3. **Move the slider** to pull the strokes toward a compromise. What you drew is kept, so moving it
    back undoes the pull.
-4. **Check and save.** Letters that are weak or out of place are highlighted first. You can then keep
+4. **Reshape what's there** with Move, Bend and Trim. A pairing that you reshape is held, which
+   means that the slider leaves it alone. "Hold", in its panel, holds or releases it by hand.
+5. **Check and save.** Letters that are weak or out of place are highlighted first. You can then keep
    the design in the page's gallery, or download it as an SVG file.
-5. **Go back to unsaved work** in Recent drafts, below the gallery.
+6. **Go back to unsaved work** in Recent drafts, below the gallery.
 
-P is the pen, E the eraser and G the guides. Ctrl+Z undoes, Ctrl+Shift+Z redoes, and Escape drops a
-stroke that's under way. When a word is too wide for the window, a button closes in on one pairing.
+P is the pen, E the eraser, M Move, B Bend, T Trim and G the guides. Ctrl+Z undoes, Ctrl+Shift+Z
+redoes, and Escape drops a stroke or a drag that's under way. When a word is too wide for the window,
+a button closes in on one pairing.
 
-One limit: with only a keyboard, you can sketch, clear, pull and save, but can't draw or erase a
-single stroke. Most pairs of letters have no sketch that passes.
+One limit: with only a keyboard, you can sketch, clear, pull, hold and save, but can't draw, erase or
+reshape a single stroke. Most pairs of letters have no sketch that passes.
+
+## Reshaping and holding
+
+Distances are in small letters' heights. The three tools act on the ink as it's shown, in either view.
+
+- **Move and Bend** grab the nearest point of ink within the eraser's circle, and hovering shows
+  which stroke that is. Move carries the whole stroke, and never changes its shape. With Bend, the
+  rest of the stroke follows less and less, and no part that began 0.5 or more away moves.
+- Joined-up writing is grabbed as one stroke, and stays joined. A moved or bent stroke is shared among
+  the pairings as if it had been drawn there. Every tool finds it anywhere along its length.
+- A drag stops where it would take ink off the top or the bottom of the paper, or beyond the pen's
+  reach.
+- **Trim** rubs out just the ink that the eraser's circle passes over, which may split a stroke.
+- Both views and the scores follow a drag. It's one step for Undo, and leaves no extra draft. One that
+  changes no ink does nothing. Escape, fingers and a resting hand work as they do for drawing.
+- **Holding** a pairing makes its ink, as shown, its drawing, and the slider then leaves it alone.
+  Releasing it lets the slider correct that ink. Each is a step for Undo.
+- The three tools hold every pairing whose ink they change. A blank pairing is never held.
+- The pen and the eraser work in a held pairing, uncorrected. Another form stretches its ink, and
+  never sketches it again. New words or pairings that keep its ink keep its hold.
+- Both views mark held pairings, and the slider's panel counts them. The review, the cards and the
+  download don't mark them. Holds are stored with a design, and an older design has none.
 
 ## The rules that it keeps
 
@@ -148,7 +173,7 @@ to leave a drawn pairing alone.
   you choose another form before touching it.
 - New words keep the ink of the pairings that they share with the old ones. Where a pairing comes up
   twice, ink stays with its own letters if it can, and otherwise takes the first such place that's
-  blank. Undo brings back the rest.
+  blank. Undo brings back the rest. New words over an untouched example start blank.
 - A pen or a mouse wins over a finger. When it presses, anywhere on the page, a finger's unfinished
   stroke or erasing is dropped. Among fingers, the first one draws. The tests use a mouse, as they
   have no pen.
@@ -159,7 +184,7 @@ to leave a drawn pairing alone.
   which a reload keeps. The one that changed last is what a new tab or the next visit finds, unless
   its draft was deleted.
 - Designs that differ only in their slider or nib are different, as drafts and in the gallery. But an
-  example stays untouched until its words, pairings, forms or ink change.
+  example stays untouched until its words, pairings, forms, ink or holds change.
 - The eraser, "Clear this one" and Undo edit a tab's design, and leave no extra draft.
 - Deleting a draft can't be undone, and leaves the sheet alone. A design that's deleted from the
   gallery is a draft again if it's still on the sheet.
