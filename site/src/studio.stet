@@ -123,7 +123,13 @@ pub fn set_shapes(shapes: [Shape]) { pair_anew(@design.words, shapes) }
 
 pub fn set_words(words: Words) {
   if words == @design.words { return }
-  pair_anew(words, plans_for(words)[0])
+  shapes = plans_for(words)[0]
+  if examples.is_untouched_example(@design) {
+    commit(Design(words, shapes))
+  } else {
+    pair_anew(words, shapes)
+  }
+
   @chosen = 0
 }
 

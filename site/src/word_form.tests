@@ -1,5 +1,5 @@
-import test_tabs { css, role, wait }
-import ./helpers { open_blank_sheet, pair, scores, stroke_count, words_shown }
+import test_tabs { css, open_tab, role, wait }
+import ./helpers { ink, open_blank_sheet, pair, scores, stroke_count, words_shown }
 
 with test_tabs
 
@@ -32,15 +32,33 @@ test "words that can't be paired get advice, and leave the design alone" {
   expect tab.count(role(:alert)) == 0
 }
 
-test "an example is sketched, and its ink stays where new words have the same pairing" {
+test "an example is sketched, and once it's touched, new words keep the pairings that they share" {
   tab = open_blank_sheet()
   tab.click("yeah")
   wait(4s)
   expect words_shown(tab) == "yeah/yeah" and tab.value("First word") == "yeah"
   expect scores(tab, :upright).all(score => score.ends_with("%"))
 
+  tab.click("Previous pairing")
+  tab.click("Clear this one")
   pair(tab, "yes", "sah")
   expect scores(tab, :upright).map(score => score.ends_with("%")) == [true, true, false]
+}
+
+test "new words over an untouched example start blank, and Undo brings it back" {
+  tab = open_tab("/")
+  (first, second) = each(("anna", "jane"), ("yes", "sah"))
+  if first == "yes" { tab.click("yeah") }
+  if each(false, true) { tab.reload() }
+  wait(4s)
+  example = ink(tab, :upright)
+
+  pair(tab, first, second)
+  wait(1s)
+  expect words_shown(tab) == "{first}/{second}" and stroke_count(tab) == 0
+  expect tab.count(css(".drafts li")) == 0
+  tab.click("Undo")
+  expect example != [] and ink(tab, :upright) == example
 }
 
 test "every example can be sketched" {
