@@ -96,6 +96,18 @@ pub fn Corrections.new(layout: Layout, drawn: [Stroke], proposal: [Stroke]) -> C
   Corrections { layout, versions }
 }
 
+// The same ink at every notch.
+pub fn Corrections.withheld(layout: Layout, drawn: [Stroke]) -> Corrections {
+  claim result.layout == layout and result.drawn() == drawn and result.change_nothing()
+
+  version = Version { strokes: drawn, reading: read_ink(layout, drawn) }
+  Corrections { layout, versions: List.filled(full_pull + 1, version) }
+}
+
+pub spec fn Corrections.change_nothing(self) -> Bool {
+  every version in @versions { version == @versions[0] }
+}
+
 fn is_worth_keeping(after: Reading, before: Reading) -> Bool {
   after.weaker() > before.weaker()
     and not weakens_any(after.upright, before.upright)

@@ -17,7 +17,8 @@ pub fn line(from: Point, to: Point) -> Stroke {
   stroke
 }
 
-fn stroke_counts(design: Design) -> List<Int> { design.tiles.map(tile => tile.drawn().size) }
+pub fn stroke_counts(design: Design) -> List<Int> { design.tiles.map(tile => tile.drawn().size) }
+pub fn holds(design: Design) -> List<Bool> { design.tiles.map(tile => tile.is_held) }
 
 test "the tiles lie side by side, about the origin" {
   // Each has an n or a u, which is 640 wide, and a margin of 160 on each side.
@@ -143,6 +144,43 @@ test "new forms redo an untouched sketch, but keep a drawing" {
   design.draw([at(0, 900)])
   design.choose_forms(0, Forms {})
   expect stroke_counts(design) == [2] and design.strokes(0)[1] == [at(0, 900)]
+}
+
+test "held ink is what was shown, at every notch, and is corrected from there once it's released" {
+  var design = design_of("ln", "ul")
+  design.draw(line(at(design.center(0) - 130, -700), at(design.center(0) + 130, 700)))
+  (drawn, shown) = (design.strokes(0), design.strokes(3))
+  for tile in 0..2 { design.hold(tile, 3) }
+  expect shown != drawn and holds(design) == [true, false]
+  for pull in 0..=10 { expect design.strokes(pull) == shown }
+
+  design.release(0)
+  expect holds(design) == [false, false]
+  expect design.strokes(0) == shown and design.strokes(10) != shown
+}
+
+test "the pen and the eraser work in a held pairing, which is released once it's blank" {
+  var design = design_of("l", "l")
+  (left, right) = (line(at(-130, -700), at(130, 700)), line(at(200, -500), at(200, 500)))
+  design.draw(left)
+  design.hold(0, 0)
+  design.draw(right)
+  expect design.strokes(10) == [left, right]
+  design.erase([at(0, 0)], 10)
+  expect design.strokes(10) == [right] and holds(design) == [true]
+
+  if each(true, false) { design.erase([at(200, 0)], 10) } else { design.clear(0) }
+  design.draw(left)
+  expect holds(design) == [false] and design.strokes(10) != [left]
+}
+
+test "new forms stretch a held sketch, and new words keep its hold" {
+  var design = design_of("n", "u")
+  design.sketch(0)
+  design.hold(0, 0)
+  design.choose_forms(0, Forms { upright: [1], turned: [1] })
+  expect stroke_counts(design) == [2] and holds(design) == [true]
+  expect holds(design.paired_anew(Words.parse("on", "uo"), [])) == [false, true]
 }
 
 // With just two letters to choose from, the same pairing often comes up more than once.

@@ -1,5 +1,5 @@
-// A design as it's kept in the browser. Only what was drawn is kept, and the corrections are worked
-// out again, so a damaged or edited record can't break a rule.
+// A design as it's kept in the browser. Only what was drawn and held is kept, and the corrections
+// are worked out again, so a damaged or edited record can't break a rule.
 import json { Json }
 import ./correction { Pull }
 import ./design { Design }
@@ -18,6 +18,7 @@ pub data SavedTile is Json {
   upright_forms: List<Int>,
   turned_forms: List<Int>,
   drawn: PackedInk,
+  is_held: Bool = false,
 }
 
 pub data Saved is Json { upright: Text, turned: Text, tiles: List<SavedTile>, pull: Pull, nib: Nib }
@@ -32,6 +33,7 @@ pub fn Saved.new(design: Design, pull: Pull, nib: Nib) -> Saved {
       upright_forms: forms.upright,
       turned_forms: forms.turned,
       drawn: pack(tile.drawn()),
+      is_held: tile.is_held,
     }
   })
 
@@ -56,6 +58,7 @@ spec fn SavedTile.is_record_of(self, tile: Tile) -> Bool {
     and @upright_forms == tile.layout().forms().upright
     and @turned_forms == tile.layout().forms().turned
     and packs(@drawn, tile.drawn())
+    and @is_held == tile.is_held
 }
 
 // Any design that's saved opens as it was, with its slider and its nib.
@@ -79,7 +82,7 @@ pub fn Saved.design(self) -> Design? {
 
   tiles = List.filled_by(pairings.size, i => {
     forms = Forms { upright: @tiles[i].upright_forms, turned: @tiles[i].turned_forms }
-    Frozen.of(Tile(pairings[i], forms, drawn: unpack(@tiles[i].drawn)))
+    Frozen.of(Tile(pairings[i], forms, drawn: unpack(@tiles[i].drawn), is_held: @tiles[i].is_held))
   })
 
   Design.of_tiles(words, tiles)

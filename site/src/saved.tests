@@ -53,11 +53,26 @@ test "ink at the very limit of a record can be given wider or narrower forms" {
   expect opens_as_it_was_saved(design, 0, :fine)
 }
 
+test "a record from before there were holds opens with none" {
+  tile = `{"shape":"one_to_one","upright_forms":[0],"turned_forms":[0],"drawn":[[90,-700,0,700]]}`
+  text = `{"upright":"l","turned":"l","pull":9,"nib":"fine","tiles":[` + tile + "]}"
+  design = json.decode<Saved>(text).design() else panic("the shape fits")
+  expect not design.tiles[0].is_held and design.strokes(0) == [[at(90, -700), at(0, 700)]]
+}
+
+test "a record can't hold a blank pairing" {
+  saved = Saved(design_of("l", "l"), 0, :broad)
+  edited = Saved { ..saved, tiles: [SavedTile { ..saved.tiles[0], is_held: true }] }
+  expect edited.design() == design_of("l", "l")
+}
+
 type Edit =
   | draw(from: (i8, i8), to: (i8, i8))
   | erase(place: (i8, i8))
   | sketch(tile: u8)
   | choose_forms(tile: u8, forms: Forms)
+  | hold(tile: u8)
+  | release(tile: u8)
 
 type Edits = List<Edit> where it.size <= 6
 
@@ -80,6 +95,8 @@ test "a design can be saved and opened after any edits" (
       :erase(place) => design.erase([on_sheet(place)], pull)
       :sketch(tile) => design.sketch(Int(tile) % design.tiles.size)
       :choose_forms(tile, forms) => design.choose_forms(Int(tile) % design.tiles.size, forms)
+      :hold(tile) => design.hold(Int(tile) % design.tiles.size, pull)
+      :release(tile) => design.release(Int(tile) % design.tiles.size)
     }
   }
 
