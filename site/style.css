@@ -14,6 +14,7 @@
   --turned: light-dark(#a23a78, #ee9ccb);
   --weak: light-dark(#8f4e00, #ffc266);
   --weak-wash: light-dark(#ffe7b8, #4d3814);
+  --held: light-dark(#3f9a7a, #4fa98a);
 }
 
 html, body { background: var(--table) }

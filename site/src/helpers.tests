@@ -1,7 +1,7 @@
 // Steps and questions that the page tests share.
 import test_tabs { BrowserTab, css, open_tab }
 import ./ink { Side }
-import ./outlines { Outline, numbers }
+import ./outlines { Corner, Outline, corners, numbers }
 
 // Opens the page, and clears the example that it starts with.
 pub fn open_blank_sheet() -> BrowserTab {
@@ -81,3 +81,50 @@ pub fn pair(tab: BrowserTab, first: Str, second: Str) {
 pub fn words_shown(tab: BrowserTab) -> Text {
   Side.all.map(side => tab.texts(css(".{side.name} .score b")).join("")).join("/")
 }
+
+pub fn set_pull(tab: BrowserTab, notch: Int) { tab.type("Pull toward a compromise", "{notch}") }
+
+// A blank sheet for two words, with the slider at nothing.
+pub fn open_words(first: Str, second: Str) -> BrowserTab {
+  tab = open_blank_sheet()
+  pair(tab, first, second)
+  set_pull(tab, 0)
+  tab
+}
+
+// Draws over the upright word's guide, so far below it, and returns the guide's strokes.
+pub fn trace_guide(tab: BrowserTab, down: Int = 0) -> List<List<Corner>> {
+  guide = lines_of(tab, ".upright .guide.of-upright")
+  for stroke in guide { drag(tab, :upright, stroke.map(((x, y)) => (x, y + down))) }
+  guide
+}
+
+// The strokes of a centerline, which repeats the first point of each.
+pub fn lines_of(tab: BrowserTab, selector: Str) -> List<List<Corner>> {
+  path = tab.attribute(css(selector), "d") else panic("that isn't a path")
+  path.split('M').list()[1..].map(stroke => copy corners(stroke)[1..])
+}
+
+// The scores of the upright word's letters, and then those of the turned one's.
+pub fn percents(tab: BrowserTab) -> List<Int> {
+  tab.texts(css(".score span")).map(score => {
+    score.replace("%", "").to_int() else panic("that letter has no score")
+  })
+}
+
+// The pairings that both views mark as held, counting from 0.
+pub fn held(tab: BrowserTab) -> List<Int> {
+  lines = edges(tab)
+  marked = Side.all.map(side => range_of(lines.size - 1).filter(i => {
+    left = if side == :upright { lines[i] } else { -lines[i + 1] }
+    tab.count(css(".{side.name} .paper .held rect[x=\"{left + 20}\"]")) == 1
+  }))
+
+  if marked[0] != marked[1] or tab.count(css(".held")) != 2 * marked[0].size {
+    panic("the views' marks aren't on the same pairings")
+  }
+
+  marked[0]
+}
+
+fn range_of(size: Int) -> List<Int> { List.filled_by(size, i => i) }

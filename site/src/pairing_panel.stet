@@ -46,6 +46,15 @@ pub view PairingPanel() {
       }
     }
     <p class="note" id="gain">{gain()}</p>
+    <label data-tip="Keep this pairing's ink as it's shown, whatever the slider does">
+      <input
+        type="checkbox"
+        checked={@tile.is_held}
+        disabled={@tile.is_blank()}
+        on.change={studio.set_held(checked)}
+      />
+      "Hold"
+    </label>
     <div class="actions">
       <button class="small" disabled={not @tile.is_blank()} on.click={studio.sketch_selected()}>
         "Sketch this one"
@@ -70,6 +79,7 @@ fn gain() -> Text {
 
   before = percent(tile.corrections.at(0).reading.weaker())
   after = percent(tile.corrections.at(studio.pull).reading.weaker())
+  if tile.is_held { return "Its weaker reading is {before}%, and the slider leaves it alone." }
   if studio.pull == 0 { return "Its weaker reading is {before}%, as drawn." }
   if not tile.is_corrected(studio.pull) {
     return "No correction helped, so it's just as it was drawn."

@@ -5,6 +5,7 @@ import ./studio
 pub view PullPanel() {
   live inked = studio.design.tiles.count(tile => not tile.is_blank())
   live corrected = studio.design.tiles.count(tile => tile.is_corrected(studio.pull))
+  live held = studio.design.tiles.count(tile => tile.is_held)
 
   <section class="panel">
     <header>
@@ -25,6 +26,7 @@ pub view PullPanel() {
       } else if @inked > 0 {
         "Corrected {@corrected} of {@inked.with_noun("pairing", "pairings")}. "
       }
+      if @held > 0 { "{@held.with_noun("pairing is", "pairings are")} held. " }
       "A correction is kept only if it helps the weaker reading, and makes no clear letter weak."
     </p>
   </section>

@@ -39,6 +39,15 @@ pub view Sheet(side: Side, frame: Frame) {
           <Highlight left={letter.left} right={letter.right}/>
         }
       }
+      for i, tile in studio.design.tiles key i {
+        if tile.is_held {
+          center = studio.design.center(i)
+          <Hold
+            center={if side == :upright { center } else { -center }}
+            half_width={tile.layout().half_width}
+          />
+        }
+      }
       if toolbar.shows_guides {
         <Ruling side={side} frame={frame}/>
         <Guide of={side.other()} side={side}/>
@@ -64,12 +73,13 @@ view Scores(letters: [Mark], side: Side, frame: Frame) {
   <div class="scores" style.--count={letters.size} style.--half={letters.size.ceil_div(2)}>
     <span style.flex-grow={@spare}></span>
     for i, letter in letters key i {
+      hold = if studio.design.tiles[letter.tile].is_held { ", held" } else { "" }
       <button
         class="plain score is-{letter.verdict.name}"
         class.is-out-of-place={letter.is_out_of_place}
         style.flex-grow={letter.right - letter.left}
         aria-pressed={letter.tile == studio.selected}
-        aria-label="Letter {i + 1} of the {side.name} word, {letter.reading.letter.name}, {letter.remark()}"
+        aria-label="Letter {i + 1} of the {side.name} word, {letter.reading.letter.name}, {letter.remark()}{hold}"
         on.click={studio.select(letter.tile)}
       >
         <b>{letter.reading.letter.name}</b>
@@ -95,6 +105,19 @@ view Ruling(side: Side, frame: Frame) {
     for i, edge in @edges key i {
       <path class="edge" d="M{if side == :upright { edge } else { -edge }} -1100v2200"/>
     }
+  </g>
+}
+
+// A held pairing is boxed in, with a padlock in the corner. The box shows however small that gets.
+view Hold(center: Int, half_width: Int) {
+  left = center - half_width + 20
+
+  <g class="held">
+    <rect x={left} y="-1100" width={2 * half_width - 40} height="2200" rx="90"/>
+    <g transform="translate({left + 30} -1060) scale(9)">
+      <path class="shackle" d="M5 10V7a5 5 0 0 1 10 0v3"/>
+      <path class="lock" d="M2 10h16v12H2Z"/>
+    </g>
   </g>
 }
 

@@ -107,6 +107,10 @@ pub fn sketch_the_rest() { change(design => design.sketch_the_rest()) }
 pub fn clear_selected() { change(design => design.clear(@selected)) }
 pub fn sketch_selected() { change(design => design.sketch(@selected)) }
 
+pub fn set_held(is_held: Bool) {
+  change(design => if is_held { design.hold(@selected, @pull) } else { design.release(@selected) })
+}
+
 pub fn choose_form(side: Side, position: Int, form: Int) {
   var forms = @design.tiles[@selected].layout().forms()
   edit chosen_forms = if side == :upright { forms.upright } else { forms.turned }
