@@ -1,7 +1,7 @@
 // A whole ambigram: two words, and a row of tiles that's centered on the origin.
 import ./correction { Pull, more_pull_is_never_worse, stays_clear }
 import ./cutting { Piece, cut, tile_at }
-import ./ink { Point, Side, Stroke, is_shifted, seen_from, shifted }
+import ./ink { Point, Side, Stroke, is_shifted, lines, seen_from, shifted }
 import ./keeping { kept_tiles }
 import ./layout { Forms }
 import ./pairing { Pairing, Shape, pair_up, spell }
@@ -238,7 +238,9 @@ spec fn has_point(strokes: [Stroke], x: Int, y: Int) -> Bool {
 }
 
 pub fn is_rubbed(stroke: [Point], eraser_path: [Point]) -> Bool {
-  stroke.any(point => eraser_path.any(eraser => eraser.distance(point) <= eraser_radius))
+  not eraser_path.is_empty() and lines(stroke).any(((from, to)) => {
+    eraser_path.any(eraser => eraser.distance_to_line(from, to) <= eraser_radius)
+  })
 }
 
 // The eraser goes by where strokes are shown, which a correction may have changed.

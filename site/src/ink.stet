@@ -44,6 +44,25 @@ pub fn Point.toward(self, other: Point, fraction: F64) -> Point {
   Point.nearest(F64(@x) + F64(other.x - @x) * fraction, F64(@y) + F64(other.y - @y) * fraction)
 }
 
+// How far along the line between two others, from 0 to 1, this point comes nearest to it.
+pub fn Point.fraction_along(self, from: Point, to: Point) -> F64 {
+  if from == to { return 0.0 }
+  (dx, dy) = (F64(to.x - from.x), F64(to.y - from.y))
+  ((F64(@x - from.x) * dx + F64(@y - from.y) * dy) / (dx * dx + dy * dy)).clamp(0.0, 1.0)
+}
+
+pub fn Point.distance_to_line(self, from: Point, to: Point) -> F64 {
+  fraction = @fraction_along(from, to)
+  dx = F64(from.x - @x) + F64(to.x - from.x) * fraction
+  dy = F64(from.y - @y) + F64(to.y - from.y) * fraction
+  (dx * dx + dy * dy).sqrt()
+}
+
+// The lines that lead to each of a stroke's points. The first has no length, so a dot has one too.
+pub fn lines(stroke: [Point]) -> List<(Point, Point)> {
+  List.filled_by(stroke.size, i => (stroke[max(i - 1, 0)], stroke[i]))
+}
+
 pub fn Point.seen_from(self, side: Side) -> Point {
   if side == :upright { self } else { Point { x: -@x, y: -@y } }
 }
