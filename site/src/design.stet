@@ -2,6 +2,7 @@
 import ./correction { Pull, more_pull_is_never_worse, stays_clear }
 import ./cutting { Piece, cut, tile_at }
 import ./ink { Point, Side, Stroke, is_shifted, lines, seen_from, shifted }
+import ./joining { Place, WholeStroke, whole_strokes }
 import ./keeping { kept_tiles }
 import ./layout { Forms }
 import ./pairing { Pairing, Shape, pair_up, spell }
@@ -112,6 +113,11 @@ pub fn Design.strokes_of(self, tile: Int, pull: Pull) -> List<Stroke> {
   claim is_shifted(result, @tiles[tile].corrections.at(pull).strokes, @center(tile))
 
   shifted(@tiles[tile].corrections.at(pull).strokes, @center(tile))
+}
+
+// The same ink, with each piece of joined-up writing put together with the rest.
+pub fn Design.whole_strokes(self, pull: Pull) -> List<WholeStroke> {
+  whole_strokes(List.filled_by(@tiles.size, i => @strokes_of(i, pull)), @edges())
 }
 
 // One word's skeletons, where they lie on the upright sheet.
@@ -252,6 +258,80 @@ pub fn Design.erase(edit self, eraser_path: [Point], pull: Pull) {
     }
 
     if kept.size < @tiles[i].drawn().size { @put(i, @tiles[i].with_ink(kept)) }
+  }
+}
+
+// Puts a stroke in place of the pieces at these places, and shares it out as if it were drawn there.
+pub fn Design.redraw(edit self, places: [Place], stroke: [Point], pull: Pull) {
+  spec before = old self
+  claim @holds_just_what_changed(before, pull)
+
+  // Each tile shows its other strokes just as it did, its pieces of the new one, and nothing else.
+  claim every i, tile in @tiles {
+    is_swapped(
+      tile.shown(pull),
+      before.tiles[i].shown(pull),
+      positions_in(i, places),
+      before.share_of(i, cut(stroke, before.edges())),
+    )
+  }
+
+  pieces = cut(stroke, @edges())
+  inks = List.filled_by(@tiles.size, i => {
+    swapped(@tiles[i].shown(pull), positions_in(i, places), @share_of(i, pieces))
+  })
+
+  @reshape(inks, pull)
+}
+
+fn positions_in(tile: Int, places: [Place]) -> List<Int> {
+  places.filter(place => place.tile == tile).map(place => place.position)
+}
+
+spec fn is_swapped(after: [Stroke], before: [Stroke], taken: [Int], added: [Stroke]) -> Bool {
+  is_permutation(after, left_of(before, taken) + added)
+}
+
+spec fn left_of(strokes: [Stroke], taken: [Int]) -> [Stroke] {
+  range_list(0, strokes.size).filter(s => not taken.has(s)).map(s => strokes[s])
+}
+
+// New pieces take the old ones' positions, so a tile whose pieces are the same is just as it was.
+fn swapped(strokes: [Stroke], taken: [Int], added: [Stroke]) -> List<Stroke> {
+  claim is_swapped(result, strokes, taken, added)
+
+  var ink = List<Stroke>(), used = 0
+  for s, stroke in strokes {
+    if not taken.has(s) {
+      ink.push(stroke)
+    } else if used < added.size {
+      ink.push(added[used])
+      used += 1
+    }
+  }
+
+  ink + added[used..]
+}
+
+// Makes each tile show the ink that's given for it.
+fn Design.reshape(edit self, inks: [List<Stroke>], pull: Pull) {
+  require inks.size == @tiles.size
+  claim @holds_just_what_changed(old self, pull)
+  claim every i, tile in @tiles { tile.shown(pull) == inks[i] }
+
+  for i, ink in inks {
+    if ink != @tiles[i].shown(pull) { @put(i, @tiles[i].holding(ink)) }
+  }
+}
+
+// A tile that shows the same ink is untouched. Any other is in the same place, and is held or blank.
+pub spec fn Design.holds_just_what_changed(self, before: Design, pull: Pull) -> Bool {
+  @words == before.words and @tiles.size == before.tiles.size and every i, tile in @tiles {
+    if tile.shown(pull) == before.tiles[i].shown(pull) {
+      tile == before.tiles[i]
+    } else {
+      tile.layout() == before.tiles[i].layout() and (tile.is_held or tile.shown(pull).is_empty())
+    }
   }
 }
 

@@ -5,7 +5,7 @@ pub const half_height = 1200
 
 // The views widen to show a flourish, so without this limit, ink could be led further out with each
 // change of words, until it couldn't be saved.
-const farthest_reach = 20_000.0
+pub const farthest_reach = 20_000
 
 pub data Frame { center: Int, half_width: Int }
 
@@ -38,7 +38,7 @@ pub fn Frame.view_box(self, side: Side) -> Text {
 pub fn Frame.point_at(self, side: Side, across: F64, down: F64) -> Point {
   x = F64(@left(side)) + across.clamp(0.0, 1.0) * F64(2 * @half_width)
   y = (2.0 * down.clamp(0.0, 1.0) - 1.0) * F64(half_height)
-  Point.nearest(x.clamp(-farthest_reach, farthest_reach), y).seen_from(side)
+  Point.nearest(x.clamp(-F64(farthest_reach), F64(farthest_reach)), y).seen_from(side)
 }
 
 test "opposite corners of the two views are the same point" {

@@ -1,0 +1,54 @@
+// One drag of Move, from the press to wherever the pointer is now.
+import ./correction { Pull }
+import ./design { Design, eraser_radius }
+import ./ink { Point, Stroke, lines }
+import ./joining { WholeStroke }
+import ./reshaping { Offset, moved }
+
+pub type Reshaper = move
+
+// A stroke, and the point of it that's been taken hold of.
+pub data Grab { whole: WholeStroke, grip: Point }
+
+// Where two strokes are as near, this takes the one that's painted on top.
+pub fn grab(strokes: [WholeStroke], at: Point) -> Grab? {
+  var nearest: (Int, Point)? = none, least = eraser_radius
+  for s, whole in strokes {
+    for (from, to) in lines(whole.stroke) {
+      distance = at.distance_to_line(from, to)
+      if distance <= least {
+        (nearest, least) = ((s, from.toward(to, at.fraction_along(from, to))), distance)
+      }
+    }
+  }
+
+  (s, grip) = try nearest
+  Grab { whole: strokes[s], grip }
+}
+
+// `after` is both what's shown during the drag and what's kept when it ends.
+pub type Drag {
+  pub readonly before: Design,
+  pub readonly after: Design,
+  pub readonly carried: Stroke,
+  tool: Reshaper,
+  start: Point,
+  grabbed: Grab?,
+}
+
+pub fn Drag.new(design: Design, pull: Pull, tool: Reshaper, at: Point) -> Drag {
+  grabbed = grab(design.whole_strokes(pull), at)
+  var drag = Drag { before: design, after: design, carried: [], tool, start: at, grabbed }
+  drag.go_to(at, pull)
+  drag
+}
+
+pub fn Drag.go_to(edit self, to: Point, pull: Pull) {
+  Grab { whole, .. } = @grabbed else return
+  offset = Offset { x: to.x - @start.x, y: to.y - @start.y }
+  @carried = moved(whole.stroke, offset)
+  @after = @before
+
+  // Sharing a stroke out afresh could pass some of it to another tile, though none had moved.
+  if @carried != whole.stroke { @after.redraw(whole.places, @carried, pull) }
+}

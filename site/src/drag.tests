@@ -1,0 +1,50 @@
+import ./design { design_of, holds, line, stroke_counts }
+import ./ink { at, map_points }
+import ./opening { opening_design }
+import ./words { Words }
+
+fn after_drag(design: Design, pull: Pull, tool: Reshaper, path: [Point]) -> Design {
+  var drag = Drag(design, pull, tool, path[0])
+  for point in path[1..] { drag.go_to(point, pull) }
+  drag.after
+}
+
+test "the nearest ink within the eraser's circle is grabbed, even between a stroke's points" {
+  var design = design_of("m", "w")
+  design.draw([at(-200, -900), at(-200, 900)])
+  design.draw([at(-50, 0)])
+  strokes = design.whole_strokes(0)
+  expect grab(strokes, at(-130, 7))?.grip == at(-200, 7)
+  expect grab(strokes, at(-120, 7))?.grip == at(-50, 0)
+  expect grab(strokes, at(-310, 400))?.grip == at(-200, 400)
+  expect grab(strokes, at(-311, 400)) is none
+}
+
+test "a moved stroke goes to the pairing that it lands in, whose own ink stays as it was shown" {
+  design = opening_design()
+  (shown, far) = (design.strokes(9), design.center(2) - design.center(0))
+  grip = shown[1][12]
+  after = after_drag(design, 9, :move, [grip, at(grip.x + far, grip.y)])
+  expect holds(after) == [true, false, true, false] and stroke_counts(after) == [1, 2, 3, 2]
+  expect after.strokes(9)
+    == [shown[0]] + shown[2..6] + map_points([shown[1]], it => at(it.x + far, it.y)) + shown[6..]
+}
+
+test "joined-up writing moves as one, and is shared out as if it were drawn there" {
+  (blank, stroke) = (design_of("nun", "unu"), line(at(-800, 0), at(0, 0)))
+  var design = copy blank, expected = copy blank
+  design.draw(stroke)
+  expected.draw(line(at(160, 300), at(960, 300)))
+  after = after_drag(design, 0, :move, [at(-700, 0), at(260, 300)])
+  expect after.strokes(10) == expected.strokes(0) and holds(after) == [false, true, true]
+}
+
+test "a drag that ends where it began changes nothing, even of ink that's out of place" {
+  var design = design_of("n", "u")
+  design.draw(line(at(1000, -300), at(1000, 300)))
+  longer = design.paired_anew(Words.parse("nn", "uu"), [])
+  grip = longer.strokes(9)[0][3]
+  expect longer.is_out_of_place(0)
+  expect after_drag(longer, 9, :move, [grip, at(0, 0)]) != longer
+  expect after_drag(longer, 9, :move, [grip, at(0, 0), grip]) == longer
+}
