@@ -16,11 +16,7 @@ pub fn point(tab: BrowserTab, side: Side, x: Int, y: Int) {
 }
 
 pub fn drag(tab: BrowserTab, side: Side, path: [(Int, Int)]) {
-  for i, (x, y) in path {
-    point(tab, side, x, y)
-    if i == 0 { tab.pointer_down() }
-  }
-
+  begin_drag(tab, side, path)
   tab.pointer_up()
 }
 
@@ -128,3 +124,21 @@ pub fn held(tab: BrowserTab) -> List<Int> {
 }
 
 fn range_of(size: Int) -> List<Int> { List.filled_by(size, i => i) }
+
+// The path of each stroke's pen in a view, before any correction. A held one is shown just so.
+pub fn paths(tab: BrowserTab, side: Side = :upright) -> List<List<Corner>> {
+  lines_of(tab, ".{side.name} .as-drawn")
+}
+
+// This is to within a pixel, which is about nine units wide.
+pub fn is_near(place: Corner, x: Int, y: Int) -> Bool {
+  (place.0 - x).abs() <= 10 and (place.1 - y).abs() <= 10
+}
+
+// Presses and drags the pointer, and leaves it pressed.
+pub fn begin_drag(tab: BrowserTab, side: Side, path: [(Int, Int)]) {
+  for i, (x, y) in path {
+    point(tab, side, x, y)
+    if i == 0 { tab.pointer_down() }
+  }
+}

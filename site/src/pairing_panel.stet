@@ -35,7 +35,7 @@ pub view PairingPanel() {
     </header>
     for side in Side.all {
       letters =
-        marks(studio.design, pens.readings, side).filter(mark => mark.tile == studio.selected)
+        marks(pens.design, pens.readings, side).filter(mark => mark.tile == studio.selected)
       for position, slot in @tile.layout().slots(side) key position {
         <LetterCard
           side={side}

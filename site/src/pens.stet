@@ -1,5 +1,6 @@
 // The two pens. One follows the pointer, and the other is always a half turn from it.
-import ./design { is_rubbed }
+import ./design { Design, is_rubbed }
+import ./drag { Drag, Reshaper, grab }
 import ./framing
 import ./ink { Point, Side, Stroke, draw_line }
 import ./replay { written_so_far }
@@ -9,10 +10,14 @@ import ./studio
 const least_step = 24.0
 const longest_step = 48.0
 
-pub type Tool = pen | eraser
+pub table Tool | reshaper: Reshaper? {
+  pen          | none
+  eraser       | none
+  move         | :move
+}
 
 // Points are on the upright sheet, whichever view the hand is in.
-data Gesture { pointer: Int, is_finger: Bool, tool: Tool, path: Stroke }
+data Gesture { pointer: Int, is_finger: Bool, tool: Tool, path: Stroke, drag: Drag? }
 pub data Hand { side: Side, at: Point }
 
 pub var tool = Tool.pen
@@ -24,6 +29,14 @@ pub live is_down = @gesture is not none
 // A gesture changes the design only when it ends, and until then these show what it would do.
 live wet = path_of(:pen)
 live rubbed = path_of(:eraser)
+pub live design: Design = @drag?.after else studio.design
+
+// Another finger can press Undo, say, during a drag, which mustn't then bring back the old design.
+live drag: Drag? = if @gesture?.drag is some(drag) and drag.before == studio.design {
+  drag
+} else {
+  none
+}
 
 fn path_of(tool: Tool) -> Stroke {
   if @gesture is some(gesture) and gesture.tool == tool { gesture.path } else { [] }
@@ -36,7 +49,7 @@ pub live strokes = match replay.progress {
 }
 
 live dry = @corrected.filter(stroke => not is_rubbed(stroke, @rubbed))
-live corrected = studio.design.strokes(studio.pull)
+live corrected = @design.strokes(studio.pull)
 
 // During a replay the pens follow the ink, and not the pointer.
 pub live holder: Hand? = if replay.progress is none {
@@ -45,9 +58,20 @@ pub live holder: Hand? = if replay.progress is none {
   @strokes.last()?.last().map(at => Hand { side: :upright, at })
 }
 
-pub live is_erasing = @tool == :eraser and replay.progress is none
+pub live tool_shown = if replay.progress is none { @tool } else { Tool.pen }
 
-pub live readings = studio.design.readings(studio.pull, wet: @wet)
+// The stroke that's being dragged, or that a press would grab. It's empty if there's none.
+pub live grabbed: Stroke = if @is_down {
+  @drag?.carried else []
+} else if @tool_shown is :move and @hand is some(hand) {
+  grab(@whole_strokes, hand.at)?.whole.stroke else []
+} else {
+  []
+}
+
+live whole_strokes = studio.design.whole_strokes(studio.pull)
+
+pub live readings = @design.readings(studio.pull, wet: @wet)
 
 pub fn choose(tool: Tool) { @tool = tool }
 
@@ -64,7 +88,8 @@ pub fn press(pointer: Int, at: Hand, is_finger: Bool) {
   if not is_finger { drop_finger() }
   if is_busy_with_another(pointer) { return }
   replay.stop()
-  @gesture = Gesture { pointer, is_finger, tool: @tool, path: [at.at] }
+  started = @tool.reshaper.map(tool => Drag(studio.design, studio.pull, tool, at.at))
+  @gesture = Gesture { pointer, is_finger, tool: @tool, path: [at.at], drag: started }
   @hand = at
 
   // A close-up follows the selection, so changing that would move the paper under the pen.
@@ -74,9 +99,12 @@ pub fn press(pointer: Int, at: Hand, is_finger: Bool) {
 pub fn move(pointer: Int, to: Hand) {
   if is_busy_with_another(pointer) { return }
   @hand = to
-  if edit @gesture is some(gesture)
-      and gesture.path[gesture.path.size - 1].distance(to.at) >= least_step {
-    draw_line(edit gesture.path, to.at, longest_step)
+  if edit @gesture is some(gesture) {
+    if edit gesture.drag is some(drag) {
+      drag.go_to(to.at, studio.pull)
+    } else if gesture.path[gesture.path.size - 1].distance(to.at) >= least_step {
+      draw_line(edit gesture.path, to.at, longest_step)
+    }
   }
 }
 
@@ -87,10 +115,12 @@ pub fn lift(pointer: Int, at: Hand) {
 }
 
 fn finish() {
+  shown = @design
   finished = @gesture.take() else return
   match finished.tool {
     :pen => studio.draw(finished.path)
     :eraser => studio.erase(finished.path)
+    :move => studio.keep_reshaped(shown)
   }
 }
 

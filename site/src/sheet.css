@@ -44,13 +44,23 @@ h2 b { color: var(--side); font: italic 600 1.15rem var(--font-heading) }
 .guide.of-upright { stroke: var(--upright) }
 .guide.of-turned { stroke: var(--turned) }
 
+.grabbed {
+  fill: none;
+  stroke: var(--held);
+  stroke-width: 250;
+  stroke-linecap: round;
+  stroke-linejoin: round;
+  opacity: 0.45;
+}
+
 .held { fill: none; stroke: var(--held) }
 .held rect { stroke-width: 1.5; vector-effect: non-scaling-stroke }
 .held .shackle { stroke-width: 2.5 }
 .held .lock { fill: var(--held); stroke-width: 2; stroke-linejoin: round }
 
 .pen { pointer-events: none }
-.pen .eraser { fill: var(--paper); fill-opacity: 0.6; stroke: var(--side); stroke-width: 14 }
+.pen circle { fill: none; stroke: var(--side); stroke-width: 14 }
+.pen .eraser { fill: var(--paper); fill-opacity: 0.6 }
 .pen .holder { fill: var(--side) }
 .pen .steel { fill: #e6c87a; stroke: #6b5420; stroke-width: 10; stroke-linejoin: round }
 

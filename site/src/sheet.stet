@@ -12,7 +12,7 @@ import ./words { spelling }
 
 pub view Sheet(side: Side, frame: Frame) {
   live word = spelling(studio.design.words.read_from(side))
-  live letters = marks(studio.design, pens.readings, side)
+  live letters = marks(pens.design, pens.readings, side)
 
   fn hand_at(event: PointerEvent) -> Hand {
     Hand { side, at: frame.point_at(side, event.x / event.width, event.y / event.height) }
@@ -39,9 +39,9 @@ pub view Sheet(side: Side, frame: Frame) {
           <Highlight left={letter.left} right={letter.right}/>
         }
       }
-      for i, tile in studio.design.tiles key i {
+      for i, tile in pens.design.tiles key i {
         if tile.is_held {
-          center = studio.design.center(i)
+          center = pens.design.center(i)
           <Hold
             center={if side == :upright { center } else { -center }}
             half_width={tile.layout().half_width}
@@ -53,6 +53,9 @@ pub view Sheet(side: Side, frame: Frame) {
         <Guide of={side.other()} side={side}/>
         <Guide of={side} side={side}/>
         <AsDrawn side={side}/>
+      }
+      if not pens.grabbed.is_empty() {
+        <path class="grabbed" d={centerline(seen_from(side, [pens.grabbed]))}/>
       }
       <Lettering strokes={seen_from(side, pens.strokes)} nib={studio.nib}/>
       if pens.holder is some(hand) { <Pen hand={hand} side={side}/> }
@@ -73,7 +76,7 @@ view Scores(letters: [Mark], side: Side, frame: Frame) {
   <div class="scores" style.--count={letters.size} style.--half={letters.size.ceil_div(2)}>
     <span style.flex-grow={@spare}></span>
     for i, letter in letters key i {
-      hold = if studio.design.tiles[letter.tile].is_held { ", held" } else { "" }
+      hold = if pens.design.tiles[letter.tile].is_held { ", held" } else { "" }
       <button
         class="plain score is-{letter.verdict.name}"
         class.is-out-of-place={letter.is_out_of_place}
@@ -132,7 +135,7 @@ view Guide(of: Side, side: Side) {
 
 // A faint line shows where the pen went, wherever a correction has moved the ink away.
 view AsDrawn(side: Side) {
-  <path class="as-drawn" d={centerline(seen_from(side, studio.design.strokes(0)))}/>
+  <path class="as-drawn" d={centerline(seen_from(side, pens.design.strokes(0)))}/>
 }
 
 // The pen in the other view is upside down, as it would be in the hand of someone across the table.
@@ -143,11 +146,11 @@ view Pen(hand: Hand, side: Side) {
     class="pen"
     transform="translate({@tip.x} {@tip.y}) rotate({if hand.side == side { 35 } else { 215 }})"
   >
-    if pens.is_erasing {
-      <circle class="eraser" r={eraser_radius}/>
-    } else {
+    if pens.tool_shown == :pen {
       <path class="holder" d="M-48 -270L-60 -720Q0 -790 60 -720L48 -270Z"/>
       <path class="steel" d="M0 0Q-20 -110 -66 -170L-44 -270H44L66 -170Q20 -110 0 0ZM0 0V-160"/>
+    } else {
+      <circle class={pens.tool_shown.name} r={eraser_radius}/>
     }
   </g>
 }

@@ -101,6 +101,8 @@ pub fn draw(stroke: [Point]) { change(design => design.draw(stroke)) }
 
 pub fn erase(path: [Point]) { change(design => design.erase(path, @pull)) }
 
+pub fn keep_reshaped(design: Design) { commit(design) }
+
 pub fn clear_all() { change(design => design.clear_all(), cause: :replacing) }
 pub fn sketch_the_rest() { change(design => design.sketch_the_rest()) }
 

@@ -4,5 +4,8 @@ select { width: auto }
 
 @media (width < 600px) {
   .toolbar { gap: 0.15rem }
-  .tool-name { display: none }
+
+  /* The tools get a row of their own, with each name under its icon. */
+  .segmented { display: flex; flex: 1 0 100% }
+  .segmented button { flex: 1; flex-direction: column; gap: 0.1rem; height: auto; padding: 0.3rem 0; font-size: 0.78rem }
 }

@@ -3,19 +3,29 @@ import icons { Icon }
 import widgets/shortcuts
 import ./framing
 import ./nib { Nib }
-import ./pens
+import ./pens { Tool }
 import ./replay
 import ./studio
 
-type Command = pen | eraser | undo | redo | guides | drop_stroke
+type Command = choose(Tool) | undo | redo | guides | drop_stroke
+
+data Look { name: Text, key: Text, icon: icons.Drawing, tip: Text }
+
+table look_of(tool: Tool) -> Look {
+  :pen => Look { name: "Pen", key: "p", icon: icons.pen_tool, tip: "Draw in either view" }
+  :eraser => Look { name: "Eraser", key: "e", icon: icons.eraser, tip: "Rub out whole strokes" }
+  :move => Look { name: "Move", key: "m", icon: icons.move, tip: "Carry a whole stroke" }
+}
+
+fn command_for(tool: Tool) -> shortcuts.Command<Command> {
+  shortcuts.Command { id: Command.choose(tool), label: look_of(tool).name, keys: look_of(tool).key }
+}
 
 // While a stroke is under way, the only thing that a key can do is to drop it.
 live commands: List<shortcuts.Command<Command>> = if pens.is_down {
   [shortcuts.Command { id: Command.drop_stroke, label: "Drop this stroke", keys: "escape" }]
 } else {
-  [
-    shortcuts.Command { id: Command.pen, label: "Pen", keys: "p" },
-    shortcuts.Command { id: Command.eraser, label: "Eraser", keys: "e" },
+  Tool.all.map(command_for) + [
     shortcuts.Command { id: Command.guides, label: "Show or hide the guides", keys: "g" },
     shortcuts.Command { id: Command.undo, label: "Undo", keys: "mod+z" },
     shortcuts.Command { id: Command.redo, label: "Redo", keys: "mod+shift+z" },
@@ -27,8 +37,7 @@ pub var shows_guides = true
 
 pub fn press_key(event: KeyEvent) {
   match @listener.press(event, @commands) else return {
-    :pen => pens.choose(:pen)
-    :eraser => pens.choose(:eraser)
+    :choose(tool) => pens.choose(tool)
     :guides => @shows_guides = not @shows_guides
     :undo => studio.undo_step()
     :redo => studio.redo_step()
@@ -39,26 +48,18 @@ pub fn press_key(event: KeyEvent) {
 pub view Toolbar() {
   <div class="toolbar">
     <div class="segmented" role="group" aria-label="Tool">
-      <button
-        aria-label="Pen"
-        aria-pressed={pens.tool == :pen}
-        data-tip="Draw in either view"
-        data-tip-keys="P"
-        on.click={pens.choose(:pen)}
-      >
-        <Icon name={icons.pen_tool}/>
-        <span class="tool-name">"Pen"</span>
-      </button>
-      <button
-        aria-label="Eraser"
-        aria-pressed={pens.tool == :eraser}
-        data-tip="Rub out whole strokes"
-        data-tip-keys="E"
-        on.click={pens.choose(:eraser)}
-      >
-        <Icon name={icons.eraser}/>
-        <span class="tool-name">"Eraser"</span>
-      </button>
+      for tool in Tool.all {
+        look = look_of(tool)
+        <button
+          aria-pressed={pens.tool == tool}
+          data-tip={look.tip}
+          data-tip-keys={look.key.upper_ascii()}
+          on.click={pens.choose(tool)}
+        >
+          <Icon name={look.icon}/>
+          {look.name}
+        </button>
+      }
     </div>
     <select aria-label="Nib" value={studio.nib} on.change={studio.set_nib(value)}>
       for nib in Nib.all { <option value={nib.name}>{nib.label}</option> }

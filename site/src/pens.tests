@@ -1,0 +1,158 @@
+// The tools that reshape ink, as the page shows them.
+import test_tabs { BrowserTab, css, open_tab, wait }
+import ./helpers {
+  are_views_half_turn_apart, begin_drag, drag, edges, held, ink, is_near, lines_of, open_words,
+  paths, percents, point, scores, set_pull, stroke_count, trace_guide,
+}
+import ./opening { opening_design }
+
+with test_tabs
+
+// An l against an l, with a line down its middle.
+fn open_stem() -> BrowserTab {
+  tab = open_words("l", "l")
+  drag(tab, :upright, [(0, -1000), (0, 1000)])
+  tab
+}
+
+test "a z that's moved onto its guide scores in full, and no notch changes it" {
+  set_time_limit(120s)
+  tab = open_words("z", "z")
+  tab.click(css(".letter.upright [aria-label=\"plain z\"]"))
+  _ = trace_guide(tab, down: -400)
+  too_high = ink(tab, :upright)
+  expect percents(tab).all(score => score < 20)
+
+  tab.press("m")
+  begin_drag(tab, :upright, [(0, -900), (0, -500)])
+  shown = ink(tab, :upright)
+  expect percents(tab) == [100, 100] and are_views_half_turn_apart(tab)
+  tab.pointer_up()
+  for notch in reverse 0..=10 {
+    set_pull(tab, notch)
+    expect ink(tab, :upright) == shown and percents(tab) == [100, 100]
+  }
+
+  expect held(tab) == [0] and tab.count(css(".drafts li")) == 1
+  tab.click("Undo")
+  expect ink(tab, :upright) == too_high and held(tab) == []
+  set_pull(tab, 9)
+  expect percents(tab).all(score => score > 80)
+}
+
+test "moving the bowl of the example's a leaves every other stroke as it was shown" {
+  set_time_limit(120s)
+  tab = open_tab("/")
+  wait(4s)
+  (before, grip) = (ink(tab, :upright), opening_design().strokes(9)[1][20])
+  tab.click("Move")
+  drag(tab, :upright, [(grip.x, grip.y), (grip.x, grip.y - 200)])
+  after = ink(tab, :upright)
+  expect after[0] == before[0] and after[2..] == before[2..] and held(tab) == [0]
+  expect after[1].corners().size == before[1].corners().size
+  for i, (x, y) in before[1].corners() { expect is_near(after[1].corners()[i], x, y - 200) }
+
+  set_pull(tab, 0)
+  expect ink(tab, :upright)[..2] == after[..2] and percents(tab)[1..7] == [75, 91, 56, 57, 86, 67]
+  tab.click("Undo")
+  expect percents(tab) == [86, 75, 91, 56, 57, 86, 67, 83]
+}
+
+test "a line through two pairings rises unbroken, and a dot that changes pairing takes the hold" {
+  set_time_limit(120s)
+  tab = open_words("oo", "oo")
+  middle = edges(tab)[2] / 2
+  drag(tab, :upright, [(-800, 0), (800, 0)])
+  tab.click("Move")
+  drag(tab, :upright, [(-middle, 0), (-middle, -300)])
+  [left, right] = paths(tab) else panic("there are two pieces")
+  expect left.last() == right.first() and held(tab) == [0, 1]
+  expect is_near(left[0], -800, -300) and is_near(right[right.size - 1], 800, -300)
+  expect (left + right).all(place => place.1 == left[0].1)
+
+  tab.click("Clear the ink")
+  tab.click("Pen")
+  drag(tab, :upright, [(-middle, 0)])
+  tab.click("Move")
+  drag(tab, :upright, [(-middle, 0), (middle, 0)])
+  expect scores(tab, :upright).map(score => score.ends_with("%")) == [false, true]
+  expect held(tab) == [1] and is_near(paths(tab)[0][0], middle, 0)
+}
+
+test "a move stops at the top, and a dropped or empty drag leaves it to be redone" {
+  set_time_limit(120s)
+  tab = open_stem()
+  (drawn, stem) = (ink(tab, :upright), paths(tab)[0])
+  tab.click("Move")
+  drag(tab, :upright, [(0, 0), (0, -500)])
+  rise = stem[0].1 + 1200
+  expect (rise - 200).abs() <= 10 and paths(tab) == [stem.map(((x, y)) => (x, y - rise))]
+  risen = ink(tab, :upright)
+  tab.click("Undo")
+
+  for tool in ["Move"] {
+    tab.click(tool)
+    begin_drag(tab, :upright, [(0, 0), (300, 100)])
+    expect ink(tab, :upright) != drawn and are_views_half_turn_apart(tab)
+    tab.press("escape")
+    point(tab, :upright, 0, 400)
+    tab.pointer_up()
+    drag(tab, :upright, [(2000, 0), (2500, 300)])
+    expect ink(tab, :upright) == drawn and held(tab) == []
+  }
+
+  tab.click("Redo")
+  expect ink(tab, :upright) == risen
+}
+
+test "hovering shows, in both views, the whole stroke that would be grabbed" {
+  set_time_limit(120s)
+  tab = open_words("oo", "oo")
+  drag(tab, :upright, [(-800, 0), (800, 0)])
+  drag(tab, :upright, [(-500, 150)])
+  point(tab, :upright, -500, 50)
+  expect tab.count(css(".grabbed")) == 0
+
+  tab.press("m")
+  [line] = lines_of(tab, ".upright .grabbed") else panic("one stroke is shown")
+  expect is_near(line[0], -800, 0) and is_near(line[line.size - 1], 800, 0)
+  expect lines_of(tab, ".turned .grabbed") == [line.map(((x, y)) => (-x, -y))]
+  point(tab, :turned, 500, -100)
+  expect lines_of(tab, ".upright .grabbed") == [paths(tab)[1]]
+  point(tab, :upright, -500, -130)
+  expect tab.count(css(".grabbed")) == 0
+}
+
+test "a finger can reshape ink, which a second finger doesn't disturb, and a mouse drops" {
+  set_time_limit(120s)
+  tab = open_stem()
+  (drawn, paper) = (ink(tab, :upright), css(".upright .paper"))
+  tab.click("Move")
+  tab.finger_down(paper, 0.0, 0.0)
+  tab.finger_move(paper, 0.0, 100.0)
+  shown = ink(tab, :upright)
+  tab.finger_down(paper, 0.0, 700.0, finger: 2)
+  tab.finger_move(paper, 600.0, 700.0, finger: 2)
+  tab.finger_up(finger: 2)
+  tab.finger_up()
+  expect shown != drawn and ink(tab, :upright) == shown
+
+  tab.click("Undo")
+  tab.finger_down(paper, 0.0, 0.0)
+  tab.finger_move(paper, 0.0, 100.0)
+  drag(tab, :upright, [(2000, 0)])
+  tab.finger_up()
+  expect ink(tab, :upright) == drawn and held(tab) == []
+}
+
+test "a drag doesn't bring back ink that's cleared while it's under way" {
+  tab = open_stem()
+  tab.click("Move")
+  begin_drag(tab, :upright, [(0, 0), (300, 0)])
+  tab.focus("Clear the ink")
+  tab.press("enter")
+  point(tab, :upright, 400, 0)
+  expect stroke_count(tab) == 0
+  tab.pointer_up()
+  expect stroke_count(tab) == 0
+}
