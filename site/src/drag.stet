@@ -1,11 +1,11 @@
-// One drag of Move, from the press to wherever the pointer is now.
+// One drag of Move or Bend, from the press to wherever the pointer is now.
 import ./correction { Pull }
 import ./design { Design, eraser_radius }
 import ./ink { Point, Stroke, lines }
 import ./joining { WholeStroke }
-import ./reshaping { Offset, moved }
+import ./reshaping { Offset, bent, moved }
 
-pub type Reshaper = move
+pub type Reshaper = move | bend
 
 // A stroke, and the point of it that's been taken hold of.
 pub data Grab { whole: WholeStroke, grip: Point }
@@ -44,9 +44,14 @@ pub fn Drag.new(design: Design, pull: Pull, tool: Reshaper, at: Point) -> Drag {
 }
 
 pub fn Drag.go_to(edit self, to: Point, pull: Pull) {
-  Grab { whole, .. } = @grabbed else return
+  Grab { whole, grip } = @grabbed else return
   offset = Offset { x: to.x - @start.x, y: to.y - @start.y }
-  @carried = moved(whole.stroke, offset)
+  @carried = if @tool == :move {
+    moved(whole.stroke, offset)
+  } else {
+    bent(whole.stroke, grip, offset)
+  }
+
   @after = @before
 
   // Sharing a stroke out afresh could pass some of it to another tile, though none had moved.

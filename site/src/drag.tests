@@ -48,3 +48,16 @@ test "a drag that ends where it began changes nothing, even of ink that's out of
   expect after_drag(longer, 9, :move, [grip, at(0, 0)]) != longer
   expect after_drag(longer, 9, :move, [grip, at(0, 0), grip]) == longer
 }
+
+test "a bend at a joint keeps it joined, and holds only the pairings that it reaches" {
+  var design = design_of("nun", "unu")
+  design.sketch_the_rest()
+  design.draw(line(at(-1300, -1100), at(1300, -1000)))
+  joint = design.strokes_of(1, 9)[2][0]
+  after = after_drag(design, 9, :bend, [joint, at(joint.x + 150, joint.y + 200)])
+  expect holds(after) == [true, true, false] and after.tiles[2] == design.tiles[2]
+  expect after.whole_strokes(9).size == 7 and after.whole_strokes(0).size == 7
+  for tile in 0..2 {
+    expect after.strokes_of(tile, 9)[..2] == design.strokes_of(tile, 9)[..2]
+  }
+}

@@ -106,6 +106,9 @@ pub proof fn comes_back_where_it_was_drawn(point: Point, side: Side) {
   claim point.seen_from(side).seen_from(side) == point
 }
 
+// No gap in a stroke that's made by hand is longer than this.
+pub const longest_step = 48.0
+
 // Adds points along the line from the end of the stroke, so that no gap is longer than `spacing`.
 // A correction can bend a stroke only at its points.
 pub fn draw_line(edit stroke: Stroke, to: Point, spacing: F64) {

@@ -2,18 +2,18 @@
 import ./design { Design, is_rubbed }
 import ./drag { Drag, Reshaper, grab }
 import ./framing
-import ./ink { Point, Side, Stroke, draw_line }
+import ./ink { Point, Side, Stroke, draw_line, longest_step }
 import ./replay { written_so_far }
 import ./studio
 
-// A stroke gets a new point when the pen has gone the least step, and has no gap over the longest.
+// A stroke gets a new point when the pen has gone this far.
 const least_step = 24.0
-const longest_step = 48.0
 
 pub table Tool | reshaper: Reshaper? {
   pen          | none
   eraser       | none
   move         | :move
+  bend         | :bend
 }
 
 // Points are on the upright sheet, whichever view the hand is in.
@@ -63,7 +63,7 @@ pub live tool_shown = if replay.progress is none { @tool } else { Tool.pen }
 // The stroke that's being dragged, or that a press would grab. It's empty if there's none.
 pub live grabbed: Stroke = if @is_down {
   @drag?.carried else []
-} else if @tool_shown is :move and @hand is some(hand) {
+} else if @tool_shown is :move | :bend and @hand is some(hand) {
   grab(@whole_strokes, hand.at)?.whole.stroke else []
 } else {
   []
@@ -120,7 +120,7 @@ fn finish() {
   match finished.tool {
     :pen => studio.draw(finished.path)
     :eraser => studio.erase(finished.path)
-    :move => studio.keep_reshaped(shown)
+    :move | :bend => studio.keep_reshaped(shown)
   }
 }
 

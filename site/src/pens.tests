@@ -40,6 +40,44 @@ test "a z that's moved onto its guide scores in full, and no notch changes it" {
   expect percents(tab).all(score => score > 80)
 }
 
+test "a line that's bent in the turned view bends the other way in the upright one" {
+  set_time_limit(120s)
+  tab = open_stem()
+  stem = paths(tab)[0]
+  tab.press("b")
+  begin_drag(tab, :turned, [(0, 0), (300, 0)])
+  shown = ink(tab, :upright)
+  expect are_views_half_turn_apart(tab)
+  tab.pointer_up()
+  curve = paths(tab)[0]
+  tip = curve.min_by(place => place.0) else panic("it has points")
+  expect (tip.0 + 300).abs() <= 10 and curve.any(place => is_near(place, -300, 0))
+  expect curve.filter(place => place.1.abs() >= 520) == stem.filter(place => place.1.abs() >= 520)
+  expect curve.all(place => place.1.abs() < 500 or place.0 == stem[0].0)
+  expect ink(tab, :upright) == shown and held(tab) == [0]
+
+  tab.click("Undo")
+  drag(tab, :turned, [(0, 0), (2000, 0)])
+  stretched = paths(tab)[0]
+  tab.press("e")
+  for x in [-300, -1000, -1500, -1990] {
+    on_it = stretched.min_by(place => (place.0 - x).abs()) else panic("it has points")
+    drag(tab, :upright, [(x, on_it.1)])
+    expect stroke_count(tab) == 0
+    tab.click("Undo")
+  }
+}
+
+test "a traced o that's bent where its ends meet stays closed" {
+  set_time_limit(120s)
+  tab = open_words("o", "o")
+  _ = trace_guide(tab)
+  tab.click("Bend")
+  drag(tab, :upright, [(0, -500), (100, -800)])
+  [ring] = paths(tab) else panic("there's one stroke")
+  expect ring.first() == ring.last() and is_near(ring[0], 100, -800)
+}
+
 test "moving the bowl of the example's a leaves every other stroke as it was shown" {
   set_time_limit(120s)
   tab = open_tab("/")
@@ -90,7 +128,7 @@ test "a move stops at the top, and a dropped or empty drag leaves it to be redon
   risen = ink(tab, :upright)
   tab.click("Undo")
 
-  for tool in ["Move"] {
+  for tool in ["Move", "Bend"] {
     tab.click(tool)
     begin_drag(tab, :upright, [(0, 0), (300, 100)])
     expect ink(tab, :upright) != drawn and are_views_half_turn_apart(tab)
@@ -113,7 +151,7 @@ test "hovering shows, in both views, the whole stroke that would be grabbed" {
   point(tab, :upright, -500, 50)
   expect tab.count(css(".grabbed")) == 0
 
-  tab.press("m")
+  tab.press(each("m", "b"))
   [line] = lines_of(tab, ".upright .grabbed") else panic("one stroke is shown")
   expect is_near(line[0], -800, 0) and is_near(line[line.size - 1], 800, 0)
   expect lines_of(tab, ".turned .grabbed") == [line.map(((x, y)) => (-x, -y))]
@@ -127,7 +165,7 @@ test "a finger can reshape ink, which a second finger doesn't disturb, and a mou
   set_time_limit(120s)
   tab = open_stem()
   (drawn, paper) = (ink(tab, :upright), css(".upright .paper"))
-  tab.click("Move")
+  tab.click(each("Move", "Bend"))
   tab.finger_down(paper, 0.0, 0.0)
   tab.finger_move(paper, 0.0, 100.0)
   shown = ink(tab, :upright)

@@ -1,6 +1,7 @@
-// What Move does to a stroke.
+// What Move and Bend do to a stroke.
+import math { pi }
 import ./frame { farthest_reach, half_height }
-import ./ink { Point, Stroke }
+import ./ink { Point, Stroke, draw_line, lines, longest_step }
 
 // How far the pointer has gone since it was pressed.
 pub data Offset { x: Int, y: Int }
@@ -8,6 +9,12 @@ pub data Offset { x: Int, y: Int }
 // How closely a point follows the pointer, from not at all to fully.
 const fully = 100_000
 type Following = Int where 0 <= it <= fully
+
+// A bent part gets a point this often, so that it's a curve and not a few corners.
+const bend_step = 16.0
+
+// This is over a step short of 500, so a line that has an end further out than that is still.
+const bend_reach = 480
 
 pub fn moved(stroke: [Point], wanted: Offset) -> Stroke {
   claim stays_in_reach(result, stroke)
@@ -28,6 +35,52 @@ pub fn moved(stroke: [Point], wanted: Offset) -> Stroke {
   dragged(stroke, List.filled(stroke.size, Following(fully)), wanted)
 }
 
+pub fn bent(stroke: [Point], grip: Point, wanted: Offset) -> Stroke {
+  runs = lines(stroke).map(((from, to)) => steps_to(from, to))
+  before = runs.flatten()
+  after = pulled(before, grip, wanted)
+
+  // A line that doesn't move gains no points, and one that's stretched gains enough to bend again.
+  var curve = Stroke(), start = 0
+  for p, run in runs {
+    (joint, end) = (max(start - 1, 0), start + run.size)
+    if after[joint..end] == before[joint..end] {
+      curve.push(stroke[p])
+    } else {
+      for point in after[start..end] { draw_line(edit curve, point, longest_step) }
+    }
+
+    start = end
+  }
+
+  curve
+}
+
+fn steps_to(from: Point, to: Point) -> Stroke {
+  if from == to { return [to] }
+  var steps: Stroke = [from]
+  draw_line(edit steps, to, bend_step)
+  steps[1..]
+}
+
+fn pulled(points: [Point], grip: Point, wanted: Offset) -> Stroke {
+  claim stays_in_reach(result, points)
+
+  // No point moves if it's half a small letter's height or more from the grip.
+  claim every p, point in points {
+    if (point.x - grip.x).pow(2) + (point.y - grip.y).pow(2) >= 500 * 500 { result[p] == point }
+  }
+
+  dragged(points, points.map(point => following_at(point, grip)), wanted)
+}
+
+// This falls along a wave, which is level at the grip and at the end of its reach.
+fn following_at(point: Point, grip: Point) -> Following {
+  if (point.x - grip.x).pow(2) + (point.y - grip.y).pow(2) >= bend_reach * bend_reach { return 0 }
+  wave = (point.distance(grip) / F64(bend_reach) * pi).cos()
+  (F64(fully) * (1.0 + wave) / 2.0).round().to_int_clamped(0, fully)
+}
+
 spec fn is_in_reach(x: Int, y: Int) -> Bool { x.abs() <= 20_000 and y.abs() <= 1200 }
 
 // No point has left the paper or the pen's reach. One that was already outside is no further out.
@@ -45,10 +98,16 @@ fn dragged(points: [Point], following: [Following], wanted: Offset) -> Stroke {
   down = allowed(wanted.y, points.map(point => point.y), following, half_height)
   List.filled_by(points.size, p => {
     Point {
-      x: points[p].x + right * following[p] / fully,
-      y: points[p].y + down * following[p] / fully,
+      x: points[p].x + part_of(right, following[p]),
+      y: points[p].y + part_of(down, following[p]),
     }
   })
+}
+
+// It's rounded to the nearest unit, or the points beside the grip would all fall one short.
+fn part_of(distance: Int, following: Following) -> Int {
+  size = (distance.abs() * following + fully / 2) / fully
+  if distance < 0 { -size } else { size }
 }
 
 // As much of a drag along one axis as takes no point beyond the limit, on either side.

@@ -15,6 +15,7 @@ table look_of(tool: Tool) -> Look {
   :pen => Look { name: "Pen", key: "p", icon: icons.pen_tool, tip: "Draw in either view" }
   :eraser => Look { name: "Eraser", key: "e", icon: icons.eraser, tip: "Rub out whole strokes" }
   :move => Look { name: "Move", key: "m", icon: icons.move, tip: "Carry a whole stroke" }
+  :bend => Look { name: "Bend", key: "b", icon: icons.spline, tip: "Pull a part of a stroke" }
 }
 
 fn command_for(tool: Tool) -> shortcuts.Command<Command> {
