@@ -1,7 +1,7 @@
 // A whole ambigram: two words, and a row of tiles that's centered on the origin.
 import ./correction { Pull, more_pull_is_never_worse, stays_clear }
 import ./cutting { Piece, cut, tile_at }
-import ./ink { Point, Side, Stroke, is_shifted, lines, seen_from, shifted }
+import ./ink { Point, Side, Stroke, eraser_radius, is_shifted, lines, seen_from, shifted }
 import ./joining { Place, WholeStroke, whole_strokes }
 import ./keeping { kept_tiles }
 import ./layout { Forms }
@@ -9,9 +9,8 @@ import ./pairing { Pairing, Shape, pair_up, spell }
 import ./planner { best_layout }
 import ./reading { Reading }
 import ./tile { Tile }
+import ./trimming { Sweep, trimmed }
 import ./words { Words }
-
-pub const eraser_radius = 110.0
 
 // The tiles are frozen so that the versions which Undo keeps can share them.
 pub type Design { pub readonly words: Words, pub readonly tiles: List<Frozen<Tile>> }
@@ -311,6 +310,25 @@ fn swapped(strokes: [Stroke], taken: [Int], added: [Stroke]) -> List<Stroke> {
   }
 
   ink + added[used..]
+}
+
+// Rubs out the ink that the eraser's circle passes over, on its way from one point to another.
+pub fn Design.trim(edit self, from: Point, to: Point, pull: Pull) {
+  spec before = old self
+  claim @holds_just_what_changed(before, pull)
+
+  // Each tile shows just what the sweep leaves of the strokes that it showed.
+  claim every i, tile in @tiles {
+    tile.shown(pull) == before.left_after_trim(i, from, to, pull)
+  }
+
+  @reshape(List.filled_by(@tiles.size, i => @left_after_trim(i, from, to, pull)), pull)
+}
+
+fn Design.left_after_trim(self, tile: Int, from: Point, to: Point, pull: Pull) -> List<Stroke> {
+  center = @center(tile)
+  sweep = Sweep { from: Point { ..from, x: from.x - center }, to: Point { ..to, x: to.x - center } }
+  @tiles[tile].shown(pull).flat_map(stroke => trimmed(stroke, sweep))
 }
 
 // Makes each tile show the ink that's given for it.

@@ -1,11 +1,11 @@
-// One drag of Move or Bend, from the press to wherever the pointer is now.
+// One drag of Move, Bend or Trim, from the press to wherever the pointer is now.
 import ./correction { Pull }
-import ./design { Design, eraser_radius }
-import ./ink { Point, Stroke, lines }
+import ./design { Design }
+import ./ink { Point, Stroke, eraser_radius, lines }
 import ./joining { WholeStroke }
 import ./reshaping { Offset, bent, moved }
 
-pub type Reshaper = move | bend
+pub type Reshaper = move | bend | trim
 
 // A stroke, and the point of it that's been taken hold of.
 pub data Grab { whole: WholeStroke, grip: Point }
@@ -33,17 +33,31 @@ pub type Drag {
   pub readonly carried: Stroke,
   tool: Reshaper,
   start: Point,
+  pointer: Point,
   grabbed: Grab?,
 }
 
 pub fn Drag.new(design: Design, pull: Pull, tool: Reshaper, at: Point) -> Drag {
-  grabbed = grab(design.whole_strokes(pull), at)
-  var drag = Drag { before: design, after: design, carried: [], tool, start: at, grabbed }
+  grabbed = if tool == :trim { none } else { grab(design.whole_strokes(pull), at) }
+  var drag = Drag {
+    before: design,
+    after: design,
+    carried: [],
+    tool,
+    start: at,
+    pointer: at,
+    grabbed,
+  }
+
   drag.go_to(at, pull)
   drag
 }
 
 pub fn Drag.go_to(edit self, to: Point, pull: Pull) {
+  from = replace(edit @pointer, to)
+  if @tool == :trim { return @after.trim(from, to, pull) }
+
+  // These start afresh from the press each time, so coming back to it undoes them.
   Grab { whole, grip } = @grabbed else return
   offset = Offset { x: to.x - @start.x, y: to.y - @start.y }
   @carried = if @tool == :move {

@@ -61,3 +61,19 @@ test "a bend at a joint keeps it joined, and holds only the pairings that it rea
     expect after.strokes_of(tile, 9)[..2] == design.strokes_of(tile, 9)[..2]
   }
 }
+
+test "trimming goes by the ink that's shown, and holds only the pairing that it cuts" {
+  design = opening_design()
+  shown = design.strokes(9)
+  after = after_drag(design, 9, :trim, [shown[7][30]])
+  expect holds(after) == [false, false, false, true] and stroke_counts(after) == [2, 2, 2, 3]
+  expect after.strokes(9)[..7] == shown[..7] and after.strokes(9)[7][..20] == shown[7][..20]
+  expect after_drag(after, 9, :trim, [shown[7][30]]) == after
+}
+
+test "a pairing that's trimmed to nothing is released" {
+  var design = design_of("n", "u")
+  design.draw(line(at(0, -300), at(0, 300)))
+  expect holds(after_drag(design, 0, :trim, [at(0, -300), at(0, 0)])) == [true]
+  expect after_drag(design, 0, :trim, [at(0, -300), at(0, 0), at(0, 300)]) == design_of("n", "u")
+}

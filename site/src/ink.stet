@@ -5,6 +5,9 @@
 
 const farthest = 50_000  // This is well beyond the edge of the widest sheet.
 
+// Every tool but the pen works within this circle.
+pub const eraser_radius = 110.0
+
 pub type Coordinate = Int where -farthest <= it <= farthest
 pub data Point { x: Coordinate, y: Coordinate }
 

@@ -14,6 +14,7 @@ pub table Tool | reshaper: Reshaper? {
   eraser       | none
   move         | :move
   bend         | :bend
+  trim         | :trim
 }
 
 // Points are on the upright sheet, whichever view the hand is in.
@@ -120,7 +121,7 @@ fn finish() {
   match finished.tool {
     :pen => studio.draw(finished.path)
     :eraser => studio.erase(finished.path)
-    :move | :bend => studio.keep_reshaped(shown)
+    :move | :bend | :trim => studio.keep_reshaped(shown)
   }
 }
 

@@ -96,6 +96,31 @@ test "moving the bowl of the example's a leaves every other stroke as it was sho
   expect percents(tab) == [86, 75, 91, 56, 57, 86, 67, 83]
 }
 
+test "a stem that's too tall is trimmed to size, and a press lower down splits it" {
+  set_time_limit(120s)
+  tab = open_words("n", "u")
+  tab.click("small n")
+  [stem, arch] = lines_of(tab, ".upright .guide.of-upright") else panic("an n has two strokes")
+  x = stem[0].0
+  drag(tab, :upright, [(x, -1050), (x, 500)])
+  drag(tab, :upright, arch)
+  drawn = ink(tab, :upright)
+  expect tab.count(css(".score.is-weak")) == 2
+
+  tab.press("t")
+  begin_drag(tab, :upright, [(x, -1050), (x, -800), (x, -610)])
+  shown = ink(tab, :upright)
+  expect percents(tab).all(score => score >= 95) and are_views_half_turn_apart(tab)
+  tab.pointer_up()
+  expect ink(tab, :upright) == shown and shown[1] == drawn[1] and held(tab) == [0]
+  expect is_near(paths(tab)[0][0], x, -500)
+
+  drag(tab, :upright, [(x, 200)])
+  expect stroke_count(tab) == 3
+  for _ in 0..2 { tab.click("Undo") }
+  expect ink(tab, :upright) == drawn and held(tab) == []
+}
+
 test "a line through two pairings rises unbroken, and a dot that changes pairing takes the hold" {
   set_time_limit(120s)
   tab = open_words("oo", "oo")
@@ -128,7 +153,7 @@ test "a move stops at the top, and a dropped or empty drag leaves it to be redon
   risen = ink(tab, :upright)
   tab.click("Undo")
 
-  for tool in ["Move", "Bend"] {
+  for tool in ["Move", "Bend", "Trim"] {
     tab.click(tool)
     begin_drag(tab, :upright, [(0, 0), (300, 100)])
     expect ink(tab, :upright) != drawn and are_views_half_turn_apart(tab)
@@ -165,7 +190,7 @@ test "a finger can reshape ink, which a second finger doesn't disturb, and a mou
   set_time_limit(120s)
   tab = open_stem()
   (drawn, paper) = (ink(tab, :upright), css(".upright .paper"))
-  tab.click(each("Move", "Bend"))
+  tab.click(each("Move", "Bend", "Trim"))
   tab.finger_down(paper, 0.0, 0.0)
   tab.finger_move(paper, 0.0, 100.0)
   shown = ink(tab, :upright)

@@ -61,6 +61,7 @@ h2 b { color: var(--side); font: italic 600 1.15rem var(--font-heading) }
 .pen { pointer-events: none }
 .pen circle { fill: none; stroke: var(--side); stroke-width: 14 }
 .pen .eraser { fill: var(--paper); fill-opacity: 0.6 }
+.pen .trim { stroke-dasharray: 36 21.6 }
 .pen .holder { fill: var(--side) }
 .pen .steel { fill: #e6c87a; stroke: #6b5420; stroke-width: 10; stroke-linejoin: round }
 

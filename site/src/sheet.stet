@@ -1,7 +1,6 @@
 // One of the two views of the sheet. Either can be drawn on.
-import ./design { eraser_radius }
 import ./frame { Frame }
-import ./ink { Side, seen_from }
+import ./ink { Side, eraser_radius, seen_from }
 import ./lettering { Highlight, Lettering }
 import ./marks { Mark, marks }
 import ./nib { centerline }

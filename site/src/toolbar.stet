@@ -16,6 +16,7 @@ table look_of(tool: Tool) -> Look {
   :eraser => Look { name: "Eraser", key: "e", icon: icons.eraser, tip: "Rub out whole strokes" }
   :move => Look { name: "Move", key: "m", icon: icons.move, tip: "Carry a whole stroke" }
   :bend => Look { name: "Bend", key: "b", icon: icons.spline, tip: "Pull a part of a stroke" }
+  :trim => Look { name: "Trim", key: "t", icon: icons.scissors, tip: "Rub out a part of a stroke" }
 }
 
 fn command_for(tool: Tool) -> shortcuts.Command<Command> {
