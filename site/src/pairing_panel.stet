@@ -14,7 +14,7 @@ import ./studio
 import ./words { spelling }
 
 pub view PairingPanel() {
-  live tile = studio.design.tiles[studio.selected]
+  live tile = pens.design.tiles[studio.selected]
   live count = studio.design.tiles.size
 
   <section class="panel" aria-label="The selected pairing">
@@ -72,7 +72,7 @@ pub view PairingPanel() {
 
 // What the slider has done for the selected pairing.
 fn gain() -> Text {
-  tile = studio.design.tiles[studio.selected]
+  tile = pens.design.tiles[studio.selected]
   if tile.is_blank() {
     return "Follow the wide guide, and lean toward the dotted one."
   }

@@ -110,6 +110,8 @@ test "a stem that's too tall is trimmed to size, and a press lower down splits i
   tab.press("t")
   begin_drag(tab, :upright, [(x, -1050), (x, -800), (x, -610)])
   shown = ink(tab, :upright)
+  expect tab.has_text(css("#gain"), "{percents(tab).min() else 0}%, and the slider leaves it alone")
+  expect tab.has_text(css("#corrected"), "1 pairing is held.")
   expect percents(tab).all(score => score >= 95) and are_views_half_turn_apart(tab)
   tab.pointer_up()
   expect ink(tab, :upright) == shown and shown[1] == drawn[1] and held(tab) == [0]

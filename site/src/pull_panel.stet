@@ -1,11 +1,12 @@
 // The slider that pulls the strokes toward a compromise.
 import ./correction { full_pull }
+import ./pens
 import ./studio
 
 pub view PullPanel() {
-  live inked = studio.design.tiles.count(tile => not tile.is_blank())
-  live corrected = studio.design.tiles.count(tile => tile.is_corrected(studio.pull))
-  live held = studio.design.tiles.count(tile => tile.is_held)
+  live inked = pens.design.tiles.count(tile => not tile.is_blank())
+  live corrected = pens.design.tiles.count(tile => tile.is_corrected(studio.pull))
+  live held = pens.design.tiles.count(tile => tile.is_held)
 
   <section class="panel">
     <header>

@@ -50,7 +50,7 @@ h2 b { color: var(--side); font: italic 600 1.15rem var(--font-heading) }
   stroke-width: 250;
   stroke-linecap: round;
   stroke-linejoin: round;
-  opacity: 0.45;
+  stroke-opacity: 0.45;
 }
 
 .held { fill: none; stroke: var(--held) }

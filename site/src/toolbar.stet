@@ -12,11 +12,11 @@ type Command = choose(Tool) | undo | redo | guides | drop_stroke
 data Look { name: Text, key: Text, icon: icons.Drawing, tip: Text }
 
 table look_of(tool: Tool) -> Look {
-  :pen => Look { name: "Pen", key: "p", icon: icons.pen_tool, tip: "Draw in either view" }
+  :pen    => Look { name: "Pen", key: "p", icon: icons.pen_tool, tip: "Draw in either view" }
   :eraser => Look { name: "Eraser", key: "e", icon: icons.eraser, tip: "Rub out whole strokes" }
-  :move => Look { name: "Move", key: "m", icon: icons.move, tip: "Carry a whole stroke" }
-  :bend => Look { name: "Bend", key: "b", icon: icons.spline, tip: "Pull a part of a stroke" }
-  :trim => Look { name: "Trim", key: "t", icon: icons.scissors, tip: "Rub out a part of a stroke" }
+  :move   => Look { name: "Move", key: "m", icon: icons.move, tip: "Carry a whole stroke" }
+  :bend   => Look { name: "Bend", key: "b", icon: icons.spline, tip: "Pull a part of a stroke" }
+  :trim   => Look { name: "Trim", key: "t", icon: icons.scissors, tip: "Rub out a part of a stroke" }
 }
 
 fn command_for(tool: Tool) -> shortcuts.Command<Command> {

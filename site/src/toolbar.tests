@@ -170,3 +170,26 @@ test "a mouse that presses a button also drops a finger's stroke" {
   tab.finger_up()
   expect stroke_count(tab) == 0
 }
+
+test "on the narrowest phone, the five tools are named, side by side, and big enough for a finger" {
+  tab = open_blank_sheet()
+  tab.resize(320, 640)
+  names = tab.texts(css(".segmented button"))
+  expect names == ["Pen", "Eraser", "Move", "Bend", "Trim"]
+  expect not tab.overflows_horizontally(css("html, .segmented, .segmented button"))
+  boxes = tab.bounding_boxes(css(".segmented button"))
+  for i, name in names {
+    expect boxes[i].width >= 44.0 and boxes[i].height >= 40.0 and boxes[i].y == boxes[0].y
+    tab.tap(name)
+    expect tab.texts(css(".segmented [aria-pressed=true]")) == [name]
+  }
+}
+
+test "on a laptop, the toolbar is one row even with the button for a close-up" {
+  tab = open_blank_sheet()
+  tab.resize(1260, 800)
+  before = tab.bounding_box(css(".toolbar"))
+  pair(tab, "wwwwwwww", "mmmmmmmm")
+  expect tab.is_visible("Close up") and tab.bounding_box(css(".toolbar")) == before
+  expect before.height < 45.0
+}
