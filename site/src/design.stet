@@ -260,7 +260,8 @@ pub fn Design.erase(edit self, eraser_path: [Point], pull: Pull) {
   }
 }
 
-// Puts a stroke in place of the pieces at these places, and shares it out as if it were drawn there.
+// Puts a stroke in place of the pieces at these places, and shares it out as if it were drawn
+// there.
 pub fn Design.redraw(edit self, places: [Place], stroke: [Point], pull: Pull) {
   spec before = old self
   claim @holds_just_what_changed(before, pull)
@@ -292,7 +293,9 @@ spec fn is_swapped(after: [Stroke], before: [Stroke], taken: [Int], added: [Stro
 }
 
 spec fn left_of(strokes: [Stroke], taken: [Int]) -> [Stroke] {
-  range_list(0, strokes.size).filter(s => not taken.has(s)).map(s => strokes[s])
+  last = strokes.last() else return []
+  earlier = left_of(strokes[..strokes.size - 1], taken)
+  if taken.has(strokes.size - 1) { earlier } else { earlier + [last] }
 }
 
 // New pieces take the old ones' positions, so a tile whose pieces are the same is just as it was.
@@ -301,6 +304,8 @@ fn swapped(strokes: [Stroke], taken: [Int], added: [Stroke]) -> List<Stroke> {
 
   var ink = List<Stroke>(), used = 0
   for s, stroke in strokes {
+    invariant 0 <= used <= added.size and is_swapped(ink, strokes[..s], taken, added[..used])
+
     if not taken.has(s) {
       ink.push(stroke)
     } else if used < added.size {
@@ -342,7 +347,8 @@ fn Design.reshape(edit self, inks: [List<Stroke>], pull: Pull) {
   }
 }
 
-// A tile that shows the same ink is untouched. Any other is in the same place, and is held or blank.
+// A tile that shows the same ink is untouched. Any other is in the same place, and is held or
+// blank.
 pub spec fn Design.holds_just_what_changed(self, before: Design, pull: Pull) -> Bool {
   @words == before.words and @tiles.size == before.tiles.size and every i, tile in @tiles {
     if tile.shown(pull) == before.tiles[i].shown(pull) {

@@ -1,6 +1,8 @@
-import ./design { design_of, holds, line, stroke_counts }
+import ./design { design_of, design_with, holds, line, stroke_counts }
 import ./ink { at, map_points }
+import ./layout { Forms }
 import ./opening { opening_design }
+import ./saved { opens_as_it_was_saved }
 import ./words { Words }
 
 fn after_drag(design: Design, pull: Pull, tool: Reshaper, path: [Point]) -> Design {
@@ -76,4 +78,58 @@ test "a pairing that's trimmed to nothing is released" {
   design.draw(line(at(0, -300), at(0, 300)))
   expect holds(after_drag(design, 0, :trim, [at(0, -300), at(0, 0)])) == [true]
   expect after_drag(design, 0, :trim, [at(0, -300), at(0, 0), at(0, 300)]) == design_of("n", "u")
+}
+
+type Step =
+  | draw(from: (i8, i8), to: (i8, i8))
+  | reshape(tool: Reshaper, point: u16, by: (i8, i8), pull: Pull)
+
+type Session = List<Step> where it.size <= 5
+
+fn on_sheet(place: (i8, i8)) -> Point { at(Int(place.0) * 12, Int(place.1) * 9) }
+
+// The claims are about one call each, and take the places of a stroke's pieces on trust.
+test "in any session, a drag leaves the ink that it carried, moves no other, and can be saved" (
+  session: Session,
+) {
+  set_time_limit(120s)
+  var design = design_with(Words.parse("nln", "ulu"), [], Forms {})
+  design.draw(line(at(-1100, 300), at(1100, -300)))
+  for step in session {
+    match step {
+      :draw(from, to) => design.draw(line(on_sheet(from), on_sheet(to)))
+      :reshape(tool, point, by, pull) => {
+        points = design.strokes(pull).flatten()
+        if points.is_empty() { continue }
+        start = points[Int(point) % points.size]
+        end = at(start.x + on_sheet(by).x, start.y + on_sheet(by).y)
+        var drag = Drag(design, pull, tool, start)
+        drag.go_to(end, pull)
+        expect_only_its_own_ink_changed(drag, pull)
+        design = drag.after
+      }
+    }
+  }
+
+  expect opens_as_it_was_saved(design, 0, :fine)
+}
+
+fn expect_only_its_own_ink_changed(drag: Drag, pull: Pull) {
+  (was, now) = (drag.before.strokes(pull), drag.after.strokes(pull))
+  grabbed = drag.grabbed?.whole.stroke else []
+  for stroke in was {
+    expect now.has(stroke)
+      or if drag.tool == :trim {
+        stroke.any(point => point.distance_to_line(drag.start, drag.pointer) < 200.0)
+      } else {
+        stroke.all(point => grabbed.has(point))
+      }
+  }
+
+  if drag.tool == :trim { return }
+  (points, edges) = (Set.of(now.flatten()), drag.after.edges())
+  expect drag.carried.all(point => points.has(point) and point.y.abs() <= 1200)
+  for stroke in now {
+    expect was.has(stroke) or stroke.all(point => drag.carried.has(point) or edges.has(point.x))
+  }
 }

@@ -34,8 +34,7 @@ pub view PairingPanel() {
       </div>
     </header>
     for side in Side.all {
-      letters =
-        marks(pens.design, pens.readings, side).filter(mark => mark.tile == studio.selected)
+      letters = marks(pens.design, pens.readings, side).filter(mark => mark.tile == studio.selected)
       for position, slot in @tile.layout().slots(side) key position {
         <LetterCard
           side={side}
@@ -79,7 +78,10 @@ fn gain() -> Text {
 
   before = percent(tile.corrections.at(0).reading.weaker())
   after = percent(tile.corrections.at(studio.pull).reading.weaker())
-  if tile.is_held { return "Its weaker reading is {before}%, and the slider leaves it alone." }
+  if tile.is_held {
+    return "Its weaker reading is {before}%, and the slider leaves it alone."
+  }
+
   if studio.pull == 0 { return "Its weaker reading is {before}%, as drawn." }
   if not tile.is_corrected(studio.pull) {
     return "No correction helped, so it's just as it was drawn."

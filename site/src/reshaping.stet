@@ -93,6 +93,7 @@ spec fn stays_in_reach(after: [Point], before: [Point]) -> Bool {
 // Each direction is limited by itself, so ink that meets the top of the paper can slide along it.
 fn dragged(points: [Point], following: [Following], wanted: Offset) -> Stroke {
   require following.size == points.size
+  claim stays_in_reach(result, points)
 
   right = allowed(wanted.x, points.map(point => point.x), following, farthest_reach)
   down = allowed(wanted.y, points.map(point => point.y), following, half_height)
@@ -106,6 +107,13 @@ fn dragged(points: [Point], following: [Following], wanted: Offset) -> Stroke {
 
 // It's rounded to the nearest unit, or the points beside the grip would all fall one short.
 fn part_of(distance: Int, following: Following) -> Int {
+  claim if following == 0 { result == 0 }
+  claim if following == fully { result == distance }
+  claim if distance < 0 { result <= 0 } else { result >= 0 }
+  claim every room: Int {
+    if distance.abs() * following <= room * fully { result.abs() <= room }
+  }
+
   size = (distance.abs() * following + fully / 2) / fully
   if distance < 0 { -size } else { size }
 }
@@ -113,12 +121,31 @@ fn part_of(distance: Int, following: Following) -> Int {
 // As much of a drag along one axis as takes no point beyond the limit, on either side.
 fn allowed(wanted: Int, places: [Int], following: [Following], limit: Int) -> Int {
   require following.size == places.size
+  claim if wanted < 0 { wanted <= result <= 0 } else { 0 <= result <= wanted }
+  claim every p, place in places {
+    result.abs() * following[p] <= room_for(wanted, place, limit) * fully
+  }
+
+  claim if every place in places { (place + wanted).abs() <= limit } { result == wanted }
 
   var distance = wanted.abs()
   for p, place in places {
-    room = max(limit - if wanted < 0 { -place } else { place }, 0)
+    invariant 0 <= distance <= wanted.abs()
+    invariant every done in 0..p {
+      distance * following[done] <= room_for(wanted, places[done], limit) * fully
+    }
+
+    invariant if every other in places { (other + wanted).abs() <= limit } {
+      distance == wanted.abs()
+    }
+
+    room = room_for(wanted, place, limit)
     if following[p] > 0 { distance = min(distance, room * fully / following[p]) }
   }
 
   if wanted < 0 { -distance } else { distance }
+}
+
+fn room_for(wanted: Int, place: Int, limit: Int) -> Int {
+  max(if wanted < 0 { limit + place } else { limit - place }, 0)
 }

@@ -19,10 +19,17 @@ pub type Tile {
   claim @corrections == corrected(@corrections.layout, @corrections.drawn(), @is_held)
   claim can_be_saved(@corrections.drawn())
   // A held tile has ink, and the slider leaves it alone.
-  claim if @is_held { not @corrections.drawn().is_empty() and @corrections.change_nothing() }
+  claim if @is_held {
+    not @corrections.drawn().is_empty() and @corrections.change_nothing()
+  }
 
 // `drawn` is centered on the origin, as the layout is.
-pub fn Tile.new(pairing: Pairing, forms: Forms, drawn: [Stroke] = [], is_held: Bool = false) -> Tile {
+pub fn Tile.new(
+  pairing: Pairing,
+  forms: Forms,
+  drawn: [Stroke] = [],
+  is_held: Bool = false,
+) -> Tile {
   require can_be_saved(drawn)  // A pen can't reach far enough to break this.
   claim result.pairing == pairing and result.drawn() == drawn
   claim result.layout() == Layout(pairing, forms)
@@ -98,7 +105,12 @@ pub fn Tile.with_forms(self, forms: Forms) -> Tile {
   }
 
   (from, to) = (@layout().half_width, layout.half_width)
-  Tile(@pairing, forms, map_points(@drawn(), point => stretched(point, from, to)), is_held: @is_held)
+  Tile(
+    @pairing,
+    forms,
+    map_points(@drawn(), point => stretched(point, from, to)),
+    is_held: @is_held,
+  )
 }
 
 // A flourish beyond the tile's edge moves with that edge, and isn't stretched. One from a record
