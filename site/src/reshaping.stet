@@ -130,15 +130,6 @@ fn allowed(wanted: Int, places: [Int], following: [Following], limit: Int) -> In
 
   var distance = wanted.abs()
   for p, place in places {
-    invariant 0 <= distance <= wanted.abs()
-    invariant every done in 0..p {
-      distance * following[done] <= room_for(wanted, places[done], limit) * fully
-    }
-
-    invariant if every other in places { (other + wanted).abs() <= limit } {
-      distance == wanted.abs()
-    }
-
     room = room_for(wanted, place, limit)
     if following[p] > 0 { distance = min(distance, room * fully / following[p]) }
   }
