@@ -13,7 +13,8 @@ It's written in Stet, whose pages are experimental. It has been tried only in Ch
 ## Using it
 
 1. **Type two words,** or one to read both ways. Their letters are paired from opposite ends, and
-   sometimes one stands against two. The panel offers other pairings, and other forms of each letter.
+   sometimes one stands against two. The panel offers other pairings, and other forms of each
+   letter.
 2. **Write over the guides,** in either view, with a mouse, a pen or a finger. The wide guide is the
    word that you're looking at, and the dotted one is the other. Every letter is scored as you draw.
    "Sketch the rest" suggests strokes for the blank pairings.
@@ -21,31 +22,32 @@ It's written in Stet, whose pages are experimental. It has been tried only in Ch
    back undoes the pull.
 4. **Reshape what's there** with Move, Bend and Trim. A pairing that you reshape is held, which
    means that the slider leaves it alone. "Hold", in its panel, holds or releases it by hand.
-5. **Check and save.** Letters that are weak or out of place are highlighted first. You can then keep
-   the design in the page's gallery, or download it as an SVG file.
+5. **Check and save.** Letters that are weak or out of place are highlighted first. You can then
+   keep the design in the page's gallery, or download it as an SVG file.
 6. **Go back to unsaved work** in Recent drafts, below the gallery.
 
 P is the pen, E the eraser, M Move, B Bend, T Trim and G the guides. Ctrl+Z undoes, Ctrl+Shift+Z
-redoes, and Escape drops a stroke or a drag that's under way. When a word is too wide for the window,
-a button closes in on one pairing.
+redoes, and Escape drops a stroke or a drag that's under way. When a word is too wide for the
+window, a button closes in on one pairing.
 
-One limit: with only a keyboard, you can sketch, clear, pull, hold and save, but can't draw, erase or
-reshape a single stroke. Most pairs of letters have no sketch that passes.
+One limit: with only a keyboard, you can sketch, clear, pull, hold and save, but can't draw, erase
+or reshape a single stroke. Most pairs of letters have no sketch that passes.
 
 ## Reshaping and holding
 
-Distances are in small letters' heights. The three tools act on the ink as it's shown, in either view.
+Distances are in small letters' heights. The three tools act on the ink as it's shown, in either
+view.
 
 - **Move and Bend** grab the nearest point of ink within the eraser's circle, and hovering shows
   which stroke that is. Move carries the whole stroke, and never changes its shape. With Bend, the
   rest of the stroke follows less and less, and no part that began 0.5 or more away moves.
-- Joined-up writing is grabbed as one stroke, and stays joined. A moved or bent stroke is shared among
-  the pairings as if it had been drawn there. Every tool finds it anywhere along its length.
+- Joined-up writing is grabbed as one stroke, and stays joined. A moved or bent stroke is shared
+  among the pairings as if it had been drawn there. Every tool finds it anywhere along its length.
 - A drag stops where it would take ink off the top or the bottom of the paper, or beyond the pen's
   reach.
 - **Trim** rubs out just the ink that the eraser's circle passes over, which may split a stroke.
-- Both views and the scores follow a drag. It's one step for Undo, and leaves no extra draft. One that
-  changes no ink does nothing. Escape, fingers and a resting hand work as they do for drawing.
+- Both views and the scores follow a drag. It's one step for Undo, and leaves no extra draft. One
+  that changes no ink does nothing. Escape, fingers and a resting hand work as they do for drawing.
 - **Holding** a pairing makes its ink, as shown, its drawing, and the slider then leaves it alone.
   Releasing it lets the slider correct that ink. Each is a step for Undo.
 - The three tools hold every pairing whose ink they change. A blank pairing is never held.
@@ -64,19 +66,20 @@ numbers. It's proved that turning it gives every stroke a twin, point for point,
 center (ink.stet). The rest is only tested:
 
 - The views' outlines have the same corners, joined in the same order. That's tried in the middle of
-  a stroke, during a replay, and after random sessions.
+  a stroke or a drag, during a replay, and after random sessions.
 - In Chromium's screenshots, the ink of the two views is a half turn apart to within a pixel, and so
   is that of the review's two pictures. That's tried in light and dark mode, and at a phone's width.
-- The download has the same outlines as the views, and the same attributes for painting them. Painted
-  in Chromium with each nib, it has the ink of the review's upright picture to within a pixel, and
-  nothing else.
+- The download has the same outlines as the views, and the same attributes for painting them.
+  Painted in Chromium with each nib, it has the ink of the review's upright picture to within a
+  pixel, and nothing else.
 - Ink and scores move neither view on the page, in windows from 320 to 1400 pixels wide. The scores
   stay apart and in sight there, in two rows if one is too narrow.
 
 **No ink is out of sight.** It's proved that the frame around the whole word reaches every point
 that it's given, to either side (frame.stet), and that a correction moves no point off the top or
 the bottom of the paper (correction.stet). That the frame is given the ink that's shown is only
-tested. A close-up shows just a part, and ink at the very edge can be cut in half.
+tested. A close-up shows just a part, and ink at the very edge can be cut in half. The views hold
+still during a drag, so ink that's carried past a side comes into sight when you let go.
 
 **Every letter of both words belongs to one pairing, in order.** It's proved that the pairings of
 every design, including one that's read back from storage, spell the first word from the left and
@@ -102,6 +105,27 @@ These are proved, whatever correction is proposed (correction.stet, reading.stet
 That the views, the review, the download and the gallery's card ask for the slider's notch is only
 tested, at every notch. It's also only tested that the proposals help, and that they leave joined-up
 writing joined. So is the score itself, which the proofs take as it comes.
+
+**The slider never changes a held pairing's ink or scores.** That's proved of every design, and so
+is that a blank pairing is never held. It's also proved that holding a pairing changes no ink and no
+score at the notch that it's held at, and that releasing it keeps its drawing (tile.stet,
+design.stet). The checkbox, the marks and the count are only tested.
+
+**Reshaped ink stays as it was shown, and no other ink moves.** These are proved (design.stet,
+reshaping.stet, trimming.stet):
+
+- After a move, a bend or a trim, a pairing that shows the same ink is untouched. Any other is held
+  or blank, so no notch changes it.
+- After a move or a bend, each pairing shows its other strokes just as it did, its pieces of the new
+  stroke, and nothing else. After a trim, it shows what's left of each stroke that it showed.
+- Move keeps a stroke's shape, and goes the whole way if there's room. Neither Move nor Bend takes
+  a point off the paper or beyond the pen's reach, or further out if it's there already.
+- Bend moves no point that's 0.5 or more from the one that was grabbed.
+- Trim leaves no point that it measures as being under the circle's path.
+
+Finding the stroke to grab, with all of its pieces, is only tested. So are how a bend follows the
+pointer, the points that it adds to stay smooth, Trim's measuring, and that Trim leaves the rest of
+the ink. That the page keeps the very design that it showed during the drag is only tested too.
 
 **Nothing is saved or downloaded before its weak and out-of-place letters are shown.** It's proved
 that a word's marks give each of its letters once and in order, with the score from its own pairing.
@@ -132,7 +156,7 @@ before (design.stet). Turning the pointer's moves into a stroke is only tested. 
 gets a piece: ink on a pairing's guide always goes to that pairing.
 
 **A saved design opens as it was saved.** It's proved that any design, written as JSON and read
-back, has the same words, pairings, forms, ink and corrections, with the same notch and nib
+back, has the same words, pairings, forms, ink, holds and corrections, with the same notch and nib
 (saved.stet). That relies on each pairing's ink fitting a record, which is checked whenever the ink
 changes: no stroke is empty, and no point is over 32 small letters' heights from the pairing's
 middle. The corrections are worked out again on opening, so an older design follows today's rule,
@@ -152,10 +176,10 @@ next change replaces, and storing and opening them are only tested, partly again
 sessions with two tabs.
 
 **Changing a word or a form keeps the drawing.** It's proved that after new words or pairings, any
-ink is that of an old pairing with the same letters, unchanged (design.stet). That it's kept at all,
-and stays with its own letters, is only tested. It's proved that choosing another form keeps every
-stroke and point at its height, unless the ink is an untouched sketch (tile.stet). How far it's
-stretched sideways isn't proved.
+ink is that of an old pairing with the same letters, unchanged and with its hold (design.stet). That
+it's kept at all, and stays with its own letters, is only tested. It's proved that choosing another
+form keeps the hold, and every stroke and point at its height, unless the ink is an untouched sketch
+that isn't held (tile.stet). How far it's stretched sideways isn't proved.
 
 Erasing, undo, sketching and the replay are only tested too, except that "Sketch the rest" is proved
 to leave a drawn pairing alone.
@@ -165,8 +189,9 @@ to leave a drawn pairing alone.
 - A word has up to 12 letters, from A to Z. Case, accents and spaces are dropped. One letter can
   stand against two at most, so a word that's over twice as long as the other is refused.
 - A score measures how near the ink lies to the letter's closest skeleton, and drops if another
-  letter's is nearer. Under 75% is weak. It's a rough guide: it can pass a letter that a person would
-  stumble on, and many pairs of letters have no sketch that passes. A weak design can still be saved.
+  letter's is nearer. Under 75% is weak. It's a rough guide: it can pass a letter that a person
+  would stumble on, and many pairs of letters have no sketch that passes. A weak design can still be
+  saved.
 - A correction may cost a clear letter something, down to 75%. So the slider may sit idle on a hard
   pair: a traced k against a c stops changing at 50%.
 - A sketch is asked for, and isn't a correction. It fills only blank pairings, and is made again if
@@ -174,6 +199,13 @@ to leave a drawn pairing alone.
 - New words keep the ink of the pairings that they share with the old ones. Where a pairing comes up
   twice, ink stays with its own letters if it can, and otherwise takes the first such place that's
   blank. Undo brings back the rest. New words over an untouched example start blank.
+- Grabbed ink goes as far as the pointer does, and doesn't jump to it first. Ink that meets the top
+  or the bottom of the paper can still slide along it. A drag is dropped if something else, such as
+  Undo under another finger, changes the design first.
+- Pieces are joined if one ends where the other begins, exactly on the line between their pairings.
+  Strokes that cross there each go straight on. The eraser still takes one pairing's piece at a
+  time.
+- Trim also drops a leftover that's under 0.005 long, which would be painted as a dot.
 - A pen or a mouse wins over a finger. When it presses, anywhere on the page, a finger's unfinished
   stroke or erasing is dropped. Among fingers, the first one draws. The tests use a mouse, as they
   have no pen.
@@ -183,8 +215,9 @@ to leave a drawn pairing alone.
 - The drafts and the gallery stay in this browser. With several tabs open, each has its own design,
   which a reload keeps. The one that changed last is what a new tab or the next visit finds, unless
   its draft was deleted.
-- Designs that differ only in their slider or nib are different, as drafts and in the gallery. But an
-  example stays untouched until its words, pairings, forms, ink or holds change.
+- Designs that differ only in their slider or nib are different, as drafts and in the gallery. But
+  an example stays untouched until its words, pairings, forms, ink or holds change. Sketching all of
+  an example's words yourself gives that same example.
 - The eraser, "Clear this one" and Undo edit a tab's design, and leave no extra draft.
 - Deleting a draft can't be undone, and leaves the sheet alone. A design that's deleted from the
   gallery is a draft again if it's still on the sheet.
@@ -195,14 +228,16 @@ to leave a drawn pairing alone.
 ## The code
 
 It's all in site/src. A file's tests are in the .tests file beside it, and its longer lemmas in
-site/src/proofs. paint.tests looks at screenshots, which site/drivers/screenshots.mjs reads for it.
-That script also paints the download, with the `chromium` on the PATH or the one at CHROME_PATH.
+site/src/proofs. holding.tests tries Hold on the page. paint.tests looks at screenshots, which
+site/drivers/screenshots.mjs reads for it. That script also paints the download, with the `chromium`
+on the PATH or the one at CHROME_PATH.
 
 | | |
 |-|-|
 | The rules | words, pairing, ink, correction, tile, keeping, design, recent |
 | Reading | alphabet, notation, layout, likeness, reading, marks |
 | Proposing | planner, compromise, sketch |
+| Reshaping | drag, joining, reshaping, trimming |
 | Geometry and files | cutting, frame, nib, artwork, saved, keepsake, opening |
 | State | studio, pens, framing, replay, examples |
 | Views | app, word_form, toolbar, sheet, lettering, pull_panel, pairing_panel, review, gallery, drafts, cards |
