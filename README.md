@@ -25,6 +25,7 @@ It's written in Stet, whose pages are experimental. It has been tried only in Ch
 5. **Check and save.** Letters that are weak or out of place are highlighted first. You can then
    keep the design in the page's gallery, or download it as an SVG file.
 6. **Go back to unsaved work** in Recent drafts, below the gallery.
+7. **Download from a card,** in the gallery or in Recent drafts, without opening it.
 
 P is the pen, E the eraser, M Move, B Bend, T Trim and G the guides. Ctrl+Z undoes, Ctrl+Shift+Z
 redoes, and Escape drops a stroke or a drag that's under way. When a word is too wide for the
@@ -55,6 +56,19 @@ view.
   never sketches it again. New words or pairings that keep its ink keep its hold.
 - Both views mark held pairings, and the slider's panel counts them. The review, the cards and the
   download don't mark them. Holds are stored with a design, and an older design has none.
+
+## Downloading from a card
+
+- A card's Download gives the file that you'd get by opening that design and downloading it, with
+  the same name. It has that design's own slider, nib and holds, and is upright even if the card is
+  turned.
+- It changes nothing on the sheet, in the gallery or in Recent drafts.
+- A design that reads well takes one press. One with weak or out-of-place letters shows them first,
+  in a review of its own, and "Download SVG" there gives the file. That's because nothing is
+  downloaded before those letters are shown, and a draft may never have been checked.
+- A gallery card does the same, even after "Save anyway". Its record doesn't say which letters were
+  shown, and an older design can have ones that only today's rules find.
+- If a design is too damaged to open, the page says so, and gives no file.
 
 ## The rules that it keeps
 
