@@ -1,10 +1,34 @@
 // A finished design as a picture of its own.
 import markup
+import ./correction { Pull }
+import ./design { Design }
 import ./frame { half_height }
-import ./ink { Stroke }
+import ./ink { Side, Stroke }
+import ./marks { Mark }
 import ./nib { Nib, outline }
+import ./saved { Saved }
 
 const margin = 300
+
+// All that a review or a download depends on.
+pub data Artwork { design: Design, pull: Pull, nib: Nib }
+
+pub data SvgFile { name: Text, text: Text }
+
+pub fn Artwork.strokes(self) -> List<Stroke> { @design.strokes(@pull) }
+pub fn Artwork.doubtful(self, side: Side) -> List<Mark> { marks.doubtful(@design, @pull, side) }
+
+pub fn Artwork.reads_well(self) -> Bool {
+  @doubtful(:upright).is_empty() and @doubtful(:turned).is_empty()
+}
+
+pub fn Artwork.file(self) -> SvgFile {
+  saved = Saved(@design, @pull, @nib)
+  SvgFile {
+    name: "{saved.upright}-{saved.turned}.svg",
+    text: svg_file(saved.title(), @strokes(), @nib),
+  }
+}
 
 // The box is centered on the origin, so the picture stays in it when it's turned.
 pub fn view_box(strokes: [Stroke], least_half_width: Int = 0) -> Text {
@@ -14,7 +38,7 @@ pub fn view_box(strokes: [Stroke], least_half_width: Int = 0) -> Text {
   "{-across} {-down} {2 * across} {2 * down}"
 }
 
-pub fn svg_file(title: Str, strokes: [Stroke], nib: Nib) -> Text {
+fn svg_file(title: Str, strokes: [Stroke], nib: Nib) -> Text {
   var paths = List<Html>()
   for stroke in strokes { paths.push("<path d=\"{outline(stroke, nib)}\"/>") }
   file: Html = """

@@ -1,3 +1,4 @@
+import ./design { design_of }
 import ./ink { at }
 
 test "the box holds a flourish on either side, whichever way up it is" {
@@ -19,4 +20,11 @@ test "a fine liner's dot is painted, though its outline has no length" {
 
   // SVG paints nothing for such a path, unless its ends have caps.
   expect file.contains(`stroke-linecap="round"`)
+}
+
+test "a file is named for both words, even if they're the same" {
+  for (second, name, title) in [("on", "no-on.svg", "no / on"), ("", "no-no.svg", "no")] {
+    file = Artwork { design: design_of("no", second), pull: 0, nib: :fine }.file()
+    expect file.name == name and file.text.contains("<title>{title}</title>")
+  }
 }

@@ -3,31 +3,50 @@
 import browser
 import icons { Icon }
 import widgets/dialog
-import ./artwork { svg_file, view_box }
+import ./artwork { Artwork, view_box }
 import ./gallery
 import ./ink { Side, seen_from }
 import ./lettering { Highlight, Lettering }
-import ./marks { Mark }
 import ./reading { clear_score, percent }
 import ./studio
 
 pub view Review(on.close) {
-  live strokes = studio.design.strokes(studio.pull)
-  live listed = Side.all.flat_map(side => doubtful(side))
-  live doubts = @listed.size
-  live weak = @listed.count(letter => letter.verdict != :clear)
-  live misplaced = @listed.count(letter => letter.is_out_of_place)
-
-  fn download() {
-    saved = studio.saved()
-    file = svg_file(saved.title(), @strokes, saved.nib)
-    Files.download(File([file], "{saved.upright}-{saved.turned}.svg", type: "image/svg+xml"))
-  }
+  live artwork = studio.artwork()
+  live reads_well = @artwork.reads_well()
 
   fn work_on(tile: Int) {
     studio.select(tile)
     on.close()
   }
+
+  <ReviewDialog artwork={@artwork} on.choose={work_on(value)} on.close={on.close()}>
+    <button class="ghost" on.click={on.close()}>"Keep drawing"</button>
+    <button on.click={download(@artwork)}><Icon name={icons.download}/>"Download SVG"</button>
+    <button
+      class="primary"
+      autofocus={@reads_well}
+      on.click={
+        gallery.save_current()
+        on.close()
+      }
+    >
+      if @reads_well { "Save to gallery" } else { "Save anyway" }
+    </button>
+  </ReviewDialog>
+}
+
+fn download(artwork: Artwork) {
+  file = artwork.file()
+  Files.download(File([file.text], file.name, type: "image/svg+xml"))
+}
+
+// `children` are the buttons, and `on.choose` gives the pairing of a letter that was pressed.
+view ReviewDialog(artwork: Artwork, children: view(), on.choose: Int, on.close) {
+  live strokes = artwork.strokes()
+  live listed = Side.all.flat_map(side => artwork.doubtful(side))
+  live doubts = @listed.size
+  live weak = @listed.count(letter => letter.verdict != :clear)
+  live misplaced = @listed.count(letter => letter.is_out_of_place)
 
   <dialog.Dialog class="review" aria-labelledby="review-title" on.close={on.close()}>
     // A tall review scrolls to whatever has the focus, which mustn't hide the weak letters.
@@ -36,19 +55,19 @@ pub view Review(on.close) {
       for side in Side.all {
         <div class="proof {side.name}">
           <svg
-            viewBox={view_box(@strokes, least_half_width: studio.design.half_width())}
+            viewBox={view_box(@strokes, least_half_width: artwork.design.half_width())}
             role="img"
             aria-label="The {side.name} word"
           >
-            for i, letter in doubtful(side) key i {
+            for i, letter in artwork.doubtful(side) key i {
               <Highlight left={letter.left} right={letter.right}/>
             }
-            <Lettering strokes={seen_from(side, @strokes)} nib={studio.nib}/>
+            <Lettering strokes={seen_from(side, @strokes)} nib={artwork.nib}/>
           </svg>
           <ul>
-            for i, letter in doubtful(side) key i {
+            for i, letter in artwork.doubtful(side) key i {
               <li>
-                <button class="link" on.click={work_on(letter.tile)}>
+                <button class="link" on.click={on.choose(letter.tile)}>
                   <b>{letter.reading.letter.name}</b>
                   " {letter.remark()}"
                   if letter.verdict == :weak { " ({letter.score_text()})" }
@@ -72,20 +91,7 @@ pub view Review(on.close) {
         "Choose one to work on it, or trust your own eye."
       }
     </p>
-    <footer>
-      <button class="ghost" on.click={on.close()}>"Keep drawing"</button>
-      <button on.click={download()}><Icon name={icons.download}/>"Download SVG"</button>
-      <button
-        class="primary"
-        autofocus={@doubts == 0}
-        on.click={
-          gallery.save_current()
-          on.close()
-        }
-      >
-        if @doubts == 0 { "Save to gallery" } else { "Save anyway" }
-      </button>
-    </footer>
+    <footer>children()</footer>
   </dialog.Dialog>
 }
 
@@ -98,5 +104,3 @@ table heading(weak: Int, misplaced: Int) -> Text {
   1 | _ => "One letter is weak, and {misplaced} are out of place"
   _ | _ => "{weak} letters are weak, and {misplaced} are out of place"
 }
-
-fn doubtful(side: Side) -> List<Mark> { marks.doubtful(studio.design, studio.pull, side) }

@@ -1,6 +1,7 @@
 // The design that's being worked on, and the settings that go with it.
 import storage
 import extra/undo
+import ./artwork { Artwork }
 import ./correction { Pull }
 import ./design { Design }
 import ./drafts
@@ -66,6 +67,7 @@ fn go_to(step: Step, across: Cause) {
 }
 
 pub fn saved() -> Saved { Saved(@design, @pull, @nib) }
+pub fn artwork() -> Artwork { Artwork { design: @design, pull: @pull, nib: @nib } }
 
 // A replay would hide what has just been changed.
 fn after_change() {
