@@ -1,6 +1,7 @@
 // The page's outline.
 import widgets/toasts
 import widgets/tooltips
+import ./card_download { CardReview }
 import ./drafts { RecentDrafts }
 import ./framing
 import ./gallery { Gallery }
@@ -15,11 +16,12 @@ import ./studio
 import ./toolbar { Toolbar }
 import ./word_form { WordForm }
 
-// The review shows the doubtful letters, and there's no way to save or download that goes around
-// it.
+// A review shows the doubtful letters, and there's no way to save or download that goes around it,
+// except to download a card's design that has none.
 claim never uses Keepsake.new except [gallery.save_current]
 claim never uses gallery.save_current except [Review]
-claim never uses Files.download except [Review]
+claim never uses Files.download except [review.download]
+claim never uses review.download except [Review, CardReview, card_download.start]
 
 view Page() {
   var is_reviewing = false
@@ -51,6 +53,7 @@ view Page() {
     <Gallery/>
     <RecentDrafts/>
     if @is_reviewing { <Review on.close={@is_reviewing = false}/> }
+    <CardReview/>
     <toasts.ToastList/>
     <tooltips.Tooltips/>
   </div>

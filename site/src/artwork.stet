@@ -15,6 +15,13 @@ pub data Artwork { design: Design, pull: Pull, nib: Nib }
 
 pub data SvgFile { name: Text, text: Text }
 
+// The ink is worked out again, as it is on opening, so it can differ from a card's picture. This is
+// none if the record is damaged.
+pub fn Artwork.from_record(record: Saved) -> Artwork? {
+  Artwork { design: try record.design(), pull: record.pull, nib: record.nib }
+}
+
+pub fn Artwork.title(self) -> Text { Saved(@design, @pull, @nib).title() }
 pub fn Artwork.strokes(self) -> List<Stroke> { @design.strokes(@pull) }
 pub fn Artwork.doubtful(self, side: Side) -> List<Mark> { marks.doubtful(@design, @pull, side) }
 
@@ -26,7 +33,7 @@ pub fn Artwork.file(self) -> SvgFile {
   saved = Saved(@design, @pull, @nib)
   SvgFile {
     name: "{saved.upright}-{saved.turned}.svg",
-    text: svg_file(saved.title(), @strokes(), @nib),
+    text: svg_file(@title(), @strokes(), @nib),
   }
 }
 

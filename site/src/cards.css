@@ -19,8 +19,17 @@ li {
   box-shadow: 0 1px 2px #0002;
 }
 
-li > div { display: flex; align-items: center; padding: 0.2rem 0.4rem 0.4rem 0.9rem }
-h3 { flex: 1; margin: 0; font: italic 1.05rem var(--font-heading); overflow-wrap: anywhere }
+/* The title has a row to itself, since three buttons would leave it little of a narrow card. */
+li > div { display: flex; flex-wrap: wrap; align-items: center; padding: 0.2rem 0.4rem 0.4rem }
+li > div > :last-child { margin-inline-start: auto }
+
+h3 {
+  flex: 100%;
+  margin: 0;
+  padding: 0 0.6rem;
+  font: italic 1.05rem var(--font-heading);
+  overflow-wrap: anywhere;
+}
 
 .picture { display: block; width: 100%; padding: 0.8rem 1rem 0; overflow: hidden; background: none }
 .picture svg { display: block; width: 100%; height: 7rem; transition: rotate 0.9s ease-in-out }

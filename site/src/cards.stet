@@ -1,6 +1,7 @@
 // A list of designs, as the gallery and the recent drafts both show it.
 import icons { Icon }
 import ./artwork { view_box }
+import ./card_download
 import ./lettering { Lettering }
 import ./saved { PackedInk, Saved, unpack }
 
@@ -45,6 +46,7 @@ pub view Card(design: Saved, finished: PackedInk, name: Str, on.open, on.delete)
     <div>
       <h3>{design.title()}</h3>
       <button class="ghost small" aria-label="Open {name}" on.click={on.open()}>"Open"</button>
+      <button class="ghost small" aria-label="Download {name}" on.click={card_download.start(design)}>"Download"</button>
       <button class="ghost icon small" aria-label="Delete {name}" on.click={on.delete()}>
         <Icon name={icons.trash_2}/>
       </button>

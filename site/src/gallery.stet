@@ -4,7 +4,7 @@ import storage
 import widgets/toasts
 import ./cards { Card, Shelf }
 import ./keepsake { Keepsake }
-import ./saved { Saved }
+import ./saved { Saved, damage_notice }
 import ./studio
 
 live keepsakes = storage.records<Keepsake>("gallery")
@@ -48,7 +48,7 @@ pub fn open(design: Saved) {
   if studio.open(design) {
     Window.scroll_to("top")
   } else {
-    toasts.show("That design is damaged, and can't be opened.", kind: :error)
+    toasts.show(damage_notice, kind: :error)
   }
 }
 

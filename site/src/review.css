@@ -18,7 +18,7 @@ h2 { font: 600 1.5rem var(--font-heading); outline: none }
 }
 
 ul { margin: 0.4rem 0 0; padding: 0; list-style: none }
-li { margin: 0 }
+li { margin: 0; color: var(--weak) }
 li button { color: var(--weak); text-align: start; white-space: pre-wrap }
 li b { color: var(--side); font: 600 1.15rem var(--font-heading) }
 

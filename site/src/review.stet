@@ -1,5 +1,5 @@
 // The last look at a design, which shows the letters that are weak or out of place. It's the only
-// way to save or download.
+// way to save, or to download a design that has any.
 import browser
 import icons { Icon }
 import widgets/dialog
@@ -7,6 +7,7 @@ import ./artwork { Artwork, view_box }
 import ./gallery
 import ./ink { Side, seen_from }
 import ./lettering { Highlight, Lettering }
+import ./marks { Mark }
 import ./reading { clear_score, percent }
 import ./studio
 
@@ -19,7 +20,12 @@ pub view Review(on.close) {
     on.close()
   }
 
-  <ReviewDialog artwork={@artwork} on.choose={work_on(value)} on.close={on.close()}>
+  <ReviewDialog
+    artwork={@artwork}
+    is_on_sheet={true}
+    on.choose={work_on(value)}
+    on.close={on.close()}
+  >
     <button class="ghost" on.click={on.close()}>"Keep drawing"</button>
     <button on.click={download(@artwork)}><Icon name={icons.download}/>"Download SVG"</button>
     <button
@@ -35,13 +41,20 @@ pub view Review(on.close) {
   </ReviewDialog>
 }
 
-fn download(artwork: Artwork) {
+pub fn download(artwork: Artwork) {
   file = artwork.file()
   Files.download(File([file.text], file.name, type: "image/svg+xml"))
 }
 
-// `children` are the buttons, and `on.choose` gives the pairing of a letter that was pressed.
-view ReviewDialog(artwork: Artwork, children: view(), on.choose: Int, on.close) {
+// `children` are the buttons. The letters of the design that's on the sheet can be pressed, and
+// `on.choose` then gives their pairing.
+pub view ReviewDialog(
+  artwork: Artwork,
+  is_on_sheet: Bool,
+  children: view(),
+  on.choose: Int,
+  on.close,
+) {
   live strokes = artwork.strokes()
   live listed = Side.all.flat_map(side => artwork.doubtful(side))
   live doubts = @listed.size
@@ -67,11 +80,13 @@ view ReviewDialog(artwork: Artwork, children: view(), on.choose: Int, on.close) 
           <ul>
             for i, letter in artwork.doubtful(side) key i {
               <li>
-                <button class="link" on.click={on.choose(letter.tile)}>
-                  <b>{letter.reading.letter.name}</b>
-                  " {letter.remark()}"
-                  if letter.verdict == :weak { " ({letter.score_text()})" }
-                </button>
+                if is_on_sheet {
+                  <button class="link" on.click={on.choose(letter.tile)}>
+                    <Doubt letter={letter}/>
+                  </button>
+                } else {
+                  <Doubt letter={letter}/>
+                }
               </li>
             }
           </ul>
@@ -88,11 +103,21 @@ view ReviewDialog(artwork: Artwork, children: view(), on.choose: Int, on.close) 
         if @misplaced > 0 {
           "A letter is out of place if its pairing's ink reaches the middle of one beside it. "
         }
-        "Choose one to work on it, or trust your own eye."
+        if is_on_sheet {
+          "Choose one to work on it, or trust your own eye."
+        } else {
+          "Open “{artwork.title()}” to work on it, or trust your own eye."
+        }
       }
     </p>
     <footer>children()</footer>
   </dialog.Dialog>
+}
+
+view Doubt(letter: Mark) {
+  <b>{letter.reading.letter.name}</b>
+  " {letter.remark()}"
+  if letter.verdict == :weak { " ({letter.score_text()})" }
 }
 
 // A pairing has a letter of each word, so no letter is out of place alone.

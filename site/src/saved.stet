@@ -73,6 +73,8 @@ pub fn Saved.title(self) -> Text {
   if @upright == @turned { @upright } else { "{@upright} / {@turned}" }
 }
 
+pub const damage_notice = "That design is damaged, and can't be opened."
+
 // This is none if the words can't be paired, or the tiles aren't theirs.
 pub fn Saved.design(self) -> Design? {
   words = try Words.from_spellings(@upright, @turned)
