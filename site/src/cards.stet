@@ -46,7 +46,13 @@ pub view Card(design: Saved, finished: PackedInk, name: Str, on.open, on.delete)
     <div>
       <h3>{design.title()}</h3>
       <button class="ghost small" aria-label="Open {name}" on.click={on.open()}>"Open"</button>
-      <button class="ghost small" aria-label="Download {name}" on.click={card_download.start(design)}>"Download"</button>
+      <button
+        class="ghost small"
+        aria-label="Download {name}"
+        on.click={card_download.start(design)}
+      >
+        "Download"
+      </button>
       <button class="ghost icon small" aria-label="Delete {name}" on.click={on.delete()}>
         <Icon name={icons.trash_2}/>
       </button>

@@ -148,8 +148,8 @@ pub fn show_example(words: Words) {
 
 // Returns false if the record is damaged.
 pub fn open(record: Saved) -> Bool {
-  opened = record.design() else return false
-  commit_step(Step { design: opened, pull: record.pull, nib: record.nib, cause: :opening })
+  opened = Artwork.from_record(record) else return false
+  commit_step(Step { design: opened.design, pull: opened.pull, nib: opened.nib, cause: :opening })
   @chosen = 0
   after_change()
   true
