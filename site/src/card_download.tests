@@ -1,6 +1,8 @@
 import json
-import test_tabs { BrowserTab, css, open_tab, role, wait }
-import ./helpers { draw_in, ink, ink_in, open_blank_sheet, pair, set_pull, words_shown }
+import test_tabs { BrowserTab, TabStorageArea, css, open_tab, role, wait }
+import ./helpers {
+  draw_in, held, ink, ink_in, open_blank_sheet, pair, scores, set_pull, words_shown,
+}
 import ./keepsake { Keepsake }
 import ./opening { opening_design }
 
@@ -192,6 +194,68 @@ test "a card's review keeps its design while another tab replaces the card" {
   second.click("Clear the ink")
   second.click("Delete the draft away / home")
   expect titles(first, ".drafts") == [] and card_file(first, "Download SVG") == expected
+}
+
+fn all_that_shows_or_is_stored(tab: BrowserTab) -> List<Text> {
+  wait(4s)  // A replay is over by then.
+  stored = [TabStorageArea.local, :session].flat_map(area => {
+    tab.stored_keys(area).map(key => tab.stored(area, key) else panic("that key is listed"))
+  })
+
+  [tab.screen(), tab.attribute(css(".upright .as-drawn"), "d") else panic("it's a path")] + stored
+}
+
+test "downloading from every card, with a review or without, changes nothing" {
+  set_time_limit(120s)
+  tab = open_tab("/")
+  save(tab)
+  tab.click("Hold")
+  tab.click("yeah")
+  tab.click("Clear this one")
+  tab.type("Nib", "Brush")
+  set_pull(tab, 2)
+  tab.click("Next pairing")
+  tab.click("Clear this one")
+  tab.click("Undo")
+  tab.click("Trim")
+  tab.type("First word", "half")
+  before = all_that_shows_or_is_stored(tab)
+  shown = ink(tab, :upright)
+
+  tab.click("Download away / home")
+  tab.click("Download the draft away / home")
+  tab.click("Download the draft yeah")
+  for key in ["ctrl+z", "e"] { tab.press(key) }
+  tab.click("Download SVG")
+  expect all_that_shows_or_is_stored(tab) == before and ink(tab, :upright) == shown
+  expect tab.downloads().size == 3
+
+  tab.click("Redo")
+  expect tab.is_disabled("Redo") and scores(tab, :upright).count(it => it.ends_with("–")) == 2
+  for _ in 0..2 { tab.click("Undo") }
+  expect scores(tab, :upright).all(it => it.ends_with("%"))
+  tab.click("Undo")
+  expect words_shown(tab) == "away/home" and held(tab) == [0]
+}
+
+test "at any notch, a card asks first just when the sheet's review lists letters, and lists the same" {
+  set_time_limit(120s)
+  pull = each(0..=10)
+  tab = open_tab("/")
+  set_pull(tab, pull)
+  expected = sheet_file(tab)
+  tab.click("Check and save")
+  listed = tab.texts(css(".proof li"))
+  expect (pull > 0 or listed != []) and (pull < 10 or listed == [])
+  tab.click(css(".review .primary"))
+  set_pull(tab, (pull + 5) % 11)
+  if listed == [] {
+    expect card_file(tab, "Download away / home") == expected
+  } else {
+    tab.click("Download away / home")
+    expect tab.texts(css(".proof li")) == listed and tab.downloads().size == 1
+    expect card_file(tab, "Download SVG") == expected
+  }
 }
 
 test "at 320 pixels, a card's title and its three buttons are all in sight, and apart" {
