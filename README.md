@@ -68,7 +68,9 @@ view.
   downloaded before those letters are shown, and a draft may never have been checked.
 - A gallery card does the same, even after "Save anyway". Its record doesn't say which letters were
   shown, and an older design can have ones that only today's rules find.
-- If a design is too damaged to open, the page says so, and gives no file.
+- A card's review lists its letters, but doesn't lead to them, since that would change the sheet.
+- If a design is too damaged to open, the page says so, and gives no file. Nor does a record that
+  was edited to have no ink give one.
 
 ## The rules that it keeps
 
@@ -149,9 +151,26 @@ place (marks.stet). Telling that a letter has no ink, placing its mark, showing 
 opening the review at its top are only tested. So is the wash, which screenshots show behind just
 the weak letters.
 
+The compiler checks that only a review or a card's Download gives a file (app.stet). It's proved
+that a card gives one without a review only if every pairing scores 75% or more both ways and none
+is out of place, and that it does so whenever the review would list nothing (card_download.stet,
+artwork.stet). That a card's review opens otherwise, with the right design, is only tested.
+
+**A card's file is the one that you'd get by opening its design and downloading it.** Open and
+Download read a record with one function, and one function makes every file. It's proved that any
+design's record gives the same name and text as the design itself, and that one press downloads no
+design but its record's, and none if that's damaged (artwork.stet, card_download.stet). That a card
+passes its own record, that its review downloads that design, and that Open puts it on the sheet
+are only tested.
+
+**Downloading from a card changes nothing on the sheet, in the gallery or in Recent drafts.** The
+compiler checks that neither a card's Download nor the one in its review calls anything that uses
+the browser's storage, as every change to a design, the slider, the nib or a list of cards does
+(card_download.stet). That the tool, the selected pairing, Undo and Redo stay is only tested.
+
 **Only the review adds a design to the gallery,** apart from "Put it back". The compiler checks that
-only the review makes a gallery record or downloads a file (app.stet, keepsake.stet). That wouldn't
-stop code that forged a record as JSON, so it's also tested that other controls add nothing.
+only the sheet's review makes a gallery record (app.stet, keepsake.stet). That wouldn't stop code that
+forged a record as JSON, so it's also tested that other controls add nothing.
 
 **A pairing is out of place if any of its ink, as drawn, reaches or passes the middle of a
 neighboring pairing.** That can happen to ink in the margin when the words grow. Its letters in both
@@ -254,7 +273,7 @@ on the PATH or the one at CHROME_PATH.
 | Reshaping | drag, joining, reshaping, trimming |
 | Geometry and files | cutting, frame, nib, artwork, saved, keepsake, opening |
 | State | studio, pens, framing, replay, examples |
-| Views | app, word_form, toolbar, sheet, lettering, pull_panel, pairing_panel, review, gallery, drafts, cards |
+| Views | app, word_form, toolbar, sheet, lettering, pull_panel, pairing_panel, review, gallery, drafts, cards, card_download |
 
 The page uses Stet's look, icons, dialog, menus, toasts, tooltips, shortcuts and extra/undo. It
 leaves out extra/zoomable and extra/gestures, because they pan on a drag, and here a drag draws.
