@@ -74,8 +74,9 @@ view.
 
 ## The rules that it keeps
 
-The proofs are about the values that the views are handed, and about calls that return. None says
-what's drawn on the screen, or that nothing panics. Those are only tested.
+Each rule is in bold, and is followed by the part of it that's proved. The proofs cover what the page
+works out. Three things are only tested, for every rule: that a button or a drag does the right job
+and no other, that the screen shows the result, and that the page doesn't stop with an error.
 
 **The two views show the same strokes, a half turn apart.** There's one list of strokes, in whole
 numbers. It's proved that turning it gives every stroke a twin, point for point, opposite the
@@ -133,28 +134,31 @@ reshaping.stet, trimming.stet):
 - After a move, a bend or a trim, a pairing that shows the same ink is untouched. Any other is held
   or blank, so no notch changes it.
 - After a move or a bend, each pairing shows its other strokes just as it did, its pieces of the new
-  stroke, and nothing else. After a trim, it shows what's left of each stroke that it showed.
-- Move keeps a stroke's shape, and goes the whole way if there's room. Neither Move nor Bend takes
-  a point off the paper or beyond the pen's reach, or further out if it's there already.
-- Bend moves no point that's 0.5 or more from the one that was grabbed.
+  stroke, and nothing else.
+- Move keeps a stroke's shape, and goes the whole way if there's room.
+- Neither Move nor Bend pulls a point off the paper or beyond the pen's reach, or further out if
+  it's there already. Bend pulls no point that's 0.5 or more from the one that was grabbed.
 - Trim leaves no point that it measures as being under the circle's path.
 
-Finding the stroke to grab, with all of its pieces, is only tested. So are how a bend follows the
-pointer, the points that it adds to stay smooth, Trim's measuring, and that Trim leaves the rest of
-the ink. That the page keeps the very design that it showed during the drag is only tested too.
+These are only tested:
+
+- Finding the stroke to grab, with all of its pieces, and making it follow the pointer.
+- Joining Bend's pulled points into a smooth stroke. So Bend's limits are proved of those points,
+  and not of the finished stroke.
+- Trim's measuring, that it works on the ink as it's shown, and that it leaves the rest of that ink
+  where it was.
+- That letting go keeps the design that was shown during the drag.
 
 **Nothing is saved or downloaded before its weak and out-of-place letters are shown.** It's proved
-that a word's marks give each of its letters once and in order, with the score from its own pairing.
-It's also proved that the review's list has just the letters that are blank, out of place, or under
-75% at the notch that it's given, so it's never empty while a pairing is weak on that side or out of
-place (marks.stet). Telling that a letter has no ink, placing its mark, showing the list, and
-opening the review at its top are only tested. So is the wash, which screenshots show behind just
-the weak letters.
+that each letter of a word is scored once and in order, by its own pairing. It's also proved that
+the review lists just the letters that are blank, out of place or under 75% (marks.stet). Telling
+that a letter has no ink, placing its highlight, and opening the review at its top are only tested.
+Screenshots check that the highlight is behind just the weak letters.
 
 The compiler checks that only a review or a card's Download gives a file (app.stet). It's proved
 that a card gives one without a review only if every pairing scores 75% or more both ways and none
-is out of place, and that it does so whenever the review would list nothing (card_download.stet,
-artwork.stet). That a card's review opens otherwise, with the right design, is only tested.
+is out of place (card_download.stet, artwork.stet). That every such design takes just one press, and
+that any other opens its own review, are only tested.
 
 **A card's file is the one that you'd get by opening its design and downloading it.** Open and
 Download read a record with one function, and one function makes every file. It's proved that any
@@ -164,9 +168,10 @@ passes its own record, that its review downloads that design, and that Open puts
 are only tested.
 
 **Downloading from a card changes nothing on the sheet, in the gallery or in Recent drafts.** The
-compiler checks that neither a card's Download nor the one in its review calls anything that uses
-the browser's storage, as every change to a design, the slider, the nib or a list of cards does
-(card_download.stet). That the tool, the selected pairing, Undo and Redo stay is only tested.
+compiler checks that downloading never uses the browser's storage (card_download.stet). Every change
+to a design, the slider, the nib or a list of cards is stored, so downloading makes none of those.
+That the buttons do nothing but download, and that the tool, the selected pairing, Undo and Redo
+stay, are only tested. A double click can break this rule, by drawing a dot (REVIEWS.md, bug 3).
 
 **Only the review adds a design to the gallery,** apart from "Put it back". The compiler checks that
 only the sheet's review makes a gallery record (app.stet, keepsake.stet). That wouldn't stop code that
@@ -202,11 +207,13 @@ holds a design as it was before an example, "Clear the ink" or Open replaced it,
 or another pairing removed any of its ink. It leaves out blank designs, untouched examples and those
 in the gallery. If there's no room for a draft, the page says so.
 
-Of the drafts that it's given, it's proved that the list has the newest 20 that aren't in the
-gallery, newest first and each once. It's also proved that one is picked to be thrown away only if
-it's in the gallery or behind those 20 (recent.stet). Which designs become drafts, which one a tab's
-next change replaces, and storing and opening them are only tested, partly against a plain model in
-sessions with two tabs.
+It's proved that the list shows the newest 20 stored drafts that aren't in the gallery, newest first
+and each once. It's also proved that clearing out old drafts picks only those that are in the
+gallery or behind those 20 (recent.stet).
+
+That your work is among the stored drafts is only tested, and so is opening it. Each change in a tab
+replaces that tab's last draft, and no proof covers that. With two tabs, a drawing can be lost in
+two known ways (REVIEWS.md, bugs 1 and 2).
 
 **Changing a word or a form keeps the drawing.** It's proved that after new words or pairings, any
 ink is that of an old pairing with the same letters, unchanged and with its hold (design.stet). That
