@@ -2,7 +2,9 @@ import json
 import random
 import test_tabs { BrowserTab, css, open_blank_tab, open_tab, wait }
 import ./examples { ideas }
-import ./helpers { clumsy_w, draw_in, ink, ink_in, pair, scores, words_shown }
+import ./helpers {
+  cards, clumsy_w, draw_in, ink, ink_in, pair, scores, sheet, sketch_love_hate, words_shown,
+}
 import ./layout { layout_of }
 import ./outlines { Outline }
 import ./saved { SavedTile }
@@ -146,6 +148,34 @@ test "a deleted draft stays deleted, after a reload and in a new tab, but stays 
   tab.reload()
   expect titles(tab) == [] and words_shown(tab) == "love/hate"
   expect titles(open_tab("/")) == []
+}
+
+const both_versions: List<Text> = ["love / hate: 7", "love / hate: 10"]
+
+test "a tab that was never edited keeps its drawing and its draft through a reload" {
+  first = open_tab("/")
+  sketch_love_hate(first)
+  second = open_tab("/")
+  first.click("Clear this one")
+  first.close()
+  second.reload()
+  expect sheet(second) == "love/hate: 10" and cards(second, ".drafts") == both_versions
+  second.close()
+  expect cards(open_tab("/"), ".drafts") == both_versions
+}
+
+test "a reload keeps the opening example, and on a later visit a design whose draft was deleted" {
+  (first, second) = (open_tab("/"), open_tab("/"))
+  sketch_love_hate(second)
+  first.reload()
+  expect sheet(first) == "away/home: 8" and titles(first) == ["love / hate"]
+  for tab in [first, second] { tab.close() }
+
+  later = open_tab("/")
+  expect sheet(later) == "love/hate: 10"
+  later.click("Delete the draft love / hate")
+  later.reload()
+  expect sheet(later) == "love/hate: 10" and titles(later) == []
 }
 
 test "a tab that was duplicated doesn't overwrite the other's work" {

@@ -1,5 +1,5 @@
 // Steps and questions that the page tests share.
-import test_tabs { BrowserTab, css, open_tab }
+import test_tabs { BrowserTab, css, open_tab, wait }
 import ./ink { Side }
 import ./outlines { Corner, Outline, corners, numbers }
 
@@ -141,4 +141,25 @@ pub fn begin_drag(tab: BrowserTab, side: Side, path: [(Int, Int)]) {
     point(tab, side, x, y)
     if i == 0 { tab.pointer_down() }
   }
+}
+
+// This gives 10 strokes, of which "Clear this one" leaves 7.
+pub fn sketch_love_hate(tab: BrowserTab) {
+  pair(tab, "love", "hate")
+  tab.click("Sketch the rest")
+}
+
+// The words on the sheet and how many strokes it has, as in "love/hate: 10".
+pub fn sheet(tab: BrowserTab) -> Text {
+  wait(3s)  // A replay is over by then.
+  "{words_shown(tab)}: {stroke_count(tab)}"
+}
+
+// The same for each card in a list, as in "love / hate: 10".
+pub fn cards(tab: BrowserTab, list: Str) -> List<Text> {
+  wait(100ms)
+  titles = tab.texts(css("{list} h3"))
+  List.filled_by(titles.size, i => {
+    "{titles[i]}: {tab.count(css("{list} li:nth-child({i + 1}) .ink path"))}"
+  })
 }
