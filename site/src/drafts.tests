@@ -3,7 +3,8 @@ import random
 import test_tabs { BrowserTab, css, open_blank_tab, open_tab, wait }
 import ./examples { ideas }
 import ./helpers {
-  cards, clumsy_w, draw_in, ink, ink_in, pair, scores, sheet, sketch_love_hate, words_shown,
+  cards, clumsy_w, draw_in, duplicate, ink, ink_in, pair, scores, sheet, sketch_love_hate,
+  words_shown,
 }
 import ./layout { layout_of }
 import ./outlines { Outline }
@@ -183,12 +184,7 @@ test "a tab that was duplicated doesn't overwrite the other's work" {
   start_love_hate(first)
   first.click("Sketch this one")
   wait(1s)
-  second = open_blank_tab()
-  for key in first.stored_keys(:session) {
-    second.store(:session, key, first.stored(:session, key))
-  }
-
-  second.visit("/")
+  second = duplicate(first)
   first.type("Nib", "Fine liner")
   second.click("Sketch the rest")
   expect titles(first) == ["love / hate", "love / hate"]
@@ -377,6 +373,7 @@ test "whatever two tabs do, Recent drafts lists just what a plain model does" {
     }
 
     after = work_shown(tabs[at])
+    expect action != :reload or after == before
     was_opened = action == :open_oldest and not expected_drafts(held, gallery, examples).is_empty()
     if after != before or was_opened or action == :close_for_new_tab {
       held.retain(other => other.tab != at)

@@ -1,5 +1,5 @@
 // Steps and questions that the page tests share.
-import test_tabs { BrowserTab, css, open_tab, wait }
+import test_tabs { BrowserTab, css, open_blank_tab, open_tab, wait }
 import ./ink { Side }
 import ./outlines { Corner, Outline, corners, numbers }
 
@@ -162,4 +162,12 @@ pub fn cards(tab: BrowserTab, list: Str) -> List<Text> {
   List.filled_by(titles.size, i => {
     "{titles[i]}: {tab.count(css("{list} li:nth-child({i + 1}) .ink path"))}"
   })
+}
+
+// A browser's Duplicate opens the page with a copy of the tab's session storage.
+pub fn duplicate(tab: BrowserTab) -> BrowserTab {
+  twin = open_blank_tab()
+  for key in tab.stored_keys(:session) { twin.store(:session, key, tab.stored(:session, key)) }
+  twin.visit("/")
+  twin
 }

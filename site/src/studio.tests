@@ -1,7 +1,7 @@
 import test_tabs { BrowserTab, css, open_tab, wait }
 import ./helpers {
-  are_views_half_turn_apart, clumsy_w, draw_in, ink, open_blank_sheet, pair, scores, stroke_count,
-  words_shown,
+  are_views_half_turn_apart, cards, clumsy_w, draw_in, duplicate, ink, open_blank_sheet, pair,
+  scores, stroke_count, words_shown,
 }
 
 with test_tabs
@@ -98,6 +98,33 @@ test "whatever two tabs change, a reload keeps each one's work, and a new tab fi
   }
 
   expect work_shown(open_tab("/")) == work_shown(second)
+}
+
+type Origin = first_visit | new_tab | duplicate | edited
+type Meanwhile = change(Change) | example | deleted_draft
+
+test "however a tab came by its design, and whatever happened since, a reload changes nothing" {
+  set_time_limit(120s)
+  (early, other) = (open_tab("/"), open_tab("/"))
+  other.click("Clear this one")
+  wait(1s)
+  origin = each(Origin.all)
+  tab = match origin {
+    :first_visit | :edited => early
+    :new_tab => open_tab("/")
+    :duplicate => duplicate(early)
+  }
+
+  if origin == :edited { make(tab, :nib) }
+  match each(Meanwhile.change(:ink), :change(:pull), :example, :deleted_draft) {
+    :change(change) => make(other, change)
+    :example => other.click("yeah")
+    :deleted_draft => other.click("Delete the draft away / home")
+  }
+
+  (work, drafts) = (work_shown(tab), cards(tab, ".drafts"))
+  tab.reload()
+  expect work_shown(tab) == work and cards(tab, ".drafts") == drafts
 }
 
 test "when the draft can't be stored, the page says so once" {
