@@ -36,19 +36,21 @@ var own_id = @stored_own_id.value
 task list_what_was_found {
   latest = studio.latest
   await until not @records.is_loading and not gallery.is_loading
-  is_own = studio.has_own_draft and latest == studio.saved()
+  is_own = not studio.is_new_tab and latest == studio.saved()
   if latest is some(found) and not is_own and ids_of(found).is_empty() {
     if found.design() is some(design) { set_aside(design, found.pull, found.nib) }
   }
 
   // A record that has fallen behind the tab may be all that's left of a design that it replaced.
-  if studio.has_own_draft and is_own_record_behind() { @own_id = none }
-  if not studio.has_own_draft or @own_id is none { keep_latest() }
+  if is_own_record_behind() { @own_id = none }
+  if @own_id is none { keep_latest() }
 }
 
+// A missing record speaks only for the design that the tab had, which a new tab doesn't know.
 fn is_own_record_behind() -> Bool {
   id = @own_id else return false
-  @records.all.get(id) is some(record) and record.design != studio.saved()
+  record = @records.all.get(id) else return studio.is_new_tab
+  record.design != studio.saved()
 }
 
 // Keeps this tab's latest design, in place of its last.

@@ -1,4 +1,4 @@
-import test_tabs { BrowserTab, css, open_tab, wait }
+import test_tabs { BrowserTab, css, open_blank_tab, open_tab, wait }
 import ./helpers {
   are_views_half_turn_apart, cards, clumsy_w, draw_in, duplicate, ink, open_blank_sheet, pair,
   scores, stroke_count, words_shown,
@@ -42,7 +42,10 @@ test "what's undone stays undone after a reload" {
 test "a damaged draft gives way to the example" {
   tab = open_tab("/")
   mismatched = `{"upright":"no","turned":"on","tiles":[],"pull":3,"nib":"fine"}`
-  tab.store(:local, "draft", each("\{", mismatched))
+  damaged = each("\{", mismatched)
+  tab.store(:local, "draft", damaged)
+  expect words_shown(open_tab("/")) == "away/home"
+  tab.store(:session, "own-draft", damaged)
   tab.reload()
   expect words_shown(tab) == "away/home"
 }
@@ -127,9 +130,12 @@ test "however a tab came by its design, and whatever happened since, a reload ch
   expect work_shown(tab) == work and cards(tab, ".drafts") == drafts
 }
 
-test "when the draft can't be stored, the page says so once" {
-  tab = open_tab("/")
+test "when the draft can't be stored, the page says so once, and not before there's a change" {
+  tab = open_blank_tab()
   tab.set_storage_full(true)
+  tab.visit("/")
+  wait(1s)
+  expect not tab.is_visible("Your changes couldn't be saved on this device.")
   tab.click("Clear this one")
   wait(1s)
   expect tab.screen().split_text("Your changes couldn't be saved on this device.").list().size == 2
