@@ -190,6 +190,26 @@ test "a tab that was duplicated doesn't overwrite the other's work" {
   expect titles(first) == ["love / hate", "love / hate"]
 }
 
+test "a change in a duplicated tab, or in the first, leaves the other's draft" {
+  first = open_tab("/")
+  sketch_love_hate(first)
+  wait(1s)
+  tabs = [first, duplicate(first)]
+  tabs[each(1, 0)].click("Clear this one")
+  expect cards(first, ".drafts") == both_versions
+  for tab in tabs { tab.close() }
+  expect cards(open_tab("/"), ".drafts") == both_versions
+}
+
+test "with one tab, a change replaces its draft, even after a reload" {
+  tab = open_tab("/")
+  sketch_love_hate(tab)
+  wait(1s)
+  if each(false, true) { tab.reload() }
+  tab.click("Clear this one")
+  expect cards(tab, ".drafts") == ["love / hate: 7"]
+}
+
 test "drafts from before there was a list are in it, and open with today's corrections" {
   drawn = pack(layout_of("k", "c").guide(:upright))
   tile = SavedTile { shape: :one_to_one, upright_forms: [0], turned_forms: [0], drawn }
