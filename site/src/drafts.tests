@@ -329,6 +329,7 @@ type Action =
   | save
   | reload
   | close_for_new_tab
+  | close_for_duplicate
 
 // Returns whether the action took ink away in one of the ways that leave a draft.
 fn act(tab: BrowserTab, action: Action, before: Work) -> Bool {
@@ -345,7 +346,7 @@ fn act(tab: BrowserTab, action: Action, before: Work) -> Bool {
     :open_oldest => if titles(tab) != [] { tab.click(css(".drafts li:last-child h3 + button")) }
     :save => if before.inked > 0 { save(tab) }
     :reload => tab.reload()
-    :delete_newest | :close_for_new_tab => {}
+    :delete_newest | :close_for_new_tab | :close_for_duplicate => {}
   }
 
   after = work_shown(tab)
@@ -356,10 +357,8 @@ fn act(tab: BrowserTab, action: Action, before: Work) -> Bool {
   }
 }
 
-// A session takes seconds, so these come from a few seeds, and aren't generated by the hundred.
-test "whatever two tabs do, Recent drafts lists just what a plain model does" {
-  set_time_limit(120s)
-  var rng = random.new(u64(each(0..8)))
+// Takes each step in tab 0 or tab 1, which start with the same drawing.
+fn compare_with_model(steps: [(Action, Int)]) {
   first = open_tab("/")
   first.set_frame_rate(2)
   opening = work_shown(first).drawn
@@ -372,8 +371,7 @@ test "whatever two tabs do, Recent drafts lists just what a plain model does" {
     Held { work: work_shown(tabs[0]), tab: 0 },
     Held { work: work_shown(tabs[1]), tab: 1 },
   ]
-  for _ in 0..16 {
-    (action, at) = (Action.all[rng.below(Action.all.size)], rng.below(2))
+  for (action, at) in steps {
     before = work_shown(tabs[at])
     if act(tabs[at], action, before) { held.push(Held { work: before, tab: none }) }
     match action {
@@ -382,9 +380,14 @@ test "whatever two tabs do, Recent drafts lists just what a plain model does" {
         tabs[at].click(css(".drafts li:first-child button.icon"))
         held.retain(other => other.work != newest)
       }
-      :close_for_new_tab => {
+      :close_for_new_tab | :close_for_duplicate => {
         tabs[at].close()
-        tabs[at] = open_tab("/")
+        tabs[at] = if action == :close_for_new_tab {
+          open_tab("/")
+        } else {
+          duplicate(tabs[1 - at])
+        }
+
         for edit other in held {
           if other.tab == at { other.tab = none }
         }
@@ -395,7 +398,13 @@ test "whatever two tabs do, Recent drafts lists just what a plain model does" {
     after = work_shown(tabs[at])
     expect action != :reload or after == before
     was_opened = action == :open_oldest and not expected_drafts(held, gallery, examples).is_empty()
-    if after != before or was_opened or action == :close_for_new_tab {
+    is_latest = match action {
+      :close_for_new_tab => true
+      :close_for_duplicate => held.any(other => other.tab == 1 - at)  // Else it's been deleted.
+      else => after != before or was_opened
+    }
+
+    if is_latest {
       held.retain(other => other.tab != at)
       held.push(Held { work: after, tab: at })
     }
@@ -408,4 +417,26 @@ test "whatever two tabs do, Recent drafts lists just what a plain model does" {
       }
     }
   }
+}
+
+// A session takes seconds, so these come from a few seeds, and aren't generated by the hundred.
+test "whatever two tabs do, Recent drafts lists just what a plain model does" {
+  set_time_limit(120s)
+  var rng = random.new(u64(each(0..8)))
+  compare_with_model(
+    List.filled_by(16, _ => (Action.all[rng.below(Action.all.size)], rng.below(2)))
+  )
+}
+
+test "whatever a tab did before it was duplicated, each of the two then has a draft of its own" {
+  set_time_limit(120s)
+  before = each(Action.ink, :delete_newest, :reload, :open_oldest)
+  at = each(0, 1)
+  compare_with_model([
+    (:pull, 0),
+    (before, 0),
+    (:close_for_duplicate, 1),
+    (:pull, at),
+    (:ink, 1 - at),
+  ])
 }
