@@ -1,4 +1,5 @@
 // The unsaved designs that are kept in this browser.
+import browser
 import page
 import storage
 import ./cards { Card, Shelf }
@@ -11,8 +12,7 @@ import ./recent { Draft, max_drafts }
 import ./saved { Saved, pack }
 import ./studio
 
-// A record is never changed, but only added or removed. So no tab can overwrite another's work,
-// even one that was duplicated from it, and has the same `own_id`.
+// A record is never changed, but only added or removed, so no tab can overwrite another's work.
 live records = storage.records<Draft>("drafts")
 
 // These records have newer ones, but stay until those are stored, in case there's no room.
@@ -26,10 +26,34 @@ live current = {
 
 live listed = recent.listed(@current, gallery.designs)
 
-// The record of this tab's latest design, which its next change replaces. Its id is stored only
-// once the record is, so if that's missing after a reload, it was removed on purpose.
-live stored_own_id = storage.slot<Text?>("own-draft-id", none, area: :session)
-var own_id = @stored_own_id.value
+// The record that the next page takes as its own. If that's missing, it was removed on purpose.
+live handed_on = storage.slot<Text?>("own-draft-id", none, area: :session, shows_notice: false)
+
+// The record of this tab's latest design, which its next change replaces, and the last of those
+// that reached the disk.
+var own_id = @handed_on.value
+var stored_id = @own_id
+live id_to_hand_on: Text? = if @own_id == @stored_id { @own_id } else { none }
+
+// Duplicating a tab copies that slot, and two tabs mustn't own one record. So a page hands its
+// record on only as it goes for good, as in a reload, or once the record itself has gone.
+task hand_on_when_leaving {
+  window.on_pagehide(event => if not event.persisted { @handed_on.set(@id_to_hand_on) })
+}
+
+live removed_id: Text? = if @records.is_loading or @records.is_unavailable {
+  none
+} else if @id_to_hand_on is some(id) and not @records.all.has(id) {
+  id
+} else {
+  none
+}
+
+task hand_on_if_removed {
+  restart on @removed_id
+
+  @handed_on.set(@removed_id)
+}
 
 // A design may not be listed yet if the tab is new, if there was no room, or if it's from before
 // the page had this list.
@@ -56,7 +80,7 @@ fn is_own_record_behind() -> Bool {
 // Keeps this tab's latest design, in place of its last.
 pub fn keep_latest() {
   if @own_id is some(id) {
-    if id == @stored_own_id.value { @outdated.add(id) } else { @records.remove(id) }
+    if id == @stored_id { @outdated.add(id) } else { @records.remove(id) }
   }
 
   @own_id = add(studio.design, studio.pull, studio.nib)
@@ -87,7 +111,7 @@ action tidy() {
   restart if running
 
   await until @records.is_saved
-  if @stored_own_id.value != @own_id { @stored_own_id.set(@own_id) }
+  @stored_id = @own_id
   for id in @outdated { @records.remove(id) }
   @outdated = Set()
 
