@@ -259,6 +259,20 @@ test "a design that the gallery couldn't store, or that's deleted from it, is st
   expect titles(tab) == ["away / home"] and titles(tab, list: ".gallery") == []
 }
 
+test "a design that's deleted from the gallery is a draft again, though another tab has been used" {
+  first = open_tab("/")
+  sketch_love_hate(first)
+  save(first)
+  second = open_tab("/")
+  second.click("dear / idea")
+  each(first, second).click("Delete love / hate")
+  expect titles(first) == ["love / hate"] and titles(first, list: ".gallery") == []
+  first.reload()
+  expect titles(first) == ["love / hate"]
+  first.close()
+  expect titles(second) == ["love / hate"] and titles(second, list: ".gallery") == []
+}
+
 test "if a reload finds a design that there was no room to list, the one before it is kept too" {
   (tab, elsewhere) = (open_tab("/"), open_tab("/", browser: "another"))
   tab.click("Clear this one")
