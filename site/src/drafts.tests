@@ -4,7 +4,7 @@ import test_tabs { BrowserTab, css, open_blank_tab, open_tab, wait }
 import ./examples { ideas }
 import ./helpers {
   cards, clumsy_w, draw_in, duplicate, ink, ink_in, pair, scores, sheet, sketch_love_hate,
-  words_shown,
+  stroke_count, unloaded_copy, words_shown,
 }
 import ./layout { layout_of }
 import ./outlines { Outline }
@@ -271,6 +271,52 @@ test "a design that's deleted from the gallery is a draft again, though another 
   expect titles(first) == ["love / hate"]
   first.close()
   expect titles(second) == ["love / hate"] and titles(second, list: ".gallery") == []
+}
+
+// What a tab does once its design is in the gallery, and whether that leaves it on the sheet. A
+// browser can put a tab to sleep, and load its page again when it's next looked at.
+table Afterward | is_on_sheet: Bool {
+  nothing       | true
+  reload        | true
+  sleep         | true
+  example       | false
+  close         | false
+}
+
+test "a deleted card's design is a draft again just if it's on a sheet, whoever saved it" {
+  set_time_limit(120s)
+  var owner = open_tab("/")
+  owner.click("Clear this one")
+  other = open_tab("/")
+  match each("saved here", "saved there", "saved with its draft deleted") {
+    "saved here" => save(owner)
+    "saved there" => save(other)
+    else => {
+      owner.click("Delete the draft away / home")
+      save(owner)
+    }
+  }
+
+  wait(1s)
+  afterward = each(Afterward.all)
+  match afterward {
+    :nothing => {}
+    :reload => owner.reload()
+    :sleep => replace(edit owner, unloaded_copy(owner)).close()
+    :example => owner.click("yeah")
+    :close => owner.close()
+  }
+
+  other.click("yeah")
+  other.click("Delete away / home")
+  if afterward == :sleep { owner.visit("/") }
+  expect titles(other) == if afterward.is_on_sheet { ["away / home"] } else { [] }
+
+  // It's that tab's latest design, so a change replaces it.
+  if afterward.is_on_sheet {
+    owner.click("Sketch this one")
+    expect cards(other, ".drafts") == ["away / home: {stroke_count(owner)}"]
+  }
 }
 
 test "if a reload finds a design that there was no room to list, the one before it is kept too" {

@@ -166,8 +166,13 @@ pub fn cards(tab: BrowserTab, list: Str) -> List<Text> {
 
 // A browser's Duplicate opens the page with a copy of the tab's session storage.
 pub fn duplicate(tab: BrowserTab) -> BrowserTab {
+  twin = unloaded_copy(tab)
+  twin.visit("/")
+  twin
+}
+
+pub fn unloaded_copy(tab: BrowserTab) -> BrowserTab {
   twin = open_blank_tab()
   for key in tab.stored_keys(:session) { twin.store(:session, key, tab.stored(:session, key)) }
-  twin.visit("/")
   twin
 }
