@@ -25,15 +25,23 @@ live current = {
 }
 
 live listed = recent.listed(@current, gallery.designs)
+live on_sheet = studio.saved()
+live is_in_gallery = gallery.designs.has(@on_sheet)
 
 // The record that the next page takes as its own. If that's missing, it was removed on purpose.
+// Any tab may clear out the record of a design that's in the gallery, so that one isn't handed on.
 live handed_on = storage.slot<Text?>("own-draft-id", none, area: :session, shows_notice: false)
 
 // The record of this tab's latest design, which its next change replaces, and the last of those
 // that reached the disk.
 var own_id = @handed_on.value
 var stored_id = @own_id
-live id_to_hand_on: Text? = if @own_id == @stored_id { @own_id } else { none }
+
+live id_to_hand_on: Text? = if @own_id == @stored_id and not @is_in_gallery {
+  @own_id
+} else {
+  none
+}
 
 // Duplicating a tab copies that slot, and two tabs mustn't own one record. So a page hands its
 // record on only as it goes for good, as in a reload, or once the record itself has gone.
@@ -77,14 +85,26 @@ fn is_own_record_behind() -> Bool {
   record.design != studio.saved()
 }
 
+// Only this tab knows what's on its sheet, whichever one deletes the card. No old draft is cleared
+// out for it yet, since the card may be put back.
+task list_again_if_deleted {
+  restart on @on_sheet
+
+  loop {
+    await until @is_in_gallery
+    await until not @is_in_gallery
+    keep_latest(clears_out: false)
+  }
+}
+
 // Keeps this tab's latest design, in place of its last.
-pub fn keep_latest() {
+pub fn keep_latest(clears_out: Bool = true) {
   if @own_id is some(id) {
     if id == @stored_id { @outdated.add(id) } else { @records.remove(id) }
   }
 
   @own_id = add(studio.design, studio.pull, studio.nib)
-  tidy()
+  tidy(clears_out: clears_out)
 }
 
 // Keeps a design that no later change will replace.
@@ -107,7 +127,7 @@ fn add(design: Design, pull: Pull, nib: Nib) -> Text? {
   id
 }
 
-action tidy() {
+action tidy(clears_out: Bool = true) {
   restart if running
 
   await until @records.is_saved
@@ -116,8 +136,8 @@ action tidy() {
   @outdated = Set()
 
   // A design can be in the gallery without being stored yet. This tab's record stays in any case,
-  // so that its design is listed again if it's deleted from the gallery.
-  if @records.is_loading or not gallery.is_stored { return }
+  // since there may be no room for another if its design is deleted from the gallery.
+  if not clears_out or @records.is_loading or not gallery.is_stored { return }
   for id in recent.spent(@records.all, gallery.designs) {
     if id != @own_id { @records.remove(id) }
   }

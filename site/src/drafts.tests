@@ -319,6 +319,23 @@ test "a deleted card's design is a draft again just if it's on a sheet, whoever 
   }
 }
 
+test "deleting a card and putting it back doesn't cost the oldest of 20 drafts" {
+  tab = open_tab("/")
+  tab.click("Clear this one")
+  save(tab)
+  for i in 0..20 {
+    design = Saved { upright: "n{i}", turned: "n{i}", tiles: [], pull: 0, nib: :fine }
+    draft = Draft { design, finished: [], kept_at: Moment.from_seconds(i) }
+    tab.store_file("drafts/{i}", json.encode(draft))
+  }
+
+  all = titles(tab)
+  tab.click("Delete away / home")
+  expect all.size == 20 and titles(tab) == ["away / home"] + all[..19]
+  tab.click("Put it back")
+  expect titles(tab) == all
+}
+
 test "if a reload finds a design that there was no room to list, the one before it is kept too" {
   (tab, elsewhere) = (open_tab("/"), open_tab("/", browser: "another"))
   tab.click("Clear this one")
