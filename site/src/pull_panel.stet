@@ -1,9 +1,11 @@
 // The slider that pulls the strokes toward a compromise.
 import ./correction { full_pull }
 import ./pens
+import ./presses
 import ./studio
 
 pub view PullPanel() {
+  var is_press_ignored = false
   live inked = pens.design.tiles.count(tile => not tile.is_blank())
   live corrected = pens.design.tiles.count(tile => tile.is_corrected(studio.pull))
   live held = pens.design.tiles.count(tile => tile.is_held)
@@ -19,7 +21,10 @@ pub view PullPanel() {
       min="0"
       max={full_pull}
       value={studio.pull}
-      on.input={studio.set_pull(value)}
+      on.pointerdown={@is_press_ignored = not presses.offer_to(:slider, event)}
+      on.input={if not @is_press_ignored { studio.set_pull(value) }}
+      on.change={@is_press_ignored = false}
+      on.keydown={@is_press_ignored = false}
     />
     <p class="note" id="corrected">
       if studio.pull == 0 {

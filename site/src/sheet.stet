@@ -5,6 +5,7 @@ import ./lettering { Highlight, Lettering }
 import ./marks { Mark, marks }
 import ./nib { centerline }
 import ./pens { Hand }
+import ./presses
 import ./studio
 import ./toolbar
 import ./words { spelling }
@@ -27,7 +28,11 @@ pub view Sheet(side: Side, frame: Frame) {
       viewBox={frame.view_box(side)}
       role="img"
       aria-label="Paper for drawing “{@word}”"
-      on.pointerdown={if event.button == 0 { pens.press(event.id, hand_at(event), event.touch) }}
+      on.pointerdown={
+        if presses.offer_to(:paper, event) and event.button == 0 {
+          pens.press(event.id, hand_at(event), event.touch)
+        }
+      }
       on.pointermove={pens.move(event.id, hand_at(event))}
       on.pointerup={pens.lift(event.id, hand_at(event))}
       on.pointercancel={pens.cancel(event.id)}

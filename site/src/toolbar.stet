@@ -4,6 +4,7 @@ import widgets/shortcuts
 import ./framing
 import ./nib { Nib }
 import ./pens { Tool }
+import ./presses
 import ./replay
 import ./studio
 
@@ -63,7 +64,15 @@ pub view Toolbar() {
         </button>
       }
     </div>
-    <select aria-label="Nib" value={studio.nib} on.change={studio.set_nib(value)}>
+    <select
+      aria-label="Nib"
+      value={studio.nib}
+      on.pointerdown={_ = presses.offer_to(:nib_list, event)}
+      on.change={
+        presses.note_nib_chosen()
+        studio.set_nib(value)
+      }
+    >
       for nib in Nib.all { <option value={nib.name}>{nib.label}</option> }
     </select>
     <button
