@@ -1,5 +1,5 @@
 import test_tabs { BrowserTab, css, open_tab, wait }
-import ./helpers { ink, ink_in, stroke_count, words_shown }
+import ./helpers { cards, ink, ink_in, sketch_love_hate, stroke_count, words_shown }
 
 with test_tabs
 
@@ -125,6 +125,25 @@ test "a save that fails isn't called a success, and can be tried again" {
   tab.reload()
   wait(1s)
   expect titles(tab) == ["away / home"]
+}
+
+test "a design whose save failed has no card, and stays a draft until it's saved" {
+  tab = open_tab("/")
+  sketch_love_hate(tab)
+  wait(1s)
+  tab.set_storage_full(true)
+  tab.click("Check and save")
+  tab.click("Save anyway")
+  wait(1s)
+  expect tab.is_visible("Your changes couldn't be saved on this device.")
+  expect titles(tab) == [] and cards(tab, ".drafts") == ["love / hate: 10"]
+
+  tab.set_storage_full(false)
+  tab.click("Check and save")
+  tab.click("Save anyway")
+  expect cards(tab, ".gallery") == ["love / hate: 10"] and cards(tab, ".drafts") == []
+  tab.reload()
+  expect cards(tab, ".gallery") == ["love / hate: 10"] and cards(tab, ".drafts") == []
 }
 
 // A record as the gallery has always written it.
