@@ -146,6 +146,50 @@ test "a design whose save failed has no card, and stays a draft until it's saved
   expect cards(tab, ".gallery") == ["love / hate: 10"] and cards(tab, ".drafts") == []
 }
 
+test "whatever there was no room for, the cards are the stored ones, and the rest are drafts" {
+  set_time_limit(120s)
+  (tab, witness) = (open_tab("/"), open_tab("/"))
+  tab.click("yeah")
+  save(tab)
+  tab.click("away / home")
+  tab.click("Hold")
+  if each(Step.save, :put_back) == :save {
+    wait(1s)
+    tab.set_storage_full(true)
+    save(tab)
+  } else {
+    save(tab)
+    tab.click("dear / idea")
+    tab.click("Delete away / home")
+    wait(1s)
+    tab.set_storage_full(true)
+    tab.click("Put it back")
+    wait(1s)
+  }
+
+  expect titles(tab) == ["yeah"] and titles(witness) == ["yeah"]
+  expect tab.texts(css(".drafts h3")) == ["away / home"]
+
+  // The next change to the gallery does what it was asked to, and no more.
+  tab.set_storage_full(false)
+  (opened, saved, drafts): (Text?, List<Text>, List<Text>) = each(
+    ("Open the draft away / home", ["away / home", "yeah"], []),
+    ("dear / idea", ["dear / idea", "yeah"], ["away / home"]),
+    (none, [], ["away / home"]),
+  )
+
+  if opened is some(button) {
+    tab.click(button)
+    save(tab)
+  } else {
+    tab.click("Delete yeah")
+    wait(1s)
+  }
+
+  expect titles(tab) == saved and titles(witness) == saved
+  expect tab.texts(css(".drafts h3")) == drafts
+}
+
 // A record as the gallery has always written it.
 const dot_record = `{"design":{"upright":"o","turned":"o","tiles":[{"shape":"one_to_one","upright_forms":[0],"turned_forms":[0],"drawn":[[0,0]]}],"pull":9,"nib":"broad"},"finished":[[0,0]],"saved_at":"2027-01-01T09:00:00Z"}`
 
