@@ -69,9 +69,7 @@ task list_what_was_found {
   latest = studio.latest
   await until not @records.is_loading and not gallery.is_loading
   is_own = not studio.is_new_tab and latest == studio.saved()
-  if latest is some(found) and not is_own and ids_of(found).is_empty() {
-    if found.design() is some(design) { set_aside(design, found.pull, found.nib) }
-  }
+  if latest is some(found) and not is_own and ids_of(found).is_empty() { set_aside_record(found) }
 
   // A record that has fallen behind the tab may be all that's left of a design that it replaced.
   if is_own_record_behind() { @own_id = none }
@@ -114,6 +112,10 @@ pub fn set_aside(design: Design, pull: Pull, nib: Nib) {
   tidy()
 }
 
+pub fn set_aside_record(record: Saved) {
+  if record.design() is some(design) { set_aside(design, record.pull, record.nib) }
+}
+
 fn add(design: Design, pull: Pull, nib: Nib) -> Text? {
   if design.is_blank() or is_untouched_example(design) { return none }
   id = page.uuid()
@@ -135,9 +137,9 @@ action tidy(clears_out: Bool = true) {
   for id in @outdated { @records.remove(id) }
   @outdated = Set()
 
-  // A design can be in the gallery without being stored yet. This tab's record stays in any case,
-  // since there may be no room for another if its design is deleted from the gallery.
-  if not clears_out or @records.is_loading or not gallery.is_stored { return }
+  // This tab's record stays even if its design is in the gallery, since there may be no room for
+  // another when that card is deleted.
+  if not clears_out or @records.is_loading or gallery.is_loading { return }
   for id in recent.spent(@records.all, gallery.designs) {
     if id != @own_id { @records.remove(id) }
   }

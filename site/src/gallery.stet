@@ -3,39 +3,70 @@ import page
 import storage
 import widgets/toasts
 import ./cards { Card, Shelf }
+import ./drafts
 import ./keepsake { Keepsake }
 import ./saved { Saved, damage_notice }
 import ./studio
 
 live keepsakes = storage.records<Keepsake>("gallery")
 
-pub live designs = @keepsakes.all.values().map(kept => kept.design)
+// The records that were added since all were last on disk. `keepsakes.all` has them even if there
+// was no room, so only `stored` says what's in the gallery.
+var added = Set<Text>()
+
+live stored = {
+  var all = copy @keepsakes.all
+  if not @keepsakes.is_saved { all.retain((id, _) => not @added.has(id)) }
+  all
+}
+
+pub live designs = @stored.values().map(kept => kept.design)
 pub live is_loading = @keepsakes.is_loading
-pub live is_stored = not @keepsakes.is_loading and @keepsakes.is_saved
 
 pub action save_current() {
   restart if running
 
-  // A design whose save failed is still listed, so saving it again has to write it again.
   design = studio.saved()
-  listed = id_of(design)
-  if listed is not none and @keepsakes.is_saved {
+  if @designs.has(design) {
     return toasts.show("That design is already in your gallery.")
   }
 
-  id = listed else page.uuid()
-  @keepsakes.set(id, Keepsake(design, studio.design.strokes(studio.pull), Clock.now()))
+  id = add(Keepsake(design, studio.design.strokes(studio.pull), Clock.now()), page.uuid())
   await until @keepsakes.is_saved
-  if @keepsakes.all.has(id) { toasts.show("Added to your gallery.", kind: :success) }
+  if @stored.has(id) { toasts.show("Added to your gallery.", kind: :success) }
 }
 
 action delete(id: Text) {
   overlap if running
 
-  kept = copy @keepsakes.all.get(id) else return
+  kept = copy @stored.get(id) else return
+  settle_added()
   @keepsakes.remove(id)
   if await toasts.show_with_button("Deleted {kept.design.title()}.", "Put it back") {
-    @keepsakes.set(id_of(kept.design) else id, kept)
+    _ = add(kept, id)
+
+    // It may be on no sheet, so it would be lost if there's no room for it.
+    await until @keepsakes.is_saved or @keepsakes.has_failed
+    if not @designs.has(kept.design) { drafts.set_aside_record(kept.design) }
+  }
+}
+
+// Returns the record's id.
+fn add(kept: Keepsake, new_id: Text) -> Text {
+  settle_added()
+  id = id_of(kept.design) else new_id
+  if not @keepsakes.all.has(id) { @added.add(id) }
+  @keepsakes.set(id, kept)
+  id
+}
+
+// This comes before each change, which would otherwise store a design whose save had failed.
+fn settle_added() {
+  if @keepsakes.is_saved {
+    @added = Set()
+  } else if @keepsakes.has_failed {
+    for id in @added { @keepsakes.remove(id) }
+    @added = Set()
   }
 }
 
@@ -53,7 +84,7 @@ pub fn open(design: Saved) {
 }
 
 pub view Gallery() {
-  live newest_first = @keepsakes.all.map((id, kept) => (kept.saved_at, copy id)).sorted().reversed()
+  live newest_first = @stored.map((id, kept) => (kept.saved_at, copy id)).sorted().reversed()
   live note: Str? = if not @newest_first.is_empty() {
     "Press a design to turn it around."
   } else if not @keepsakes.is_loading {
@@ -64,7 +95,7 @@ pub view Gallery() {
 
   <Shelf class="gallery" title="Your gallery" note={@note} unreadable={@keepsakes.unreadable.size}>
     for (_, id) in @newest_first key id {
-      if @keepsakes.all.get(id) is some(kept) {
+      if @stored.get(id) is some(kept) {
         <Card
           design={kept.design}
           finished={kept.finished}
