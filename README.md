@@ -171,17 +171,31 @@ are only tested.
 compiler checks that downloading never uses the browser's storage (card_download.stet). Every change
 to a design, the slider, the nib or a list of cards is stored, so downloading makes none of those.
 That the buttons do nothing but download, and that the tool, the selected pairing, Undo and Redo
-stay, are only tested. A double click can break this rule, by drawing a dot (REVIEWS.md, bug 3).
+stay, are only tested.
+
+**A double click or tap on a button does nothing to the paper.** A press on the paper is ignored,
+with any tool, if it comes within half a second and 30 pixels of a press that was off the paper or
+was itself ignored. Any other press works, so a double click on the paper draws two dots.
+
+- The slider ignores a press by the same rule. Stet itself drops one that lands on another button.
+- The page can't see where a choice in the Nib list is pressed, so that counts as a press anywhere
+  within 150 pixels of the one that opened the list.
+
+This is only tested: with each tool, by mouse and by finger, on both sides of each limit.
 
 **Only the review adds a design to the gallery,** apart from "Put it back". The compiler checks that
 only the sheet's review makes a gallery record (app.stet, keepsake.stet). That wouldn't stop code that
 forged a record as JSON, so it's also tested that other controls add nothing.
 
+**A design has a gallery card only once it's stored.** If the browser has no room, the page says so,
+and the design stays a draft until it's saved again. A card that can't be put back becomes a draft.
+This is only tested.
+
 **A pairing is out of place if any of its ink, as drawn, reaches or passes the middle of a
 neighboring pairing.** That can happen to ink in the margin when the words grow. Its letters in both
 words are then highlighted in their own places, and the review lists them whatever they score. No
-ink moves, no score changes, and a flourish into an empty margin is fine. It's proved that just
-those letters are marked as out of place (design.stet, marks.stet).
+ink moves, no score changes, and a flourish into an empty margin isn't out of place. It's proved
+that just those letters are marked as out of place (design.stet, marks.stet).
 
 The rule has a limit. It only asks whether the pen's path got as far as that middle. Ink that stops
 short can still overlap the next letter, or change places with it, and pass. A harmless flourish
@@ -201,19 +215,22 @@ middle. The corrections are worked out again on opening, so an older design foll
 and may differ from its card, which shows it as it was saved. Keeping the record in the browser,
 putting it back on the page, and a card's picture are only tested.
 
+**A reload never changes a tab's design,** whether or not it was edited there. This is only tested.
+
 **An unsaved drawing that's replaced, or whose tab is closed, can be opened again as it was,** until
-you delete it or 20 newer drafts push it out. Recent drafts holds each tab's latest design. It also
-holds a design as it was before an example, "Clear the ink" or Open replaced it, or before new words
-or another pairing removed any of its ink. It leaves out blank designs, untouched examples and those
-in the gallery. If there's no room for a draft, the page says so.
+you delete it or 20 newer drafts push it out. Recent drafts holds each tab's latest design, whatever
+other tabs do, and a duplicated tab has one of its own. It also holds a design as it was before an
+example, "Clear the ink" or Open replaced it, or before new words or another pairing removed any of
+its ink. It leaves out blank designs, untouched examples and those in the gallery. One whose save
+failed is unsaved. If there's no room for a draft, the page says so.
 
 It's proved that the list shows the newest 20 stored drafts that aren't in the gallery, newest first
 and each once. It's also proved that clearing out old drafts picks only those that are in the
 gallery or behind those 20 (recent.stet).
 
 That your work is among the stored drafts is only tested, and so is opening it. Each change in a tab
-replaces that tab's last draft, and no proof covers that. With two tabs, a drawing can be lost in
-two known ways (REVIEWS.md, bugs 1 and 2).
+replaces that tab's last draft, and no proof covers that. It's compared with a plain model, in two
+tabs that are reloaded, closed and duplicated.
 
 **Changing a word or a form keeps the drawing.** It's proved that after new words or pairings, any
 ink is that of an old pairing with the same letters, unchanged and with its hold (design.stet). That
@@ -232,6 +249,8 @@ to leave a drawn pairing alone.
   letter's is nearer. Under 75% is weak. It's a rough guide: it can pass a letter that a person
   would stumble on, and many pairs of letters have no sketch that passes. A weak design can still be
   saved.
+- Ink in the margin counts toward its letters' scores, which are those of the nearest pairing. So a
+  flourish or a dot there can make a good letter weak.
 - A correction may cost a clear letter something, down to 75%. So the slider may sit idle on a hard
   pair: a traced k against a c stops changing at 50%.
 - A sketch is asked for, and isn't a correction. It fills only blank pairings, and is made again if
@@ -249,20 +268,23 @@ to leave a drawn pairing alone.
 - A pen or a mouse wins over a finger. When it presses, anywhere on the page, a finger's unfinished
   stroke or erasing is dropped. Among fingers, the first one draws. The tests use a mouse, as they
   have no pen.
+- Drawing with a finger leaves the keyboard in a word field, if that's where it was. Keys such as E
+  and Ctrl+Z then go to that field.
 - Undoing Open brings back the slider and the nib too, and no other Undo moves them. Undo doesn't
   outlast a reload.
 - The views widen to show a flourish. The pen stops 20 small letters' heights from the middle.
-- The drafts and the gallery stay in this browser. With several tabs open, each has its own design,
-  which a reload keeps. The one that changed last is what a new tab or the next visit finds, unless
-  its draft was deleted.
+- The drafts and the gallery stay in this browser. With several tabs open, each has its own design.
+  The one that changed last is what a new tab or the next visit finds, unless its draft was deleted.
+- A tab that the browser brings back, after a crash or to save memory, looks just like a duplicate.
+  So its next change leaves one extra draft.
 - Designs that differ only in their slider or nib are different, as drafts and in the gallery. But
   an example stays untouched until its words, pairings, forms, ink or holds change. Sketching all of
   an example's words yourself gives that same example.
 - The eraser, "Clear this one" and Undo edit a tab's design, and leave no extra draft.
 - Deleting a draft can't be undone, and leaves the sheet alone. A design that's deleted from the
-  gallery is a draft again if it's still on the sheet.
-- A design is announced as added to the gallery only once it's stored. If the browser has no room,
-  the page says so, and the design can be saved again.
+  gallery is a draft again, the newest, if it's still on any tab's sheet. A tab that's asleep does
+  that when it wakes, unless it also slept through the saving, and so takes its draft for deleted.
+- A design is announced as added to the gallery only once it's stored.
 - The gallery and Recent drafts say how many records couldn't be read, and leave them stored.
 
 ## The code
@@ -279,7 +301,7 @@ on the PATH or the one at CHROME_PATH.
 | Proposing | planner, compromise, sketch |
 | Reshaping | drag, joining, reshaping, trimming |
 | Geometry and files | cutting, frame, nib, artwork, saved, keepsake, opening |
-| State | studio, pens, framing, replay, examples |
+| State | studio, pens, presses, framing, replay, examples |
 | Views | app, word_form, toolbar, sheet, lettering, pull_panel, pairing_panel, review, gallery, drafts, cards, card_download |
 
 The page uses Stet's look, icons, dialog, menus, toasts, tooltips, shortcuts and extra/undo. It

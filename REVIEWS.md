@@ -1,5 +1,7 @@
 # Reviews
 
+The five bugs below are fixed. The owner has settled the seven questions: all of that behavior stays.
+
 ## 2027-01-09, of 077b70c
 
 Three bugs, and the first loses unsaved work. Each was seen in the built page, in Chromium, and each
