@@ -177,11 +177,13 @@ stay, are only tested.
 with any tool, if it comes within half a second and 30 pixels of a press that was off the paper or
 was itself ignored. Any other press works, so a double click on the paper draws two dots.
 
-- The slider ignores a press by the same rule. Stet itself drops one that lands on another button.
+- The slider ignores a press by the same rule. If one button's press puts another in its place, Stet
+  itself drops the second press.
 - The page can't see where a choice in the Nib list is pressed, so that counts as a press anywhere
   within 150 pixels of the one that opened the list.
 
-This is only tested: with each tool, by mouse and by finger, on both sides of each limit.
+This is only tested. Each tool is tried with a mouse and a finger, on both sides of the half second
+and of the 30 pixels.
 
 **Only the review adds a design to the gallery,** apart from "Put it back". The compiler checks that
 only the sheet's review makes a gallery record (app.stet, keepsake.stet). That wouldn't stop code that
@@ -276,7 +278,8 @@ to leave a drawn pairing alone.
 - The drafts and the gallery stay in this browser. With several tabs open, each has its own design.
   The one that changed last is what a new tab or the next visit finds, unless its draft was deleted.
 - A tab that the browser brings back, after a crash or to save memory, looks just like a duplicate.
-  So its next change leaves one extra draft.
+  So its next change leaves one extra draft. The other way around, two tabs can share one draft if
+  one is duplicated while it shows another site, and the browser hasn't kept the page for Back.
 - Designs that differ only in their slider or nib are different, as drafts and in the gallery. But
   an example stays untouched until its words, pairings, forms, ink or holds change. Sketching all of
   an example's words yourself gives that same example.
