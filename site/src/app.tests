@@ -1,7 +1,7 @@
 import test_tabs { css }
 import ./helpers {
-  open_blank_sheet, are_views_half_turn_apart, clumsy_w, drag, draw_in, edges, ink, percent_of,
-  point, scores, stroke_count,
+  are_views_half_turn_apart, clumsy_w, drag, draw_in, edges, ink, open_blank_sheet, percent_of,
+  point, scores, set_pull, stroke_count,
 }
 
 with test_tabs
@@ -42,18 +42,18 @@ test "ink is scored as one letter of each word, from opposite ends" {
 
 test "the slider pulls the strokes to read better, and lets them go again" {
   tab = open_blank_sheet()
-  tab.type("Pull toward a compromise", "0")
+  set_pull(tab, 0)
   draw_in(tab, 1, clumsy_w)
   as_drawn = ink(tab, :upright)
   before = min(percent_of(tab, :upright, 1), percent_of(tab, :turned, 2))
 
-  tab.type("Pull toward a compromise", "10")
+  set_pull(tab, 10)
   expect tab.texts(css("output")) == ["100%"]
   expect tab.has_text(css("#corrected"), "Corrected 1 of 1 pairing.")
   expect ink(tab, :upright) != as_drawn and are_views_half_turn_apart(tab)
   expect min(percent_of(tab, :upright, 1), percent_of(tab, :turned, 2)) >= before + 10
 
-  tab.type("Pull toward a compromise", "0")
+  set_pull(tab, 0)
   expect ink(tab, :upright) == as_drawn
 }
 

@@ -1,7 +1,8 @@
 import json
 import test_tabs { BrowserTab, TabStorageArea, css, open_tab, role, wait }
 import ./helpers {
-  draw_in, held, ink, ink_in, open_blank_sheet, pair, scores, set_pull, words_shown,
+  dot_record, draw_in, held, ink, ink_in, open_blank_sheet, pair, save, scores, set_pull, titles,
+  wait_for_replay, wait_for_toast, words_shown, z_corners,
 }
 import ./keepsake { Keepsake }
 import ./opening { opening_design }
@@ -30,17 +31,6 @@ fn sheet_file(tab: BrowserTab) -> Download {
   file = file_from(tab, () => tab.click("Download SVG"))
   tab.click("Keep drawing")
   file
-}
-
-fn save(tab: BrowserTab) {
-  tab.click("Check and save")
-  tab.click(css(".review .primary"))
-  wait(1s)
-}
-
-fn titles(tab: BrowserTab, list: Str) -> List<Text> {
-  wait(100ms)
-  tab.texts(css("{list} h3"))
 }
 
 test "one press gives a card's own file, and leaves the sheet and Undo as they were" {
@@ -103,9 +93,6 @@ test "a card that's turned gives the upright file by keyboard, and follows the s
   expect brushed != file and brushed == sheet_file(tab)
 }
 
-// A record as the gallery writes it, of an o that's only a dot. Its card shows another dot.
-const dot_record = `{"design":{"upright":"o","turned":"o","tiles":[{"shape":"one_to_one","upright_forms":[0],"turned_forms":[0],"drawn":[[0,0]]}],"pull":0,"nib":"fine"},"finished":[[70,70]],"saved_at":"2027-01-01T09:00:00Z"}`
-
 fn open_with_card(record: Str) -> BrowserTab {
   tab = open_tab("/")
   tab.store_file("gallery/old", record)
@@ -145,7 +132,7 @@ test "a card's weak letters are shown before its file is given, as opening it wo
   tab.click("Clear this one")
   tab.type("Nib", "Brush")
   expected = sheet_file(tab)
-  wait(4s)
+  wait_for_replay()
   pictures = [ink(tab, :upright), ink(tab, :turned)]
   if is_saved { save(tab) }
   tab.click("dear / idea")
@@ -166,7 +153,7 @@ test "a card's letters that are out of place are shown first too, though all of 
   set_time_limit(120s)
   tab = open_blank_sheet()
   pair(tab, "zo", "oz")
-  draw_in(tab, 0, [(-3320, -500), (-2680, -500), (-3320, 500), (-2680, 500)])
+  draw_in(tab, 0, z_corners(center: -3000))
   pair(tab, "sszo", "ozss")
   tab.click("Sketch the rest")
   tab.click("Download the draft sszo / ozss")
@@ -197,7 +184,7 @@ test "a card's review keeps its design while another tab replaces the card" {
 }
 
 fn all_that_shows_or_is_stored(tab: BrowserTab) -> List<Text> {
-  wait(4s)  // A replay is over by then.
+  wait_for_replay()
   stored = [TabStorageArea.local, :session].flat_map(area => {
     tab.stored_keys(area).map(key => tab.stored(area, key) else panic("that key is listed"))
   })
@@ -209,6 +196,7 @@ test "downloading from every card, with a review or without, changes nothing" {
   set_time_limit(120s)
   tab = open_tab("/")
   save(tab)
+  wait_for_toast()
   tab.click("Hold")
   tab.click("yeah")
   tab.click("Clear this one")

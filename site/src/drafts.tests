@@ -3,19 +3,14 @@ import random
 import test_tabs { BrowserTab, css, open_blank_tab, open_tab, wait }
 import ./examples { ideas }
 import ./helpers {
-  cards, clumsy_w, draw_in, duplicate, ink, ink_in, pair, scores, sheet, sketch_love_hate,
-  stroke_count, unloaded_copy, words_shown,
+  cards, clumsy_w, draw_in, duplicate, ink, ink_in, pair, save, scores, set_pull, sheet,
+  sketch_love_hate, stroke_count, titles, unloaded_copy, wait_for_replay, words_shown,
 }
 import ./layout { layout_of }
 import ./outlines { Outline }
 import ./saved { SavedTile }
 
 with test_tabs
-
-fn titles(tab: BrowserTab, list: Str = ".drafts") -> List<Text> {
-  wait(100ms)
-  tab.texts(css("{list} h3"))
-}
 
 fn settings(tab: BrowserTab) -> (Text, Text) {
   (tab.value("Nib"), tab.value("Pull toward a compromise"))
@@ -24,32 +19,27 @@ fn settings(tab: BrowserTab) -> (Text, Text) {
 fn start_love_hate(tab: BrowserTab) {
   pair(tab, "love", "hate")
   tab.type("Nib", "Brush")
-  tab.type("Pull toward a compromise", "2")
-}
-
-fn save(tab: BrowserTab) {
-  tab.click("Check and save")
-  tab.click(css(".review .primary"))
+  set_pull(tab, 2)
 }
 
 test "a drawing that an example replaced can be opened after a reload" {
   set_time_limit(120s)
   tab = open_tab("/")
-  expect titles(tab) == []
+  expect titles(tab, ".drafts") == []
   start_love_hate(tab)
   draw_in(tab, 1, clumsy_w)
   drawing = ink(tab, :upright)
   tab.click("storm / waves")
   tab.click("dear / idea")
   tab.reload()
-  expect titles(tab) == ["love / hate"] and ink_in(tab, ".drafts") == drawing
+  expect titles(tab, ".drafts") == ["love / hate"] and ink_in(tab, ".drafts") == drawing
 
   tab.type("Nib", "Fine liner")
-  tab.type("Pull toward a compromise", "7")
+  set_pull(tab, 7)
   tab.click("Open the draft love / hate")
   expect words_shown(tab) == "love/hate" and ink(tab, :upright) == drawing
-  expect settings(tab) == ("brush", "2") and titles(tab) == ["love / hate"]
-  expect titles(tab, list: ".gallery") == []
+  expect settings(tab) == ("brush", "2") and titles(tab, ".drafts") == ["love / hate"]
+  expect titles(tab, ".gallery") == []
 }
 
 test "a closed tab's drawing outlasts a change in an older tab, until it's saved" {
@@ -58,15 +48,15 @@ test "a closed tab's drawing outlasts a change in an older tab, until it's saved
   second.click("Sketch this one")
   drawing = ink(second, :upright)
   second.close()
-  first.type("Pull toward a compromise", "5")
+  set_pull(first, 5)
 
   third = open_tab("/")
-  expect titles(third) == ["love / hate"]
+  expect titles(third, ".drafts") == ["love / hate"]
   third.click("Open the draft love / hate")
   expect ink(third, :upright) == drawing and settings(third) == ("brush", "2")
   save(third)
   for tab in [first, third] {
-    expect titles(tab) == [] and titles(tab, list: ".gallery") == ["love / hate"]
+    expect titles(tab, ".drafts") == [] and titles(tab, ".gallery") == ["love / hate"]
   }
 }
 
@@ -76,7 +66,7 @@ test "a drawing that's replaced from the gallery is a draft, and Undo brings it 
   start_love_hate(tab)
   tab.click("Sketch the rest")
   tab.click("Open away / home")
-  expect titles(tab) == ["love / hate"] and titles(tab, list: ".gallery") == ["away / home"]
+  expect titles(tab, ".drafts") == ["love / hate"] and titles(tab, ".gallery") == ["away / home"]
   tab.click("Undo")
   expect words_shown(tab) == "love/hate" and settings(tab) == ("brush", "2")
 }
@@ -89,11 +79,11 @@ test "no example is a draft until its ink is changed, whatever its slider and it
     tab.click(if first == second { first } else { "{first} / {second}" })
     tab.press_in("Pull toward a compromise", "left")
     tab.reload()
-    expect titles(tab) == []
+    expect titles(tab, ".drafts") == []
   }
 
   tab.click("Clear this one")
-  expect titles(tab) == ["yeah"]
+  expect titles(tab, ".drafts") == ["yeah"]
 }
 
 test "new words and another pairing leave a draft only if they remove ink, even of a twin" {
@@ -101,15 +91,15 @@ test "new words and another pairing leave a draft only if they remove ink, even 
   pair(tab, "oo", "")
   tab.click("Sketch the rest")
   pair(tab, "ooo", "")
-  expect titles(tab) == ["ooo"]
+  expect titles(tab, ".drafts") == ["ooo"]
   pair(tab, "o", "")
-  expect titles(tab) == ["o", "ooo"]
+  expect titles(tab, ".drafts") == ["o", "ooo"]
 
   pair(tab, "sun", "moon")
   tab.click("Sketch the rest")
   tab.click("Pair them another way")
   tab.click("s/on · u/o · n/m")
-  expect titles(tab) == ["sun / moon", "sun / moon", "o", "ooo"]
+  expect titles(tab, ".drafts") == ["sun / moon", "sun / moon", "o", "ooo"]
 }
 
 test "redoing a replacement keeps what it replaces" {
@@ -119,7 +109,7 @@ test "redoing a replacement keeps what it replaces" {
   tab.click("Undo")
   tab.type("Nib", "Brush")
   tab.click("Redo")
-  expect titles(tab) == ["away / home", "away / home"]
+  expect titles(tab, ".drafts") == ["away / home", "away / home"]
   expect tab.attribute(css(".drafts li:first-child .ink"), "stroke-width") == "90"
 }
 
@@ -128,17 +118,17 @@ test "the newest 20 are kept, and one that's pushed out doesn't come back" {
   tab = open_tab("/")
   letters = "abcdefghijklmnopqrstu".bytes.map(byte => "{Char(byte)}")
   for i, letter in letters {
-    if i == 20 { expect titles(tab) == letters[..20].reversed() }
+    if i == 20 { expect titles(tab, ".drafts") == letters[..20].reversed() }
     pair(tab, letter, "")
     tab.click("Sketch this one")
   }
 
   tab.reload()
-  expect titles(tab) == letters[1..].reversed()
+  expect titles(tab, ".drafts") == letters[1..].reversed()
   expect tab.is_visible("Your newest 20 unsaved designs are kept here, in this browser.")
   tab.click("Open the draft b")
   tab.click("Delete the draft k")
-  expect titles(tab).join("") == "butsrqponmljihgfedc"
+  expect titles(tab, ".drafts").join("") == "butsrqponmljihgfedc"
 }
 
 test "a deleted draft stays deleted, after a reload and in a new tab, but stays on the sheet" {
@@ -147,8 +137,8 @@ test "a deleted draft stays deleted, after a reload and in a new tab, but stays 
   tab.click("Sketch this one")
   tab.click("Delete the draft love / hate")
   tab.reload()
-  expect titles(tab) == [] and words_shown(tab) == "love/hate"
-  expect titles(open_tab("/")) == []
+  expect titles(tab, ".drafts") == [] and words_shown(tab) == "love/hate"
+  expect titles(open_tab("/"), ".drafts") == []
 }
 
 const both_versions: List<Text> = ["love / hate: 7", "love / hate: 10"]
@@ -169,14 +159,14 @@ test "a reload keeps the opening example, and on a later visit a design whose dr
   (first, second) = (open_tab("/"), open_tab("/"))
   sketch_love_hate(second)
   first.reload()
-  expect sheet(first) == "away/home: 8" and titles(first) == ["love / hate"]
+  expect sheet(first) == "away/home: 8" and titles(first, ".drafts") == ["love / hate"]
   for tab in [first, second] { tab.close() }
 
   later = open_tab("/")
   expect sheet(later) == "love/hate: 10"
   later.click("Delete the draft love / hate")
   later.reload()
-  expect sheet(later) == "love/hate: 10" and titles(later) == []
+  expect sheet(later) == "love/hate: 10" and titles(later, ".drafts") == []
 }
 
 test "a tab that was duplicated doesn't overwrite the other's work" {
@@ -187,7 +177,7 @@ test "a tab that was duplicated doesn't overwrite the other's work" {
   second = duplicate(first)
   first.type("Nib", "Fine liner")
   second.click("Sketch the rest")
-  expect titles(first) == ["love / hate", "love / hate"]
+  expect titles(first, ".drafts") == ["love / hate", "love / hate"]
 }
 
 test "a change in a duplicated tab, or in the first, leaves the other's draft" {
@@ -218,7 +208,7 @@ test "drafts from before there was a list are in it, and open with today's corre
   tab.store(:local, "draft", json.encode(traced))
   tab.store(:session, "own-draft", json.encode(Saved { ..traced, turned: "x" }))
   tab.visit("/")
-  expect titles(tab) == ["k / x", "k / c"]
+  expect titles(tab, ".drafts") == ["k / x", "k / c"]
   tab.click("Open the draft k / c")
   expect scores(tab, :upright) + scores(tab, :turned) == ["k 76%", "c 11%"]
 }
@@ -228,9 +218,9 @@ test "a closed tab's draft from before there was a list outlasts a new tab's wor
   elsewhere.click("Clear this one")
   tab.store(:local, "draft", elsewhere.stored(:local, "draft"))
   tab.visit("/")
-  expect titles(tab) == ["away / home"]
+  expect titles(tab, ".drafts") == ["away / home"]
   tab.click("Sketch this one")
-  expect titles(tab) == ["away / home", "away / home"]
+  expect titles(tab, ".drafts") == ["away / home", "away / home"]
 }
 
 test "a draft that can't be read is counted, and left stored" {
@@ -238,7 +228,8 @@ test "a draft that can't be read is counted, and left stored" {
   tab.store_file("drafts/damaged", "null")
   tab.reload()
   tab.click("Clear this one")
-  expect titles(tab) == ["away / home"] and tab.stored_file("drafts/damaged")?.text() == "null"
+  expect titles(tab, ".drafts") == ["away / home"]
+    and tab.stored_file("drafts/damaged")?.text() == "null"
   expect tab.has_text(css(".drafts"), "1 design couldn't be read.")
 }
 
@@ -256,7 +247,7 @@ test "a design that the gallery couldn't store, or that's deleted from it, is st
     tab.click("Delete away / home")
   }
 
-  expect titles(tab) == ["away / home"] and titles(tab, list: ".gallery") == []
+  expect titles(tab, ".drafts") == ["away / home"] and titles(tab, ".gallery") == []
 }
 
 test "a design that's deleted from the gallery is a draft again, though another tab has been used" {
@@ -266,11 +257,11 @@ test "a design that's deleted from the gallery is a draft again, though another 
   second = open_tab("/")
   second.click("dear / idea")
   each(first, second).click("Delete love / hate")
-  expect titles(first) == ["love / hate"] and titles(first, list: ".gallery") == []
+  expect titles(first, ".drafts") == ["love / hate"] and titles(first, ".gallery") == []
   first.reload()
-  expect titles(first) == ["love / hate"]
+  expect titles(first, ".drafts") == ["love / hate"]
   first.close()
-  expect titles(second) == ["love / hate"] and titles(second, list: ".gallery") == []
+  expect titles(second, ".drafts") == ["love / hate"] and titles(second, ".gallery") == []
 }
 
 // What a tab does once its design is in the gallery, and whether that leaves it on the sheet. A
@@ -310,7 +301,7 @@ test "a deleted card's design is a draft again just if it's on a sheet, whoever 
   other.click("yeah")
   other.click("Delete away / home")
   if afterward == :sleep { owner.visit("/") }
-  expect titles(other) == if afterward.is_on_sheet { ["away / home"] } else { [] }
+  expect titles(other, ".drafts") == if afterward.is_on_sheet { ["away / home"] } else { [] }
 
   // It's that tab's latest design, so a change replaces it.
   if afterward.is_on_sheet {
@@ -329,11 +320,11 @@ test "deleting a card and putting it back doesn't cost the oldest of 20 drafts" 
     tab.store_file("drafts/{i}", json.encode(draft))
   }
 
-  all = titles(tab)
+  all = titles(tab, ".drafts")
   tab.click("Delete away / home")
-  expect all.size == 20 and titles(tab) == ["away / home"] + all[..19]
+  expect all.size == 20 and titles(tab, ".drafts") == ["away / home"] + all[..19]
   tab.click("Put it back")
-  expect titles(tab) == all
+  expect titles(tab, ".drafts") == all
 }
 
 test "if a reload finds a design that there was no room to list, the one before it is kept too" {
@@ -343,7 +334,7 @@ test "if a reload finds a design that there was no room to list, the one before 
   elsewhere.click("Sketch this one")
   tab.store(:session, "own-draft", elsewhere.stored(:session, "own-draft"))
   tab.reload()
-  expect titles(tab) == ["love / hate", "away / home"]
+  expect titles(tab, ".drafts") == ["love / hate", "away / home"]
 }
 
 test "the page says when there's no room for a draft, and stores it once there is" {
@@ -360,14 +351,14 @@ test "the page says when there's no room for a draft, and stores it once there i
   wait(1s)
   expect not tab.has_text(css(".drafts"), "There's no room to store your latest drafts")
   tab.reload()
-  expect titles(tab) == ["yeah", "away / home"]
+  expect titles(tab, ".drafts") == ["yeah", "away / home"]
 }
 
 // The rest is a plain model of the list, which goes only by what the page shows.
 data Work { title: Text, drawn: Text, ink: List<Outline>, settings: (Text, Text), inked: Int }
 
 fn work_shown(tab: BrowserTab) -> Work {
-  wait(3s)  // A replay is over by then.
+  wait_for_replay()
   (first, second) = (tab.value("First word"), tab.value("Second word"))
   Work {
     title: if first == second { first } else { "{first} / {second}" },
@@ -420,7 +411,9 @@ fn act(tab: BrowserTab, action: Action, before: Work) -> Bool {
     )
     :example => tab.click("yeah")
     :clear => if before.inked > 0 { tab.click("Clear the ink") }
-    :open_oldest => if titles(tab) != [] { tab.click(css(".drafts li:last-child h3 + button")) }
+    :open_oldest => if titles(tab, ".drafts") != [] {
+      tab.click(css(".drafts li:last-child h3 + button"))
+    }
     :save => if before.inked > 0 { save(tab) }
     :reload => tab.reload()
     :delete_newest | :close_for_new_tab | :close_for_duplicate => {}
@@ -488,7 +481,7 @@ fn compare_with_model(steps: [(Action, Int)]) {
 
     expected = expected_drafts(held, gallery, examples)
     for tab in tabs {
-      expect titles(tab) == expected.map(work => work.title)
+      expect titles(tab, ".drafts") == expected.map(work => work.title)
       for i, work in expected {
         expect ink_in(tab, ".drafts li:nth-child({i + 1})") == work.ink
       }

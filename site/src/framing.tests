@@ -1,6 +1,6 @@
 import test_tabs { BrowserTab, css, open_tab }
 import ./helpers {
-  are_views_half_turn_apart, drag, edges, ink, open_blank_sheet, pair, stroke_count,
+  are_views_half_turn_apart, drag, edges, ink, open_blank_sheet, pair, set_pull, stroke_count,
 }
 import ./outlines { corners, numbers }
 
@@ -17,7 +17,7 @@ test "a close-up centers both views on the selected pairing, and holds still whi
   expect tab.attribute(css(".upright .paper"), "viewBox") == view_box
   expect numbers(tab.attribute(css(".turned .paper"), "viewBox") else "")[0] == -center - 1700
 
-  tab.type("Pull toward a compromise", "0")
+  set_pull(tab, 0)
   drag(tab, :upright, [(center + 1000, -400), (center + 1000, 400)])
   expect ink(tab, :upright)[0].passes(center + 1000, 400) and are_views_half_turn_apart(tab)
   expect tab.attribute(css(".upright .paper"), "viewBox") == view_box
@@ -61,7 +61,7 @@ test "a flourish in the margin can still be seen and erased when the window gets
 
 test "the views hold all the ink, whether the window, the words or a close-up put it far out" {
   tab = open_blank_sheet()
-  tab.type("Pull toward a compromise", "0")
+  set_pull(tab, 0)
   match each("window", "words", "close-up") {
     "window" => {
       drag(tab, :turned, [(4200, 0), (4200, 300)])

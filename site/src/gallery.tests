@@ -1,15 +1,10 @@
-import test_tabs { BrowserTab, css, open_tab, wait }
-import ./helpers { cards, ink, ink_in, sketch_love_hate, stroke_count, words_shown }
-
-with test_tabs
-
-fn save(tab: BrowserTab) {
-  tab.click("Check and save")
-  tab.click("Save to gallery")
-  wait(4s)
+import test_tabs { css, open_tab, wait }
+import ./helpers {
+  cards, dot_record, ink, ink_in, save, set_pull, sketch_love_hate, stroke_count, titles,
+  wait_for_replay, words_shown,
 }
 
-fn titles(tab: BrowserTab) -> List<Text> { tab.texts(css(".gallery h3")) }
+with test_tabs
 
 test "saved designs are listed newest first, once each, and outlast a reload" {
   tab = open_tab("/")
@@ -19,26 +14,27 @@ test "saved designs are listed newest first, once each, and outlast a reload" {
   save(tab)
   expect tab.is_visible("That design is already in your gallery.")
   tab.click("yeah")
-  save(tab)
+  save(tab, button: "Save to gallery")
   tab.reload()
   wait(1s)
-  expect titles(tab) == ["yeah", "away / home"]
+  expect titles(tab, ".gallery") == ["yeah", "away / home"]
 }
 
 test "a card shows the saved ink, turns around, and opens as it was" {
   tab = open_tab("/")
   tab.type("Nib", "Fine liner")
-  save(tab)
+  save(tab, button: "Save to gallery")
+  wait_for_replay()
   saved = ink(tab, :upright)
   expect ink_in(tab, ".gallery") == saved
   tab.click("Turn away / home around")
   expect tab.attribute("Turn away / home around", "aria-pressed") == "true"
 
   tab.type("Nib", "Brush")
-  tab.type("Pull toward a compromise", "2")
+  set_pull(tab, 2)
   tab.click("yeah")
   tab.click("Open away / home")
-  wait(4s)
+  wait_for_replay()
   expect words_shown(tab) == "away/home" and ink(tab, :upright) == saved
   expect tab.value("Pull toward a compromise") == "9" and tab.value("Nib") == "fine"
   tab.click("Undo")
@@ -47,11 +43,12 @@ test "a card shows the saved ink, turns around, and opens as it was" {
 
 test "a deleted design can be put back" {
   tab = open_tab("/")
+  wait_for_replay()
   save(tab)
   tab.click("Delete away / home")
-  expect titles(tab) == [] and stroke_count(tab) > 0
+  expect titles(tab, ".gallery") == [] and stroke_count(tab) > 0
   tab.click("Put it back")
-  expect titles(tab) == ["away / home"]
+  expect titles(tab, ".gallery") == ["away / home"]
 }
 
 test "a design that's deleted, saved again and then put back is listed once" {
@@ -60,7 +57,7 @@ test "a design that's deleted, saved again and then put back is listed once" {
   tab.click("Delete away / home")
   save(tab)
   tab.click("Put it back")
-  expect titles(tab) == ["away / home"]
+  expect titles(tab, ".gallery") == ["away / home"]
 }
 
 type Step = save | delete | put_back
@@ -71,8 +68,7 @@ test "however it's saved, deleted and put back, a design has one card or none" {
   for step in [Step.save, :delete, each(Step.all), each(Step.all), each(Step.all)] {
     match step {
       :save => {
-        tab.click("Check and save")
-        tab.click("Save to gallery")
+        save(tab, button: "Save to gallery")
         is_kept = true
       }
       :delete => if is_kept {
@@ -87,7 +83,7 @@ test "however it's saved, deleted and put back, a design has one card or none" {
     }
 
     wait(100ms)
-    expect titles(tab).size == if is_kept { 1 } else { 0 }
+    expect titles(tab, ".gallery").size == if is_kept { 1 } else { 0 }
   }
 }
 
@@ -97,7 +93,8 @@ test "two tabs that save at the same time both keep their designs" {
   for tab in [first, second] { tab.click("Check and save") }
   for tab in [first, second] { tab.click("Save to gallery") }
   wait(2s)
-  expect titles(first).sorted() == ["away / home", "yeah"] and titles(second) == titles(first)
+  expect titles(first, ".gallery").sorted() == ["away / home", "yeah"]
+    and titles(second, ".gallery") == titles(first, ".gallery")
 }
 
 test "two tabs that save the same design list it once" {
@@ -105,26 +102,25 @@ test "two tabs that save the same design list it once" {
   for tab in [first, second] { tab.click("Check and save") }
   for tab in [first, second] { tab.click("Save to gallery") }
   wait(2s)
-  expect titles(first) == ["away / home"] and titles(second) == titles(first)
+  expect titles(first, ".gallery") == ["away / home"]
+    and titles(second, ".gallery") == titles(first, ".gallery")
 }
 
 test "a save that fails isn't called a success, and can be tried again" {
   tab = open_tab("/")
   tab.set_storage_full(true)
-  tab.click("Check and save")
-  tab.click("Save to gallery")
+  save(tab, button: "Save to gallery")
   wait(1s)
   expect tab.is_visible("Your changes couldn't be saved on this device.")
   expect not tab.is_visible("Added to your gallery.")
 
   tab.set_storage_full(false)
-  tab.click("Check and save")
-  tab.click("Save to gallery")
+  save(tab, button: "Save to gallery")
   wait(1s)
   expect tab.is_visible("Added to your gallery.")
   tab.reload()
   wait(1s)
-  expect titles(tab) == ["away / home"]
+  expect titles(tab, ".gallery") == ["away / home"]
 }
 
 test "a design whose save failed has no card, and stays a draft until it's saved" {
@@ -132,15 +128,13 @@ test "a design whose save failed has no card, and stays a draft until it's saved
   sketch_love_hate(tab)
   wait(1s)
   tab.set_storage_full(true)
-  tab.click("Check and save")
-  tab.click("Save anyway")
+  save(tab, button: "Save anyway")
   wait(1s)
   expect tab.is_visible("Your changes couldn't be saved on this device.")
-  expect titles(tab) == [] and cards(tab, ".drafts") == ["love / hate: 10"]
+  expect titles(tab, ".gallery") == [] and cards(tab, ".drafts") == ["love / hate: 10"]
 
   tab.set_storage_full(false)
-  tab.click("Check and save")
-  tab.click("Save anyway")
+  save(tab, button: "Save anyway")
   expect cards(tab, ".gallery") == ["love / hate: 10"] and cards(tab, ".drafts") == []
   tab.reload()
   expect cards(tab, ".gallery") == ["love / hate: 10"] and cards(tab, ".drafts") == []
@@ -164,11 +158,11 @@ test "whatever there was no room for, the cards are the stored ones, and the res
     wait(1s)
     tab.set_storage_full(true)
     tab.click("Put it back")
-    wait(1s)
   }
 
-  expect titles(tab) == ["yeah"] and titles(witness) == ["yeah"]
-  expect tab.texts(css(".drafts h3")) == ["away / home"]
+  wait(1s)
+  expect titles(tab, ".gallery") == ["yeah"] and titles(witness, ".gallery") == ["yeah"]
+  expect titles(tab, ".drafts") == ["away / home"]
 
   // The next change to the gallery does what it was asked to, and no more.
   tab.set_storage_full(false)
@@ -183,15 +177,12 @@ test "whatever there was no room for, the cards are the stored ones, and the res
     save(tab)
   } else {
     tab.click("Delete yeah")
-    wait(1s)
   }
 
-  expect titles(tab) == saved and titles(witness) == saved
-  expect tab.texts(css(".drafts h3")) == drafts
+  wait(1s)
+  expect titles(tab, ".gallery") == saved and titles(witness, ".gallery") == saved
+  expect titles(tab, ".drafts") == drafts
 }
-
-// A record as the gallery has always written it.
-const dot_record = `{"design":{"upright":"o","turned":"o","tiles":[{"shape":"one_to_one","upright_forms":[0],"turned_forms":[0],"drawn":[[0,0]]}],"pull":9,"nib":"broad"},"finished":[[0,0]],"saved_at":"2027-01-01T09:00:00Z"}`
 
 test "a record that can't be read is counted, and left stored" {
   tab = open_tab("/")
@@ -199,7 +190,7 @@ test "a record that can't be read is counted, and left stored" {
   tab.store_file("gallery/damaged", dot_record[..40])
   tab.reload()
   wait(1s)
-  expect titles(tab) == ["o"]
+  expect titles(tab, ".gallery") == ["o"]
   expect tab.is_visible("1 design couldn't be read. It's still stored in this browser.")
   expect tab.stored_file("gallery/whole")?.text() == dot_record
   expect tab.stored_file("gallery/damaged")?.text() == dot_record[..40]
@@ -210,8 +201,8 @@ test "every stored record has a card or is counted, and saving and deleting leav
     [],
     [0xff, 0xfe],
     concat(["null"]),
-    concat([dot_record.replace(`"pull":9`, `"pull":11`)]),
-    concat([dot_record.replace("broad", "quill")]),
+    concat([dot_record.replace(`"pull":0`, `"pull":11`)]),
+    concat([dot_record.replace("fine", "quill")]),
   ]
 
   count = each(0, 2, 5)
@@ -219,7 +210,7 @@ test "every stored record has a card or is counted, and saving and deleting leav
   for i in 0..count { tab.store_file("gallery/{i}", damaged[i]) }
   tab.reload()
   save(tab)
-  expect titles(tab) == ["away / home"]
+  expect titles(tab, ".gallery") == ["away / home"]
   tab.click("Delete away / home")
   wait(1s)
   said = tab.texts(css(".gallery .unreadable"))
@@ -253,7 +244,7 @@ test "only the review's save adds a design, whatever else is pressed over a weak
   wait(1s)
   tab.reload()
   wait(1s)
-  expect titles(tab) == ["away / home"] and ink_in(tab, ".gallery") == card
+  expect titles(tab, ".gallery") == ["away / home"] and ink_in(tab, ".gallery") == card
 }
 
 test "undoing Open brings back the slider and the nib" {
@@ -261,7 +252,7 @@ test "undoing Open brings back the slider and the nib" {
   save(tab)
   tab.click("yeah")
   tab.type("Nib", "Brush")
-  tab.type("Pull toward a compromise", "2")
+  set_pull(tab, 2)
   tab.click("Open away / home")
   tab.click("Undo")
   expect words_shown(tab) == "yeah/yeah"

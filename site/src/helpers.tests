@@ -67,6 +67,11 @@ pub const clumsy_w = [
   (500, -400),
 ]
 
+// The corners of a plain z, just as its guide has them.
+pub fn z_corners(center: Int = 0) -> List<Corner> {
+  [(center - 320, -500), (center + 320, -500), (center - 320, 500), (center + 320, 500)]
+}
+
 pub fn pair(tab: BrowserTab, first: Str, second: Str) {
   tab.type("First word", first)
   tab.type("Second word", second)
@@ -149,18 +154,35 @@ pub fn sketch_love_hate(tab: BrowserTab) {
   tab.click("Sketch the rest")
 }
 
+// The page replays the ink as it opens, and after an example or "Sketch the rest".
+pub fn wait_for_replay() { wait(3s) }
+
+// A toast, such as the one after a save, goes by itself.
+pub fn wait_for_toast() { wait(6s) }
+
+// Saves the sheet's design in the gallery. Name the button to check the review's verdict too.
+pub fn save(tab: BrowserTab, button: Str = css(".review .primary")) {
+  tab.click("Check and save")
+  tab.click(button)
+}
+
+// An o that's only a dot, as the gallery has always written it. Its card shows another dot.
+pub const dot_record = `{"design":{"upright":"o","turned":"o","tiles":[{"shape":"one_to_one","upright_forms":[0],"turned_forms":[0],"drawn":[[0,0]]}],"pull":0,"nib":"fine"},"finished":[[70,70]],"saved_at":"2027-01-01T09:00:00Z"}`
+
 // The words on the sheet and how many strokes it has, as in "love/hate: 10".
 pub fn sheet(tab: BrowserTab) -> Text {
-  wait(3s)  // A replay is over by then.
+  wait_for_replay()
   "{words_shown(tab)}: {stroke_count(tab)}"
 }
 
-// The same for each card in a list, as in "love / hate: 10".
+// The title of each card in a list, which is ".gallery" or ".drafts".
+pub fn titles(tab: BrowserTab, list: Str) -> List<Text> { tab.texts(css("{list} h3")) }
+
+// Each card's title and how many strokes it has, as in "love / hate: 10".
 pub fn cards(tab: BrowserTab, list: Str) -> List<Text> {
-  wait(100ms)
-  titles = tab.texts(css("{list} h3"))
-  List.filled_by(titles.size, i => {
-    "{titles[i]}: {tab.count(css("{list} li:nth-child({i + 1}) .ink path"))}"
+  names = titles(tab, list)
+  List.filled_by(names.size, i => {
+    "{names[i]}: {tab.count(css("{list} li:nth-child({i + 1}) .ink path"))}"
   })
 }
 

@@ -1,16 +1,11 @@
 // Holding a pairing by hand, as the page shows it.
-import test_tabs { BrowserTab, css, open_tab, wait }
+import test_tabs { css, open_tab }
 import ./helpers {
-  held, ink, ink_in, open_words, pair, percents, scores, set_pull, stroke_count, trace_guide,
+  held, ink, ink_in, open_words, pair, percents, save, scores, set_pull, stroke_count, trace_guide,
+  wait_for_replay,
 }
 
 with test_tabs
-
-fn save(tab: BrowserTab) {
-  tab.click("Check and save")
-  tab.click(css(".review .primary"))
-  wait(1s)
-}
 
 test "a held k keeps its scores at every notch, under new words and in the gallery" {
   set_time_limit(120s)
@@ -72,7 +67,7 @@ test "holds are counted, and are there after a reload and in Recent drafts" {
   expect tab.has_text(css("#gain"), "the slider leaves it alone")
 
   tab.reload()
-  wait(4s)
+  wait_for_replay()
   expect held(tab) == [1, 2] and tab.count(css(".drafts li")) == 1
   tab.click("yeah")
   expect held(tab) == []

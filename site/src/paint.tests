@@ -1,6 +1,6 @@
 // These read screenshots through a script, so they run only with `stet test --scripts`.
 import test_tabs { BrowserTab, css, open_blank_tab, wait }
-import ./helpers { drag, edges }
+import ./helpers { drag, edges, save, set_pull }
 import ./ink { Side }
 import ./nib { Nib }
 import ./pictures { Picture, Screenshots }
@@ -21,7 +21,7 @@ fn open_uncorrected(screen: Screen) -> BrowserTab {
   tab.resize(screen.width, 1900)
   tab.set_dark_mode(screen.is_dark)
   tab.visit("/")
-  tab.type("Pull toward a compromise", "0")
+  set_pull(tab, 0)
   tab
 }
 
@@ -48,7 +48,7 @@ test "the views are painted a half turn apart, with a wash behind just the weak 
 test "the views stay a half turn apart when they're corrected and close up, with any nib" {
   set_time_limit(120s)
   tab = open_uncorrected(:phone)
-  tab.type("Pull toward a compromise", "10")
+  set_pull(tab, 10)
   tab.click("Close up")
   for nib in ["Broad nib", "Brush", "Fine liner"] {
     tab.type("Nib", nib)
@@ -91,8 +91,7 @@ test "the review is painted a half turn apart, with a wash behind just the weak 
 test "a card in the gallery is painted a half turn around once it's pressed" {
   set_time_limit(120s)
   tab = open_uncorrected(:day)
-  tab.click("Check and save")
-  tab.click("Save anyway")
+  save(tab, button: "Save anyway")
   wait(2s)
   before = Picture(tab, ".gallery .picture svg", "card")
   tab.click("Turn away / home around")
@@ -106,7 +105,7 @@ test "the download is painted like the review's upright picture, without its hig
   (nib, has_dot) = (each(Nib.all), each(false, true))
   tab = open_uncorrected(:day)
   tab.type("Nib", nib.label)
-  if has_dot { drag(tab, :upright, [(0, -950)]) } else { tab.type("Pull toward a compromise", "9") }
+  if has_dot { drag(tab, :upright, [(0, -950)]) } else { set_pull(tab, 9) }
   tab.click("Check and save")
   tab.click("Download SVG")
   wait(2s)

@@ -1,6 +1,7 @@
 import test_tabs { css }
 import ./helpers {
-  open_blank_sheet, clumsy_w, draw_in, pair, percent_of, scores, stroke_count, words_shown,
+  clumsy_w, draw_in, open_blank_sheet, pair, percent_of, scores, set_pull, stroke_count,
+  words_shown, z_corners,
 }
 
 with test_tabs
@@ -18,12 +19,12 @@ test "a letter of either word selects its pairing, and the arrows go round" {
 
 test "the panel follows the pen, and says what the pull has done for the weaker reading" {
   tab = open_blank_sheet()
-  tab.type("Pull toward a compromise", "0")
+  set_pull(tab, 0)
   draw_in(tab, 1, clumsy_w)
   before = min(percent_of(tab, :upright, 1), percent_of(tab, :turned, 2))
   expect tab.texts(css("#gain")) == ["Its weaker reading is {before}%, as drawn."]
 
-  tab.type("Pull toward a compromise", "8")
+  set_pull(tab, 8)
   (w, m) = (percent_of(tab, :upright, 1), percent_of(tab, :turned, 2))
   expect tab.texts(css(".figure")) == ["{w}%", "{m}%"]
   expect tab.texts(css("#gain"))
@@ -32,8 +33,8 @@ test "the panel follows the pen, and says what the pull has done for the weaker 
 
 test "a letter that looks like another is told so" {
   tab = open_blank_sheet()
-  tab.type("Pull toward a compromise", "0")
-  draw_in(tab, 2, [(-320, -500), (320, -500), (-320, 500), (320, 500)])
+  set_pull(tab, 0)
+  draw_in(tab, 2, z_corners())
   expect tab.texts(css(".letter p span:first-child"))
     == ["a looks more like “z”", "o looks more like “z”"]
 }
@@ -41,7 +42,7 @@ test "a letter that looks like another is told so" {
 test "ink that can't be improved is left as it was drawn" {
   tab = open_blank_sheet()
   pair(tab, "z", "")
-  draw_in(tab, 0, [(-320, -500), (320, -500), (-320, 500), (320, 500)])
+  draw_in(tab, 0, z_corners())
   expect tab.texts(css("#gain")) == ["No correction helped, so it's just as it was drawn."]
   expect tab.has_text(css("#corrected"), "Corrected 0 of 1 pairing.")
 }

@@ -1,8 +1,8 @@
 // The tools that reshape ink, as the page shows them.
-import test_tabs { BrowserTab, css, open_tab, wait }
+import test_tabs { BrowserTab, css, open_tab }
 import ./helpers {
   are_views_half_turn_apart, begin_drag, drag, edges, held, ink, is_near, lines_of, open_words,
-  paths, percents, point, scores, set_pull, stroke_count, trace_guide,
+  paths, percents, point, scores, set_pull, stroke_count, trace_guide, wait_for_replay,
 }
 import ./opening { opening_design }
 
@@ -81,7 +81,7 @@ test "a traced o that's bent where its ends meet stays closed" {
 test "moving the bowl of the example's a leaves every other stroke as it was shown" {
   set_time_limit(120s)
   tab = open_tab("/")
-  wait(4s)
+  wait_for_replay()
   (before, grip) = (ink(tab, :upright), opening_design().strokes(9)[1][20])
   tab.click("Move")
   drag(tab, :upright, [(grip.x, grip.y), (grip.x, grip.y - 200)])

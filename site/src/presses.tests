@@ -1,5 +1,5 @@
-import test_tabs { BrowserTab, css, open_blank_tab, open_tab, wait }
-import ./helpers { cards, drag, ink, pair, scores, set_pull, sheet, sketch_love_hate, stroke_count }
+import test_tabs { BrowserTab, css, open_blank_tab, wait }
+import ./helpers { cards, drag, ink, pair, save, scores, set_pull, sheet, sketch_love_hate, stroke_count, wait_for_toast }
 
 with test_tabs
 
@@ -48,10 +48,9 @@ test "a double click or tap on Open draws no dot on the design that it opens" {
   set_time_limit(120s)
   is_phone = each(true, false)
   tab = if is_phone { open_window(390, 844) } else { open_window(1400, 900) }
-  tab.click("Check and save")
-  tab.click("Save to gallery")
+  save(tab, button: "Save to gallery")
   sketch_love_hate(tab)
-  wait(6s)
+  wait_for_toast()
   tab.scroll_by(css(".drafts"), 0.0, 9000.0)
   double_press(tab, "Open away / home", is_finger: is_phone)
   expect sheet(tab) == "away/home: 8" and cards(tab, ".drafts") == ["love / hate: 10"]

@@ -1,5 +1,5 @@
 import test_tabs { css, open_tab, wait }
-import ./helpers { ink_in, scores }
+import ./helpers { ink_in, scores, set_pull, wait_for_replay }
 import ./ink { Side, Stroke, seen_from }
 import ./marks { marks }
 import ./nib { outline }
@@ -25,8 +25,8 @@ test "the views, the review, the download and the card all have the ink of the s
   expect pull == 0 or strokes != design.strokes(pull - 1)
 
   tab = open_tab("/")
-  wait(4s)
-  tab.type("Pull toward a compromise", "{pull}")
+  wait_for_replay()
+  set_pull(tab, pull)
   for side in Side.all {
     letters = marks(design, design.readings(pull), side)
     expect ink_in(tab, ".{side.name} .paper") == outlined(seen_from(side, strokes))

@@ -1,5 +1,5 @@
 import test_tabs { css, open_blank_tab, open_tab, wait }
-import ./helpers { are_views_half_turn_apart, point, stroke_count }
+import ./helpers { are_views_half_turn_apart, point, stroke_count, wait_for_replay }
 
 fn at(x: i8) -> ink.Point { ink.Point { x, y: 0 } }
 
@@ -15,20 +15,20 @@ test "both pens write the example, and the views agree all the way" with test_ta
   wait(1s)
   partway = stroke_count(tab)
   expect partway > 0 and tab.count(css(".pen")) == 2 and are_views_half_turn_apart(tab)
-  wait(3s)
+  wait_for_replay()
   finished = helpers.ink(tab, :upright)
   expect finished.size > partway and tab.count(css(".pen")) == 0
 
   tab.click("Replay")
   wait(1s)
   expect stroke_count(tab) < finished.size
-  wait(3s)
+  wait_for_replay()
   expect helpers.ink(tab, :upright) == finished
 }
 
 test "putting the pen down ends a replay, and loses none of the ink" with test_tabs {
   tab = open_tab("/")
-  wait(4s)
+  wait_for_replay()
   all = stroke_count(tab)
   tab.click("Replay")
   point(tab, :upright, 3000, 0)

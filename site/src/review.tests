@@ -1,5 +1,8 @@
 import test_tabs { css, open_tab, role, wait }
-import ./helpers { draw_in, edges, ink_in, open_blank_sheet, pair, percent_of, scores }
+import ./helpers {
+  draw_in, edges, ink_in, open_blank_sheet, pair, percent_of, scores, set_pull, wait_for_replay,
+  z_corners,
+}
 import ./nib { Nib }
 
 with test_tabs
@@ -15,7 +18,7 @@ test "a design that reads well has nothing highlighted" {
 
 test "the review's pictures are the two views" {
   tab = open_tab("/")
-  wait(4s)
+  wait_for_replay()
   tab.click("Check and save")
   for side in Side.all {
     shown = helpers.ink(tab, side)
@@ -26,11 +29,8 @@ test "the review's pictures are the two views" {
 test "weak and missing letters are highlighted before saving, and lead back to their pairing" {
   tab = open_blank_sheet()
   pair(tab, "zoz", "noz")
-  tab.type("Pull toward a compromise", "0")
-  for pairing in [0, 2] {
-    draw_in(tab, pairing, [(-320, -500), (320, -500), (-320, 500), (320, 500)])
-  }
-
+  set_pull(tab, 0)
+  for pairing in [0, 2] { draw_in(tab, pairing, z_corners()) }
   (lines, n) = (edges(tab), percent_of(tab, :turned, 0))
 
   tab.click("Check and save")
@@ -130,8 +130,7 @@ test "a z that's drawn in the margin is out of place once letters are put before
   tab = open_blank_sheet()
   tab.set_reduced_motion(true)
   pair(tab, "zo", "oz")
-  z = [(-320, -500), (320, -500), (-320, 500), (320, 500)]
-  draw_in(tab, 0, z.map(((x, y)) => (x - left, y)))
+  draw_in(tab, 0, z_corners(center: -left))
   expect scores(tab, :upright)[0] == "z 100%" and tab.count(css(".highlight")) == 0
 
   pair(tab, "sszo", "ozss")
@@ -157,7 +156,7 @@ test "a z that's drawn in the margin is out of place once letters are put before
 test "the heading counts weak letters and those that are out of place apart" {
   tab = open_blank_sheet()
   pair(tab, "z", "")
-  draw_in(tab, 0, [(2680, -500), (3320, -500), (2680, 500), (3320, 500)])
+  draw_in(tab, 0, z_corners(center: 3000))
   pair(tab, "zoo", "ooz")
   tab.click("Check and save")
   expect tab.texts(css(".review h2")) == ["4 letters are weak, and 2 are out of place"]

@@ -1,14 +1,14 @@
 import test_tabs { BrowserTab, css, open_blank_tab, open_tab, wait }
 import ./helpers {
-  are_views_half_turn_apart, cards, clumsy_w, draw_in, duplicate, ink, open_blank_sheet, pair,
-  scores, stroke_count, words_shown,
+  are_views_half_turn_apart, cards, clumsy_w, draw_in, duplicate, ink, open_blank_sheet, pair, save,
+  scores, stroke_count, wait_for_replay, words_shown,
 }
 
 with test_tabs
 
 test "a first visit shows an example that reads well both ways" {
   tab = open_tab("/")
-  wait(4s)
+  wait_for_replay()
   expect words_shown(tab) == "away/home" and tab.count(css(".score.is-clear")) == 8
   expect stroke_count(tab) >= 4 and are_views_half_turn_apart(tab) and tab.is_disabled("Undo")
 }
@@ -16,18 +16,18 @@ test "a first visit shows an example that reads well both ways" {
 test "the work is still there after a reload, and the slider can still let it go" {
   tab = open_blank_sheet()
   pair(tab, "wow", "mom")
-  tab.type("Pull toward a compromise", "0")
+  helpers.set_pull(tab, 0)
   tab.type("Nib", "Brush")
   draw_in(tab, 2, clumsy_w)
   as_drawn = ink(tab, :upright)
-  tab.type("Pull toward a compromise", "9")
+  helpers.set_pull(tab, 9)
   (pulled, pulled_scores) = (ink(tab, :upright), scores(tab, :turned))
 
   tab.reload()
-  wait(4s)
+  wait_for_replay()
   expect words_shown(tab) == "wow/mom" and tab.value("First word") == "wow"
   expect ink(tab, :upright) == pulled and scores(tab, :turned) == pulled_scores
-  tab.type("Pull toward a compromise", "0")
+  helpers.set_pull(tab, 0)
   expect ink(tab, :upright) == as_drawn
 }
 
@@ -65,7 +65,7 @@ test "a drawing is still there after a reload, though another tab has been touch
   second.type("Nib", "Brush")
 
   first.reload()
-  wait(4s)
+  wait_for_replay()
   expect drawing.size > 0 and ink(first, :upright) == drawing
 }
 
@@ -144,8 +144,7 @@ test "when the draft can't be stored, the page says so once, and not before ther
 test "Undo and Redo move the slider and the nib only across Open, even of the same ink" {
   set_time_limit(120s)
   tab = open_tab("/")
-  tab.click("Check and save")
-  tab.click("Save to gallery")
+  save(tab, button: "Save to gallery")
   saved = work_shown(tab)
   is_same_ink = each(true, false)
   if not is_same_ink { make(tab, :ink) }

@@ -1,6 +1,7 @@
-import test_tabs { css, wait }
+import test_tabs { css }
 import ./helpers {
-  open_blank_sheet, clumsy_w, drag, draw_in, ink, pair, point, scores, stroke_count, words_shown,
+  clumsy_w, drag, draw_in, ink, open_blank_sheet, pair, point, scores, stroke_count,
+  wait_for_replay, words_shown,
 }
 
 with test_tabs
@@ -82,7 +83,7 @@ test "sketching the rest leaves a drawn pairing as it is" {
   draw_in(tab, 1, clumsy_w)
   mine = ink(tab, :upright)[0]
   tab.click("Sketch the rest")
-  wait(4s)
+  wait_for_replay()
   expect ink(tab, :upright).has(mine) and tab.is_disabled("Sketch the rest")
   expect scores(tab, :turned).all(score => score.ends_with("%"))
 

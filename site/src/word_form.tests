@@ -1,5 +1,5 @@
 import test_tabs { css, open_tab, role, wait }
-import ./helpers { ink, open_blank_sheet, pair, scores, stroke_count, words_shown }
+import ./helpers { ink, open_blank_sheet, pair, scores, stroke_count, wait_for_replay, words_shown }
 
 with test_tabs
 
@@ -35,7 +35,7 @@ test "words that can't be paired get advice, and leave the design alone" {
 test "an example is sketched, and once it's touched, new words keep the pairings that they share" {
   tab = open_blank_sheet()
   tab.click("yeah")
-  wait(4s)
+  wait_for_replay()
   expect words_shown(tab) == "yeah/yeah" and tab.value("First word") == "yeah"
   expect scores(tab, :upright).all(score => score.ends_with("%"))
 
@@ -50,7 +50,7 @@ test "new words over an untouched example start blank, and Undo brings it back" 
   (first, second) = each(("anna", "jane"), ("yes", "sah"))
   if first == "yes" { tab.click("yeah") }
   if each(false, true) { tab.reload() }
-  wait(4s)
+  wait_for_replay()
   example = ink(tab, :upright)
 
   pair(tab, first, second)
