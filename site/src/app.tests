@@ -1,35 +1,10 @@
 import test_tabs { css }
 import ./helpers {
-  are_views_half_turn_apart, clumsy_w, drag, draw_in, edges, ink, open_blank_sheet, percent_of,
-  point, scores, set_pull, stroke_count,
+  are_views_half_turn_apart, clumsy_w, draw_in, edges, ink, open_blank_sheet, percent_of, point,
+  scores, set_pull,
 }
 
 with test_tabs
-
-test "the second pen writes the same stroke upside down, while it's being drawn" {
-  tab = open_blank_sheet()
-  point(tab, :upright, -1900, -400)
-  tab.pointer_down()
-  point(tab, :upright, -1500, 300)
-  expect ink(tab, :upright)[0].passes(-1900, -400) and ink(tab, :turned)[0].passes(1500, -300)
-  expect are_views_half_turn_apart(tab) and tab.count(css(".pen")) == 2
-
-  tab.pointer_up()
-  expect stroke_count(tab) == 1 and are_views_half_turn_apart(tab)
-}
-
-test "the turned view can be drawn on too" {
-  tab = open_blank_sheet()
-  drag(tab, :turned, [(3000, 900), (3500, 900)])
-  expect ink(tab, :turned)[0].passes(3000, 900) and ink(tab, :upright)[0].passes(-3500, -900)
-}
-
-test "a click leaves a dot, and a pointer that's only passing leaves nothing" {
-  tab = open_blank_sheet()
-  drag(tab, :upright, [(0, -900)])
-  point(tab, :upright, 700, 0)
-  expect stroke_count(tab) == 1 and not ink(tab, :upright)[0].passes(700, 0)
-}
 
 test "ink is scored as one letter of each word, from opposite ends" {
   tab = open_blank_sheet()

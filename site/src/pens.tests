@@ -1,12 +1,155 @@
-// The tools that reshape ink, as the page shows them.
+// The five tools, with a mouse and with fingers, as the page shows them.
 import test_tabs { BrowserTab, css, open_tab }
 import ./helpers {
-  are_views_half_turn_apart, begin_drag, drag, edges, held, ink, is_near, lines_of, open_words,
-  paths, percents, point, scores, set_pull, stroke_count, trace_guide, wait_for_replay,
+  are_views_half_turn_apart, begin_drag, drag, edges, held, ink, is_near, lines_of,
+  open_blank_sheet, open_words, paths, percents, point, scores, set_pull, stroke_count, trace_guide,
+  wait_for_replay,
 }
 import ./opening { opening_design }
 
 with test_tabs
+
+test "the second pen writes the same stroke upside down, while it's being drawn" {
+  tab = open_blank_sheet()
+  point(tab, :upright, -1900, -400)
+  tab.pointer_down()
+  point(tab, :upright, -1500, 300)
+  expect ink(tab, :upright)[0].passes(-1900, -400) and ink(tab, :turned)[0].passes(1500, -300)
+  expect are_views_half_turn_apart(tab) and tab.count(css(".pen")) == 2
+
+  tab.pointer_up()
+  expect stroke_count(tab) == 1 and are_views_half_turn_apart(tab)
+}
+
+test "the turned view can be drawn on too" {
+  tab = open_blank_sheet()
+  drag(tab, :turned, [(3000, 900), (3500, 900)])
+  expect ink(tab, :turned)[0].passes(3000, 900) and ink(tab, :upright)[0].passes(-3500, -900)
+}
+
+test "a click leaves a dot, and a pointer that's only passing leaves nothing" {
+  tab = open_blank_sheet()
+  drag(tab, :upright, [(0, -900)])
+  point(tab, :upright, 700, 0)
+  expect stroke_count(tab) == 1 and not ink(tab, :upright)[0].passes(700, 0)
+}
+
+test "one sweep of the eraser takes the strokes that it crosses, as one step" {
+  tab = open_blank_sheet()
+  for x in [2800, 3200, 3800] { drag(tab, :upright, [(x, -300), (x, 300)]) }
+  tab.press("e")
+  drag(tab, :turned, [(-2600, 0), (-3400, 0)])
+  expect stroke_count(tab) == 1 and ink(tab, :upright)[0].passes(3800, 0)
+
+  // A sweep that touches nothing isn't a step.
+  drag(tab, :upright, [(0, 0), (500, 0)])
+  tab.click("Undo")
+  expect stroke_count(tab) == 3
+}
+
+test "Escape drops a stroke that's under way, and other keys wait for it" {
+  tab = open_blank_sheet()
+  drag(tab, :upright, [(3000, 0)])
+  before = ink(tab, :upright)
+  point(tab, :upright, 0, 0)
+  tab.pointer_down()
+  point(tab, :upright, 300, 300)
+  tab.press("ctrl+z")
+  expect stroke_count(tab) == 2
+  tab.press("escape")
+  point(tab, :upright, 600, 300)
+  tab.pointer_up()
+  expect ink(tab, :upright) == before
+}
+
+test "a second finger doesn't disturb a stroke, and a canceled touch leaves nothing" {
+  tab = open_blank_sheet()
+  paper = css(".upright .paper")
+  tab.finger_down(paper, 3000.0, -400.0)
+  tab.finger_down(paper, -3000.0, 0.0, finger: 2)
+  tab.finger_move(paper, -3000.0, 400.0, finger: 2)
+  tab.finger_up(finger: 2)
+  tab.finger_move(paper, 3000.0, 400.0)
+  tab.finger_up()
+  [stroke] = ink(tab, :upright) else panic("there's one stroke")
+  expect stroke.passes(3000, 400) and stroke.corners().all(corner => corner.0 > 2800)
+
+  tab.finger_down(paper, 0.0, 0.0)
+  tab.finger_move(paper, 0.0, 400.0)
+  tab.cancel_touch()
+  expect stroke_count(tab) == 1
+}
+
+test "a mouse takes over from a resting finger, and only its line is added" {
+  tab = open_blank_sheet()
+  paper = css(".upright .paper")
+  tab.finger_down(paper, -3000.0, -400.0)
+  tab.finger_move(paper, -3000.0, 400.0)
+  drag(tab, :upright, [(3000, -400), (3000, 400)])
+  tab.finger_up()
+  expect stroke_count(tab) == 1 and ink(tab, :upright)[0].passes(3000, 400)
+  expect ink(tab, :upright)[0].corners().all(corner => corner.0 > 2800)
+
+  tab.click("Undo")
+  expect stroke_count(tab) == 0
+}
+
+// A finger comes down before the mouse or after it, and leaves during the mouse's stroke or after
+// it.
+table Rest        | comes_first: Bool | leaves_first: Bool {
+  around          | true              | false
+  before_and_into | true              | true
+  inside          | false             | true
+  into_and_after  | false             | false
+}
+
+test "with either tool, the mouse does just what it would alone, whatever a finger does" {
+  set_time_limit(120s)
+  tab = open_blank_sheet()
+  for x in [-3000, 3000] { drag(tab, :upright, [(x, 0)]) }
+  dots = ink(tab, :upright)
+  tab.click(each("Pen", "Eraser"))
+  drag(tab, :upright, [(3000, -400), (3000, 0), (3000, 400)])
+  alone = ink(tab, :upright)
+  tab.click("Undo")
+  expect alone != dots
+
+  // The finger goes over the first dot, and the mouse over the second.
+  paper = css(".turned .paper")
+  for rest in Rest.all {
+    if rest.comes_first {
+      tab.finger_down(paper, 3000.0, -400.0)
+      tab.finger_move(paper, 3000.0, 100.0)
+    }
+
+    point(tab, :upright, 3000, -400)
+    tab.pointer_down()
+    if not rest.comes_first { tab.finger_down(paper, 3000.0, -400.0) }
+    point(tab, :upright, 3000, 0)
+    tab.finger_move(paper, 3000.0, 400.0)
+    if rest.leaves_first { tab.finger_up() }
+    point(tab, :upright, 3000, 400)
+    tab.pointer_up()
+    if not rest.leaves_first {
+      tab.finger_move(paper, 3000.0, -400.0)
+      tab.finger_up()
+    }
+
+    expect ink(tab, :upright) == alone
+    tab.click("Undo")
+    expect ink(tab, :upright) == dots
+  }
+}
+
+test "a mouse that presses a button also drops a finger's stroke" {
+  tab = open_blank_sheet()
+  tab.finger_down(css(".upright .paper"), -3000.0, -400.0)
+  tab.finger_move(css(".upright .paper"), -3000.0, 400.0)
+  expect stroke_count(tab) == 1
+  tab.click("Eraser")
+  tab.finger_up()
+  expect stroke_count(tab) == 0
+}
 
 // An l against an l, with a line down its middle.
 fn open_stem() -> BrowserTab {
