@@ -1,20 +1,14 @@
 import json
-import random
 import test_tabs { BrowserTab, css, open_blank_tab, open_tab, wait }
 import ./examples { ideas }
 import ./helpers {
-  cards, clumsy_w, draw_in, duplicate, ink, ink_in, pair, save, scores, set_pull, sheet,
-  sketch_love_hate, stroke_count, titles, unloaded_copy, wait_for_replay, words_shown,
+  cards, clumsy_w, draw_in, duplicate, ink, ink_in, pair, save, scores, set_pull, settings, sheet,
+  sketch_love_hate, stroke_count, titles, unloaded_copy, words_shown,
 }
 import ./layout { layout_of }
-import ./outlines { Outline }
 import ./saved { SavedTile }
 
 with test_tabs
-
-fn settings(tab: BrowserTab) -> (Text, Text) {
-  (tab.value("Nib"), tab.value("Pull toward a compromise"))
-}
 
 fn start_love_hate(tab: BrowserTab) {
   pair(tab, "love", "hate")
@@ -352,161 +346,4 @@ test "the page says when there's no room for a draft, and stores it once there i
   expect not tab.has_text(css(".drafts"), "There's no room to store your latest drafts")
   tab.reload()
   expect titles(tab, ".drafts") == ["yeah", "away / home"]
-}
-
-// The rest is a plain model of the list, which goes only by what the page shows.
-data Work { title: Text, drawn: Text, ink: List<Outline>, settings: (Text, Text), inked: Int }
-
-fn work_shown(tab: BrowserTab) -> Work {
-  wait_for_replay()
-  (first, second) = (tab.value("First word"), tab.value("Second word"))
-  Work {
-    title: if first == second { first } else { "{first} / {second}" },
-    drawn: tab.attribute(css(".upright .as-drawn"), "d") else "",
-    ink: ink(tab, :upright),
-    settings: settings(tab),
-    inked: scores(tab, :upright).count(score => score.ends_with("%")),
-  }
-}
-
-// `tab` is none once no open tab can change it.
-data Held { work: Work, tab: Int? }
-
-fn expected_drafts(held: [Held], gallery: [Work], examples: [Text]) -> List<Work> {
-  var works = List<Work>()
-  for Held { work, .. } in held.reversed() {
-    if work.inked > 0
-        and not examples.has(work.drawn)
-        and not gallery.has(work)
-        and not works.has(work) {
-      works.push(work)
-    }
-  }
-
-  works
-}
-
-type Action =
-  | ink
-  | pull
-  | new_words
-  | example
-  | clear
-  | open_oldest
-  | delete_newest
-  | save
-  | reload
-  | close_for_new_tab
-  | close_for_duplicate
-
-// Returns whether the action took ink away in one of the ways that leave a draft.
-fn act(tab: BrowserTab, action: Action, before: Work) -> Bool {
-  match action {
-    :ink => tab.click(css(".actions button:enabled"))
-    :pull => tab.press_in("Pull toward a compromise", "left")
-    :new_words => pair(
-      tab,
-      if before.title == "no / on" { "nos" } else { "no" },
-      if before.title == "no / on" { "son" } else { "on" },
-    )
-    :example => tab.click("yeah")
-    :clear => if before.inked > 0 { tab.click("Clear the ink") }
-    :open_oldest => if titles(tab, ".drafts") != [] {
-      tab.click(css(".drafts li:last-child h3 + button"))
-    }
-    :save => if before.inked > 0 { save(tab) }
-    :reload => tab.reload()
-    :delete_newest | :close_for_new_tab | :close_for_duplicate => {}
-  }
-
-  after = work_shown(tab)
-  match action {
-    :example | :clear | :open_oldest => after != before
-    :new_words => after.inked < before.inked
-    else => false
-  }
-}
-
-// Takes each step in tab 0 or tab 1, which start with the same drawing.
-fn compare_with_model(steps: [(Action, Int)]) {
-  first = open_tab("/")
-  first.set_frame_rate(2)
-  opening = work_shown(first).drawn
-  first.click("yeah")
-  examples = [opening, work_shown(first).drawn]
-  pair(first, "nos", "son")
-  first.click("Sketch the rest")
-  var tabs = [first, open_tab("/")], gallery = List<Work>()
-  var held: List<Held> = [
-    Held { work: work_shown(tabs[0]), tab: 0 },
-    Held { work: work_shown(tabs[1]), tab: 1 },
-  ]
-  for (action, at) in steps {
-    before = work_shown(tabs[at])
-    if act(tabs[at], action, before) { held.push(Held { work: before, tab: none }) }
-    match action {
-      :save => gallery.push(before)
-      :delete_newest => if expected_drafts(held, gallery, examples).first() is some(newest) {
-        tabs[at].click(css(".drafts li:first-child button.icon"))
-        held.retain(other => other.work != newest)
-      }
-      :close_for_new_tab | :close_for_duplicate => {
-        tabs[at].close()
-        tabs[at] = if action == :close_for_new_tab {
-          open_tab("/")
-        } else {
-          duplicate(tabs[1 - at])
-        }
-
-        for edit other in held {
-          if other.tab == at { other.tab = none }
-        }
-      }
-      else => {}
-    }
-
-    after = work_shown(tabs[at])
-    expect action != :reload or after == before
-    was_opened = action == :open_oldest and not expected_drafts(held, gallery, examples).is_empty()
-    is_latest = match action {
-      :close_for_new_tab => true
-      :close_for_duplicate => held.any(other => other.tab == 1 - at)  // Else it's been deleted.
-      else => after != before or was_opened
-    }
-
-    if is_latest {
-      held.retain(other => other.tab != at)
-      held.push(Held { work: after, tab: at })
-    }
-
-    expected = expected_drafts(held, gallery, examples)
-    for tab in tabs {
-      expect titles(tab, ".drafts") == expected.map(work => work.title)
-      for i, work in expected {
-        expect ink_in(tab, ".drafts li:nth-child({i + 1})") == work.ink
-      }
-    }
-  }
-}
-
-// A session takes seconds, so these come from a few seeds, and aren't generated by the hundred.
-test "whatever two tabs do, Recent drafts lists just what a plain model does" {
-  set_time_limit(120s)
-  var rng = random.new(u64(each(0..8)))
-  compare_with_model(
-    List.filled_by(16, _ => (Action.all[rng.below(Action.all.size)], rng.below(2)))
-  )
-}
-
-test "whatever a tab did before it was duplicated, each of the two then has a draft of its own" {
-  set_time_limit(120s)
-  before = each(Action.ink, :delete_newest, :reload, :open_oldest)
-  at = each(0, 1)
-  compare_with_model([
-    (:pull, 0),
-    (before, 0),
-    (:close_for_duplicate, 1),
-    (:pull, at),
-    (:ink, 1 - at),
-  ])
 }

@@ -85,6 +85,11 @@ pub fn words_shown(tab: BrowserTab) -> Text {
 
 pub fn set_pull(tab: BrowserTab, notch: Int) { tab.type("Pull toward a compromise", "{notch}") }
 
+// The nib and the slider's notch.
+pub fn settings(tab: BrowserTab) -> (Text, Text) {
+  (tab.value("Nib"), tab.value("Pull toward a compromise"))
+}
+
 // A blank sheet for two words, with the slider at nothing.
 pub fn open_words(first: Str, second: Str) -> BrowserTab {
   tab = open_blank_sheet()
