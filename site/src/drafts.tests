@@ -2,8 +2,8 @@ import json
 import test_tabs { BrowserTab, css, open_blank_tab, open_tab, wait }
 import ./examples { ideas }
 import ./helpers {
-  cards, clumsy_w, draw_in, duplicate, ink, ink_in, pair, save, scores, set_pull, settings, sheet,
-  sketch_love_hate, stroke_count, titles, unloaded_copy, words_shown,
+  cards, clumsy_w, draw_in, duplicate, held, ink, ink_in, pair, save, scores, set_pull, settings,
+  sheet, sketch_love_hate, stroke_count, titles, unloaded_copy, words_shown,
 }
 import ./layout { layout_of }
 import ./saved { SavedTile }
@@ -183,6 +183,54 @@ test "a change in a duplicated tab, or in the first, leaves the other's draft" {
   expect cards(first, ".drafts") == both_versions
   for tab in tabs { tab.close() }
   expect cards(open_tab("/"), ".drafts") == both_versions
+}
+
+test "a duplicate of a duplicate has a draft of its own too, and reloads change nothing" {
+  set_time_limit(120s)
+  first = open_tab("/")
+  sketch_love_hate(first)
+  second = duplicate(first)
+  second.click("Clear this one")
+  third = duplicate(second)
+  third.click("Next pairing")
+  third.click("Clear this one")
+  all_three = ["love / hate: 4"] + both_versions
+  expect cards(third, ".drafts") == all_three
+
+  tabs = [first, second, third]
+  for tab in tabs { tab.reload() }
+  expect tabs.map(tab => sheet(tab)) == ["love/hate: 10", "love/hate: 7", "love/hate: 4"]
+  for tab in tabs { expect cards(tab, ".drafts") == all_three }
+}
+
+test "opening the draft that's on the sheet makes it the latest, and isn't a step for Undo" {
+  set_time_limit(120s)
+  first = open_tab("/")
+  sketch_love_hate(first)
+  open_tab("/").click("Clear this one")
+  first.reload()
+  expect cards(first, ".drafts") == both_versions
+  first.click(css(".drafts li:last-child button", text: "Open"))
+  expect cards(first, ".drafts") == both_versions.reversed() and first.is_disabled("Undo")
+  expect sheet(open_tab("/")) == "love/hate: 10"
+}
+
+test "a tab's sheet and its draft are read and written as they always have been" {
+  design = `{"upright":"o","turned":"o","tiles":[{"shape":"one_to_one","upright_forms":[0],"turned_forms":[0],"drawn":[[0,0]],"is_held":true}],"pull":3,"nib":"fine"}`
+  draft = `{"design":` + design + `,"finished":[[0,0]],"kept_at":"2027-01-01T09:00:00Z"}`
+  other = open_tab("/")
+  other.store_file("drafts/mine", draft)
+  tab = open_blank_tab()
+  tab.store(:session, "own-draft", design)
+  tab.store(:session, "own-draft-id", `"mine"`)
+  tab.visit("/")
+  expect sheet(tab) == "o/o: 1" and held(tab) == [0] and settings(tab) == ("fine", "3")
+  expect cards(tab, ".drafts") == ["o: 1"] and tab.stored_file("drafts/mine")?.text() == draft
+
+  tab.type("Nib", "Brush")
+  brushed = design.replace("fine", "brush")
+  expect tab.stored(:session, "own-draft") == brushed and tab.stored(:local, "draft") == brushed
+  expect cards(tab, ".drafts") == ["o: 1"] and tab.stored_file("drafts/mine") is none
 }
 
 test "with one tab, a change replaces its draft, even after a reload" {

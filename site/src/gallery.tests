@@ -51,6 +51,18 @@ test "a deleted design can be put back" {
   expect titles(tab, ".gallery") == ["away / home"]
 }
 
+test "a card that's put back has its old place, and leaves no draft" {
+  tab = open_tab("/")
+  save(tab)
+  tab.click("yeah")
+  save(tab)
+  tab.click("Delete away / home")
+  tab.click("Put it back")
+  expect titles(tab, ".gallery") == ["yeah", "away / home"] and titles(tab, ".drafts") == []
+  tab.reload()
+  expect titles(tab, ".gallery") == ["yeah", "away / home"] and titles(tab, ".drafts") == []
+}
+
 test "a design that's deleted, saved again and then put back is listed once" {
   tab = open_tab("/")
   save(tab)

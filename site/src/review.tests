@@ -16,6 +16,15 @@ test "a design that reads well has nothing highlighted" {
   expect tab.is_visible("Save to gallery")
 }
 
+test "an example with one weak letter says which, and what it looks like" {
+  tab = open_tab("/")
+  tab.click("storm / waves")
+  tab.click("Check and save")
+  expect tab.texts(css(".review h2")) == ["One letter is weak"]
+  expect tab.texts(css(".proof li")) == ["t looks more like “a” (68%)"]
+  expect tab.texts(css(".review .primary")) == ["Save anyway"]
+}
+
 test "the review's pictures are the two views" {
   tab = open_tab("/")
   wait_for_replay()

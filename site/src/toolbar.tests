@@ -1,4 +1,4 @@
-import test_tabs { css }
+import test_tabs { css, open_tab }
 import ./helpers {
   clumsy_w, drag, draw_in, ink, open_blank_sheet, pair, scores, stroke_count, wait_for_replay,
   words_shown,
@@ -53,6 +53,22 @@ test "the nib and the guides change both views, and typing a word presses no too
   expect tab.count(css(".guide")) == 4
   tab.click("Guides")
   expect tab.count(css(".guide")) == 0
+}
+
+test "P chooses the pen, G hides and shows the guides, and the right button draws nothing" {
+  tab = open_tab("/")
+  tab.click("Eraser")
+  tab.press("p")
+  expect tab.texts(css(".segmented [aria-pressed=true]")) == ["Pen"]
+  for guides in [0, 2] {
+    tab.press("g")
+    expect tab.count(css(".upright .guide")) == guides
+    expect tab.count(css(".turned .guide")) == guides
+  }
+
+  wait_for_replay()
+  tab.right_click(css(".upright .paper"))
+  expect stroke_count(tab) == 8 and tab.is_disabled("Undo")
 }
 
 test "on the narrowest phone, the five tools are named, side by side, and big enough for a finger" {

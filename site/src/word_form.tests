@@ -1,5 +1,7 @@
 import test_tabs { css, open_tab, role, wait }
-import ./helpers { ink, open_blank_sheet, pair, scores, stroke_count, wait_for_replay, words_shown }
+import ./helpers {
+  ink, open_blank_sheet, pair, scores, sheet, stroke_count, wait_for_replay, words_shown,
+}
 
 with test_tabs
 
@@ -30,6 +32,15 @@ test "words that can't be paired get advice, and leave the design alone" {
 
   pair(tab, "away", "home")
   expect tab.count(role(:alert)) == 0
+}
+
+test "a word that's too long, or no word at all, gets advice and leaves the ink alone" {
+  tab = open_tab("/")
+  pair(tab, "extravagances", "extravagance")
+  expect tab.texts(role(:alert)) == ["Keep each word to 12 letters."]
+  pair(tab, " ", " ")
+  expect tab.texts(role(:alert)) == ["Type a word to begin."]
+  expect sheet(tab) == "away/home: 8"
 }
 
 test "an example is sketched, and once it's touched, new words keep the pairings that they share" {
