@@ -1,4 +1,4 @@
-// A finished design as a picture of its own.
+// A design with its slider and its nib, and the picture that they make.
 import markup
 import ./correction { Pull }
 import ./design { Design }
@@ -6,31 +6,19 @@ import ./frame { half_height }
 import ./ink { Side, Stroke }
 import ./marks { Mark }
 import ./nib { Nib, outline }
-import ./saved { Saved }
+import ./words { spelling }
 
 const margin = 300
 
-// All that a review or a download depends on.
+// All that a sheet shows, and that's saved, reviewed or downloaded.
 pub data Artwork { design: Design, pull: Pull, nib: Nib }
 
 pub data SvgFile { name: Text, text: Text }
 
-// Open and a card's Download both start here. The corrections are worked out again, so the ink can
-// differ from the card's picture. This is none if the record is damaged.
-pub fn Artwork.from_record(record: Saved) -> Artwork? {
-  Artwork { design: try record.design(), pull: record.pull, nib: record.nib }
+pub fn Artwork.title(self) -> Text {
+  words.title(spelling(@design.words.upright), spelling(@design.words.turned))
 }
 
-// A design's card gives the file that the design itself does.
-pub proof fn a_record_gives_the_same_file(artwork: Artwork) {
-  claim if Saved(artwork.design, artwork.pull, artwork.nib) returns record {
-    if Artwork.from_record(record) returns found {
-      found is some(same) and same.file() == artwork.file()
-    }
-  }
-}
-
-pub fn Artwork.title(self) -> Text { Saved(@design, @pull, @nib).title() }
 pub fn Artwork.strokes(self) -> List<Stroke> { @design.strokes(@pull) }
 pub fn Artwork.doubtful(self, side: Side) -> List<Mark> { marks.doubtful(@design, @pull, side) }
 
@@ -49,8 +37,8 @@ pub spec fn Artwork.has_no_doubts(self) -> Bool {
 }
 
 pub fn Artwork.file(self) -> SvgFile {
-  saved = Saved(@design, @pull, @nib)
-  SvgFile { name: "{saved.upright}-{saved.turned}.svg", text: svg_file(@title(), @strokes(), @nib) }
+  name = "{spelling(@design.words.upright)}-{spelling(@design.words.turned)}.svg"
+  SvgFile { name, text: svg_file(@title(), @strokes(), @nib) }
 }
 
 // The box is centered on the origin, so the picture stays in it when it's turned.

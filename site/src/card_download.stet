@@ -10,16 +10,14 @@ var under_review: Artwork? = none
 
 pub fn start(record: Saved) {
   // The file is the record's own, and is given at once only if there's no letter to show.
-  claim before download(given) {
-    Artwork.from_record(record) == given and given.has_no_doubts()
-  }
+  claim before download(given) { record.artwork() == given and given.has_no_doubts() }
 
-  claim if Artwork.from_record(record) is some(found) and found.reads_well() { download called }
+  claim if record.artwork() is some(found) and found.reads_well() { download called }
 
   // Any change to the sheet's design, its slider or its nib would be stored, as would a card's.
   claim never uses Storage
 
-  artwork = Artwork.from_record(record) else return toasts.show(damage_notice, kind: :error)
+  artwork = record.artwork() else return toasts.show(damage_notice, kind: :error)
   if artwork.reads_well() { download(artwork) } else { @under_review = artwork }
 }
 

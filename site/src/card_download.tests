@@ -102,7 +102,8 @@ fn open_with_card(record: Str) -> BrowserTab {
 }
 
 test "a damaged design gives no file, and its card stays" {
-  record = json.encode(Keepsake(Saved(opening_design(), 9, :broad), [], Clock.now()))
+  example = Artwork { design: opening_design(), pull: 9, nib: :broad }
+  record = json.encode(Keepsake(Saved(example), [], Clock.now()))
   tab = open_with_card(record.replace(`"upright":"away"`, `"upright":"aw4y"`))
   tab.click(each("Open aw4y / home", "Download aw4y / home"))
   wait(1s)

@@ -1,9 +1,11 @@
 // A list of designs, as the gallery and the recent drafts both show it.
 import icons { Icon }
+import widgets/toasts
 import ./artwork { view_box }
 import ./card_download
 import ./lettering { Lettering }
-import ./saved { PackedInk, Saved, unpack }
+import ./saved { PackedInk, Saved, damage_notice, unpack }
+import ./studio
 
 pub view Shelf(
   title: Str,
@@ -28,7 +30,7 @@ pub view Shelf(
 }
 
 // `name` is what the buttons call the design, for a screen reader.
-pub view Card(design: Saved, finished: PackedInk, name: Str, on.open, on.delete) {
+pub view Card(record: Saved, finished: PackedInk, name: Str, on.delete) {
   var is_turned = false
   live strokes = unpack(finished)
 
@@ -40,16 +42,16 @@ pub view Card(design: Saved, finished: PackedInk, name: Str, on.open, on.delete)
       on.click={@is_turned = not @is_turned}
     >
       <svg viewBox={view_box(@strokes)} aria-hidden="true">
-        <Lettering strokes={@strokes} nib={design.nib}/>
+        <Lettering strokes={@strokes} nib={record.nib}/>
       </svg>
     </button>
     <div>
-      <h3>{design.title()}</h3>
-      <button class="ghost small" aria-label="Open {name}" on.click={on.open()}>"Open"</button>
+      <h3>{record.title()}</h3>
+      <button class="ghost small" aria-label="Open {name}" on.click={open(record)}>"Open"</button>
       <button
         class="ghost small"
         aria-label="Download {name}"
-        on.click={card_download.start(design)}
+        on.click={card_download.start(record)}
       >
         "Download"
       </button>
@@ -58,4 +60,9 @@ pub view Card(design: Saved, finished: PackedInk, name: Str, on.open, on.delete)
       </button>
     </div>
   </li>
+}
+
+fn open(record: Saved) {
+  studio.open(record.artwork() else return toasts.show(damage_notice, kind: :error))
+  Window.scroll_to("top")
 }

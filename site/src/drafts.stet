@@ -2,12 +2,10 @@
 import browser
 import page
 import storage
+import ./artwork { Artwork }
 import ./cards { Card, Shelf }
-import ./correction { Pull }
-import ./design { Design }
 import ./examples { is_untouched_example }
 import ./gallery
-import ./nib { Nib }
 import ./recent { Draft, max_drafts }
 import ./saved { Saved, pack }
 import ./studio
@@ -69,7 +67,9 @@ task list_what_was_found {
   latest = studio.latest
   await until not @records.is_loading and not gallery.is_loading
   is_own = not studio.is_new_tab and latest == studio.saved()
-  if latest is some(found) and not is_own and ids_of(found).is_empty() { set_aside_record(found) }
+  if latest is some(found) and not is_own and ids_of(found).is_empty() {
+    if found.artwork() is some(artwork) { set_aside(artwork) }
+  }
 
   // A record that has fallen behind the tab may be all that's left of a design that it replaced.
   if is_own_record_behind() { @own_id = none }
@@ -101,31 +101,22 @@ pub fn keep_latest(clears_out: Bool = true) {
     if id == @stored_id { @outdated.add(id) } else { @records.remove(id) }
   }
 
-  @own_id = add(studio.design, studio.pull, studio.nib)
+  @own_id = add(studio.artwork())
   tidy(clears_out: clears_out)
 }
 
 // Keeps a design that no later change will replace.
-pub fn set_aside(design: Design, pull: Pull, nib: Nib) {
-  for id in ids_of(Saved(design, pull, nib)) { @outdated.add(id) }
-  _ = add(design, pull, nib)
+pub fn set_aside(artwork: Artwork) {
+  for id in ids_of(Saved(artwork)) { @outdated.add(id) }
+  _ = add(artwork)
   tidy()
 }
 
-pub fn set_aside_record(record: Saved) {
-  if record.design() is some(design) { set_aside(design, record.pull, record.nib) }
-}
-
-fn add(design: Design, pull: Pull, nib: Nib) -> Text? {
-  if design.is_blank() or is_untouched_example(design) { return none }
+fn add(artwork: Artwork) -> Text? {
+  if artwork.design.is_blank() or is_untouched_example(artwork.design) { return none }
   id = page.uuid()
   kept_at = recent.next_moment(@records.all, Clock.now())
-  @records.set(id, Draft {
-    design: Saved(design, pull, nib),
-    finished: pack(design.strokes(pull)),
-    kept_at,
-  })
-
+  @records.set(id, Draft { design: Saved(artwork), finished: pack(artwork.strokes()), kept_at })
   id
 }
 
@@ -168,10 +159,9 @@ pub view RecentDrafts() {
     for id in @listed key id {
       if @records.all.get(id) is some(draft) {
         <Card
-          design={draft.design}
+          record={draft.design}
           finished={draft.finished}
           name="the draft {draft.design.title()}"
-          on.open={gallery.open(draft.design)}
           on.delete={delete(draft.design)}
         />
       }

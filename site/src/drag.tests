@@ -1,3 +1,4 @@
+import ./artwork { Artwork }
 import ./design { design_of, design_with, holds, line, stroke_counts }
 import ./ink { at, map_points }
 import ./layout { Forms }
@@ -111,7 +112,7 @@ test "in any session, a drag leaves the ink that it carried, moves no other, and
     }
   }
 
-  expect opens_as_it_was_saved(design, 0, :fine)
+  expect opens_as_it_was_saved(Artwork { design, pull: 0, nib: :fine })
 }
 
 fn expect_only_its_own_ink_changed(drag: Drag, pull: Pull) {

@@ -5,7 +5,7 @@ import widgets/toasts
 import ./cards { Card, Shelf }
 import ./drafts
 import ./keepsake { Keepsake }
-import ./saved { Saved, damage_notice }
+import ./saved { Saved }
 import ./studio
 
 live keepsakes = storage.records<Keepsake>("gallery")
@@ -47,7 +47,9 @@ action delete(id: Text) {
 
     // It may be on no sheet, so it would be lost if there's no room for it.
     await until @keepsakes.is_saved or @keepsakes.has_failed
-    if not @designs.has(kept.design) { drafts.set_aside_record(kept.design) }
+    if not @designs.has(kept.design) and kept.design.artwork() is some(artwork) {
+      drafts.set_aside(artwork)
+    }
   }
 }
 
@@ -75,14 +77,6 @@ fn id_of(design: Saved) -> Text? {
   @keepsakes.all.keys().first_where(id => @keepsakes.all[id].design == design)
 }
 
-pub fn open(design: Saved) {
-  if studio.open(design) {
-    Window.scroll_to("top")
-  } else {
-    toasts.show(damage_notice, kind: :error)
-  }
-}
-
 pub view Gallery() {
   live newest_first = @stored.map((id, kept) => (kept.saved_at, copy id)).sorted().reversed()
   live note: Str? = if not @newest_first.is_empty() {
@@ -97,10 +91,9 @@ pub view Gallery() {
     for (_, id) in @newest_first key id {
       if @stored.get(id) is some(kept) {
         <Card
-          design={kept.design}
+          record={kept.design}
           finished={kept.finished}
           name={kept.design.title()}
-          on.open={open(kept.design)}
           on.delete={delete(id)}
         />
       }

@@ -1,6 +1,7 @@
 // A design as it's kept in the browser. Only what was drawn and held is kept, and the corrections
 // are worked out again, so a damaged or edited record can't break a rule.
 import json { Json }
+import ./artwork { Artwork }
 import ./correction { Pull }
 import ./design { Design }
 import ./ink { Point, Stroke, can_be_saved, narrowed }
@@ -23,9 +24,11 @@ pub data SavedTile is Json {
 
 pub data Saved is Json { upright: Text, turned: Text, tiles: List<SavedTile>, pull: Pull, nib: Nib }
 
-pub fn Saved.new(design: Design, pull: Pull, nib: Nib) -> Saved {
-  claim result.is_record_of(design) and result.pull == pull and result.nib == nib
+pub fn Saved.new(artwork: Artwork) -> Saved {
+  claim result.is_record_of(artwork.design)
+  claim result.pull == artwork.pull and result.nib == artwork.nib
 
+  Artwork { design, pull, nib } = artwork
   tiles = design.tiles.map(tile => {
     forms = tile.layout().forms()
     SavedTile {
@@ -62,18 +65,27 @@ spec fn SavedTile.is_record_of(self, tile: Tile) -> Bool {
 }
 
 // Any design that's saved opens as it was, with its slider and its nib.
-pub fn opens_as_it_was_saved(design: Design, pull: Pull, nib: Nib) -> Bool {
+pub fn opens_as_it_was_saved(artwork: Artwork) -> Bool {
   claim result
 
-  saved = json.try_decode<Saved>(json.encode(Saved(design, pull, nib))) else return false
-  saved.design() == design and saved.pull == pull and saved.nib == nib
+  record = json.try_decode<Saved>(json.encode(Saved(artwork))) else return false
+  record.artwork() == artwork
 }
 
-pub fn Saved.title(self) -> Text {
-  if @upright == @turned { @upright } else { "{@upright} / {@turned}" }
+// A design's card gives the file that the design itself does.
+pub proof fn a_record_gives_the_same_file(artwork: Artwork) {
+  claim if Saved(artwork) returns record {
+    if record.artwork() returns found { found is some(same) and same.file() == artwork.file() }
+  }
 }
+
+pub fn Saved.title(self) -> Text { words.title(@upright, @turned) }
 
 pub const damage_notice = "That design is damaged, and can't be opened."
+
+// Open and a card's Download both start here. The corrections are worked out again, so the ink can
+// differ from the card's picture. This is none if the record is damaged.
+pub fn Saved.artwork(self) -> Artwork? { Artwork { design: try @design(), pull: @pull, nib: @nib } }
 
 // This is none if the words can't be paired, or the tiles aren't theirs.
 pub fn Saved.design(self) -> Design? {

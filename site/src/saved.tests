@@ -1,13 +1,17 @@
 import ./design { design_of, design_with, line }
 import ./ink { at }
 
+fn record_of(design: Design, pull: Pull = 0, nib: Nib = :broad) -> Saved {
+  Saved(Artwork { design, pull, nib })
+}
+
 test "a design comes back from its text as it was" {
   var design = design_of("noon", "sun")
   design.choose_forms(2, Forms { upright: [1, 2], turned: [1] })
   design.sketch(0)
   design.draw(line(at(-200, -400), at(4300, 1200)))
 
-  text = json.encode(Saved(design, 7, :brush))
+  text = json.encode(record_of(design, pull: 7, nib: :brush))
   saved = json.decode<Saved>(text)
   expect saved.design() == design and saved.pull == 7 and saved.nib == :brush
 }
@@ -15,11 +19,11 @@ test "a design comes back from its text as it was" {
 test "ink stays with its own pairing when two have the same letters" {
   var design = design_of("ooo", "")
   design.draw([at(design.center(1), 0)])
-  expect Saved(design, 0, :broad).design() == design
+  expect record_of(design).design() == design
 }
 
 test "a record whose tiles aren't those of its words is refused" {
-  saved = Saved(design_of("no", "on"), 0, :broad)
+  saved = record_of(design_of("no", "on"))
   expect Saved { ..saved, upright: "now" }.design() is none
   expect Saved { ..saved, turned: "42" }.design() is none
   expect Saved { ..saved, tiles: [] }.design() is none
@@ -36,11 +40,11 @@ test "any tile that's saved can be shown and saved again" (tile: SavedTile, pull
 
   design = saved.design() else panic("the shape fits")
   expect design.strokes(pull).size == design.tiles[0].drawn().size
-  expect Saved(design, pull, :fine).design() == design
+  expect record_of(design, pull: pull, nib: :fine).design() == design
 }
 
 test "a record's words are read strictly, and aren't tidied as typed ones are" {
-  saved = Saved(design_of("no", "on"), 0, :broad)
+  saved = record_of(design_of("no", "on"))
   expect Saved { ..saved, upright: each("No", "n o", "nö", "") }.design() is none
 }
 
@@ -50,7 +54,7 @@ test "ink at the very limit of a record can be given wider or narrower forms" {
   saved = Saved { upright: "a", turned: "a", tiles: [tile], pull: 0, nib: :fine }
   var design = saved.design() else panic("the shape fits")
   design.choose_forms(0, Forms { upright: [each(0, 2, 3)], turned: [2] })
-  expect opens_as_it_was_saved(design, 0, :fine)
+  expect opens_as_it_was_saved(Artwork { design, pull: 0, nib: :fine })
 }
 
 test "a record from before there were holds opens with none" {
@@ -61,7 +65,7 @@ test "a record from before there were holds opens with none" {
 }
 
 test "a record can't hold a blank pairing" {
-  saved = Saved(design_of("l", "l"), 0, :broad)
+  saved = record_of(design_of("l", "l"))
   edited = Saved { ..saved, tiles: [SavedTile { ..saved.tiles[0], is_held: true }] }
   expect edited.design() == design_of("l", "l")
 }
@@ -100,5 +104,5 @@ test "a design can be saved and opened after any edits" (
     }
   }
 
-  expect opens_as_it_was_saved(design, pull, nib)
+  expect opens_as_it_was_saved(Artwork { design, pull, nib })
 }

@@ -41,7 +41,7 @@ task keep_what_is_shown {
 // What brought a design about. Replacing or opening one leaves the one before as a draft. Only
 // opening one sets the slider and the nib, so only undoing or redoing that does.
 type Cause = editing | replacing | opening
-data Step { design: Design, pull: Pull, nib: Nib, cause: Cause }
+data Step { artwork: Artwork, cause: Cause }
 
 var cause = Cause.editing
 var history = undo.History<Step>.new(max_steps: 200)
@@ -52,34 +52,32 @@ pub live can_redo = @history.can_redo()
 var chosen = 0
 pub live selected = min(@chosen, @design.tiles.size - 1)
 
-fn current_step() -> Step {
-  Step { design: @design, pull: @pull, nib: @nib, cause: @cause }
-}
+pub fn artwork() -> Artwork { Artwork { design: @design, pull: @pull, nib: @nib } }
+pub fn saved() -> Saved { Saved(artwork()) }
+
+fn current_step() -> Step { Step { artwork: artwork(), cause: @cause } }
 
 fn commit(take design: Design, cause: Cause = :editing) {
-  commit_step(Step { design, pull: @pull, nib: @nib, cause })
+  if design == @design { return }
+  commit_step(Step { artwork: Artwork { design, pull: @pull, nib: @nib }, cause })
 }
 
 // Every change to the design comes through here, as one step for Undo.
-fn commit_step(take step: Step) {
-  if step.design == @design and step.pull == @pull and step.nib == @nib { return }
+fn commit_step(step: Step) {
   @history.record(current_step())
   advance_to(step)
 }
 
 fn advance_to(step: Step) {
-  if step.cause != :editing { drafts.set_aside(@design, @pull, @nib) }
+  if step.cause != :editing { drafts.set_aside(artwork()) }
   go_to(step, across: step.cause)
 }
 
 fn go_to(step: Step, across: Cause) {
-  if across == :opening { (@pull, @nib) = (step.pull, step.nib) }
-  (@design, @cause) = (step.design, step.cause)
+  if across == :opening { (@pull, @nib) = (step.artwork.pull, step.artwork.nib) }
+  (@design, @cause) = (step.artwork.design, step.cause)
   after_change()
 }
-
-pub fn saved() -> Saved { Saved(@design, @pull, @nib) }
-pub fn artwork() -> Artwork { Artwork { design: @design, pull: @pull, nib: @nib } }
 
 // A replay would hide what has just been changed.
 fn after_change() {
@@ -158,13 +156,15 @@ pub fn show_example(words: Words) {
   @chosen = 0
 }
 
-// Returns false if the record is damaged.
-pub fn open(record: Saved) -> Bool {
-  opened = Artwork.from_record(record) else return false
-  commit_step(Step { design: opened.design, pull: opened.pull, nib: opened.nib, cause: :opening })
+// Opening what's already on the sheet leaves nothing to undo, but still makes it the latest work.
+pub fn open(opened: Artwork) {
+  if opened == artwork() {
+    after_change()
+  } else {
+    commit_step(Step { artwork: opened, cause: :opening })
+  }
+
   @chosen = 0
-  after_change()
-  true
 }
 
 pub fn set_pull(pull: Pull) {

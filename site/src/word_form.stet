@@ -3,7 +3,7 @@ import icons { Icon }
 import ./examples { ideas }
 import ./replay
 import ./studio
-import ./words { Words, spelling }
+import ./words { Words, spelling, title }
 
 pub view WordForm() {
   var first = ""
@@ -55,9 +55,7 @@ pub view WordForm() {
     <div class="ideas" role="group" aria-label="Examples">
       <span class="note">"or try"</span>
       for i, idea in ideas key i {
-        <button class="ghost small" on.click={try_idea(idea)}>
-          if idea.0 == idea.1 { {idea.0} } else { "{idea.0} / {idea.1}" }
-        </button>
+        <button class="ghost small" on.click={try_idea(idea)}>{title(idea.0, idea.1)}</button>
       }
     </div>
     if @advice != "" { <p class="alert danger" role="alert">{@advice}</p> }

@@ -86,6 +86,11 @@ pub spec fn spells(text: [u8], letters: [Letter]) -> Bool {
   text.size == letters.size and every i, letter in letters { text[i] == 'a' + Int(letter) }
 }
 
+// What a design is called, from the spellings of its two words.
+pub fn title(upright: Str, turned: Str) -> Text {
+  if upright == turned { upright } else { "{upright} / {turned}" }
+}
+
 // Reads back what `spelling` wrote, and nothing else.
 pub fn Words.from_spellings(first: Str, second: Str) -> Words? {
   claim every words: Words {
