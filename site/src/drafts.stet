@@ -5,7 +5,7 @@ import storage
 import ./artwork { Artwork }
 import ./cards { Card, Shelf }
 import ./examples { is_untouched_example }
-import ./gallery
+import ./gallery_store
 import ./recent { Draft, max_drafts }
 import ./saved { Saved, pack }
 import ./studio
@@ -22,9 +22,9 @@ live current = {
   all
 }
 
-live listed = recent.listed(@current, gallery.designs)
+live listed = recent.listed(@current, gallery_store.records)
 live on_sheet = studio.saved()
-live is_in_gallery = gallery.designs.has(@on_sheet)
+live is_in_gallery = gallery_store.records.has(@on_sheet)
 
 // The record that the next page takes as its own. If that's missing, it was removed on purpose.
 // Any tab may clear out the record of a design that's in the gallery, so that one isn't handed on.
@@ -65,7 +65,7 @@ task hand_on_if_removed {
 // the page had this list.
 task list_what_was_found {
   latest = studio.latest
-  await until not @records.is_loading and not gallery.is_loading
+  await until not @records.is_loading and not gallery_store.is_loading
   is_own = not studio.is_new_tab and latest == studio.saved()
   if latest is some(found) and not is_own and ids_of(found).is_empty() {
     if found.artwork() is some(artwork) { set_aside(artwork) }
@@ -80,7 +80,7 @@ task list_what_was_found {
 fn is_own_record_behind() -> Bool {
   id = @own_id else return false
   record = @records.all.get(id) else return studio.is_new_tab
-  record.design != studio.saved()
+  record.record != studio.saved()
 }
 
 // Only this tab knows what's on its sheet, whichever one deletes the card. No old draft is cleared
@@ -116,7 +116,7 @@ fn add(artwork: Artwork) -> Text? {
   if artwork.design.is_blank() or is_untouched_example(artwork.design) { return none }
   id = page.uuid()
   kept_at = recent.next_moment(@records.all, Clock.now())
-  @records.set(id, Draft { design: Saved(artwork), finished: pack(artwork.strokes()), kept_at })
+  @records.set(id, Draft { record: Saved(artwork), finished: pack(artwork.strokes()), kept_at })
   id
 }
 
@@ -130,19 +130,19 @@ action tidy(clears_out: Bool = true) {
 
   // This tab's record stays even if its design is in the gallery, since there may be no room for
   // another when that card is deleted.
-  if not clears_out or @records.is_loading or gallery.is_loading { return }
-  for id in recent.spent(@records.all, gallery.designs) {
+  if not clears_out or @records.is_loading or gallery_store.is_loading { return }
+  for id in recent.spent(@records.all, gallery_store.records) {
     if id != @own_id { @records.remove(id) }
   }
 }
 
-fn ids_of(design: Saved) -> List<Text> {
-  @records.all.keys().filter(id => @records.all[id].design == design)
+fn ids_of(record: Saved) -> List<Text> {
+  @records.all.keys().filter(id => @records.all[id].record == record)
 }
 
-fn delete(design: Saved) {
-  for id in ids_of(design) { @records.remove(id) }
-  studio.forget(design)
+fn delete(record: Saved) {
+  for id in ids_of(record) { @records.remove(id) }
+  studio.forget(record)
 }
 
 const no_room =
@@ -159,10 +159,10 @@ pub view RecentDrafts() {
     for id in @listed key id {
       if @records.all.get(id) is some(draft) {
         <Card
-          record={draft.design}
+          record={draft.record}
           finished={draft.finished}
-          name="the draft {draft.design.title()}"
-          on.delete={delete(draft.design)}
+          name="the draft {draft.record.title()}"
+          on.delete={delete(draft.record)}
         />
       }
     }

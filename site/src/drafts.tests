@@ -357,8 +357,8 @@ test "deleting a card and putting it back doesn't cost the oldest of 20 drafts" 
   tab.click("Clear this one")
   save(tab)
   for i in 0..20 {
-    design = Saved { upright: "n{i}", turned: "n{i}", tiles: [], pull: 0, nib: :fine }
-    draft = Draft { design, finished: [], kept_at: Moment.from_seconds(i) }
+    record = Saved { upright: "n{i}", turned: "n{i}", tiles: [], pull: 0, nib: :fine }
+    draft = Draft { record, finished: [], kept_at: Moment.from_seconds(i) }
     tab.store_file("drafts/{i}", json.encode(draft))
   }
 

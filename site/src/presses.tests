@@ -1,5 +1,8 @@
 import test_tabs { BrowserTab, css, open_blank_tab, wait }
-import ./helpers { cards, drag, ink, pair, save, scores, set_pull, sheet, sketch_love_hate, stroke_count, wait_for_toast }
+import ./helpers {
+  cards, drag, ink, pair, save, scores, set_pull, sheet, sketch_love_hate, stroke_count,
+  wait_for_toast,
+}
 
 with test_tabs
 

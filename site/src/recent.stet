@@ -5,14 +5,15 @@ import ./saved { PackedInk, Saved }
 pub const max_drafts = 20
 
 // Several drafts can have the same design, as when two tabs show it. `finished` is for the card.
-pub data Draft is Json { design: Saved, finished: PackedInk, kept_at: Moment }
+pub data Draft { record: Saved, finished: PackedInk, kept_at: Moment }
+pub Draft is Json { record as "design" }
 
 pub type Drafts = Map<Text, Draft>
 
 // The ids of the drafts to list.
 pub fn listed(drafts: Drafts, gallery: [Saved]) -> List<Text> {
   claim result.size <= 20
-  claim every id in result { drafts.has(id) and not gallery.has(drafts[id].design) }
+  claim every id in result { drafts.has(id) and not gallery.has(drafts[id].record) }
   claim are_newest_first_and_different(result, drafts)
   claim every _, draft in drafts { is_accounted_for(draft, result, drafts, gallery) }
 
@@ -30,8 +31,8 @@ pub fn listed(drafts: Drafts, gallery: [Saved]) -> List<Text> {
       is_accounted_for(drafts[done], ids, drafts, gallery)
     }
 
-    design = drafts[id].design
-    if ids.size < max_drafts and not gallery.has(design) and not lists(ids, drafts, design) {
+    record = drafts[id].record
+    if ids.size < max_drafts and not gallery.has(record) and not lists(ids, drafts, record) {
       ids.push(id)
     }
   }
@@ -45,30 +46,30 @@ pub fn spent(drafts: Drafts, gallery: [Saved]) -> List<Text> {
   claim if listed(drafts, gallery) returns shown {
     every id in result {
       drafts.has(id)
-        and (gallery.has(drafts[id].design) or is_pushed_out(drafts[id], shown, drafts))
+        and (gallery.has(drafts[id].record) or is_pushed_out(drafts[id], shown, drafts))
     }
   }
 
   ids = listed(drafts, gallery)
-  drafts.keys().filter(id => not lists(ids, drafts, drafts[id].design))
+  drafts.keys().filter(id => not lists(ids, drafts, drafts[id].record))
 }
 
-fn lists(ids: [Text], drafts: Drafts, design: Saved) -> Bool {
-  ids.any(id => drafts[id].design == design)
+fn lists(ids: [Text], drafts: Drafts, record: Saved) -> Bool {
+  ids.any(id => drafts[id].record == record)
 }
 
 spec fn are_newest_first_and_different(ids: [Text], drafts: Drafts) -> Bool {
   every later in 0..ids.size {
     every earlier in 0..later {
       drafts[ids[earlier]].kept_at >= drafts[ids[later]].kept_at
-        and drafts[ids[earlier]].design != drafts[ids[later]].design
+        and drafts[ids[earlier]].record != drafts[ids[later]].record
     }
   }
 }
 
 spec fn is_accounted_for(draft: Draft, ids: [Text], drafts: Drafts, gallery: [Saved]) -> Bool {
-  gallery.has(draft.design) or is_pushed_out(draft, ids, drafts) or any id in ids {
-    drafts[id].design == draft.design and drafts[id].kept_at >= draft.kept_at
+  gallery.has(draft.record) or is_pushed_out(draft, ids, drafts) or any id in ids {
+    drafts[id].record == draft.record and drafts[id].kept_at >= draft.kept_at
   }
 }
 

@@ -7,7 +7,7 @@ fn drafts_of(rows: [(Text, Int)]) -> Drafts {
   var drafts = Drafts()
   for i, (name, seconds) in rows {
     drafts["{i}"] = Draft {
-      design: named(name),
+      record: named(name),
       finished: [],
       kept_at: Moment.from_seconds(seconds),
     }
