@@ -8,6 +8,7 @@ import ./examples { is_untouched_example }
 import ./gallery_store
 import ./recent { Draft, max_drafts }
 import ./saved { Saved, pack }
+import ./sheet_store
 import ./studio
 
 // A record is never changed, but only added or removed, so no tab can overwrite another's work.
@@ -64,9 +65,9 @@ task hand_on_if_removed {
 // A design may not be listed yet if the tab is new, if there was no room, or if it's from before
 // the page had this list.
 task list_what_was_found {
-  latest = studio.latest
+  latest = sheet_store.last_changed
   await until not @records.is_loading and not gallery_store.is_loading
-  is_own = not studio.is_new_tab and latest == studio.saved()
+  is_own = not sheet_store.is_new_tab and latest == studio.saved()
   if latest is some(found) and not is_own and ids_of(found).is_empty() {
     if found.artwork() is some(artwork) { set_aside(artwork) }
   }
@@ -79,7 +80,7 @@ task list_what_was_found {
 // A missing record speaks only for the design that the tab had, which a new tab doesn't know.
 fn is_own_record_behind() -> Bool {
   id = @own_id else return false
-  record = @records.all.get(id) else return studio.is_new_tab
+  record = @records.all.get(id) else return sheet_store.is_new_tab
   record.record != studio.saved()
 }
 
@@ -142,7 +143,7 @@ fn ids_of(record: Saved) -> List<Text> {
 
 fn delete(record: Saved) {
   for id in ids_of(record) { @records.remove(id) }
-  studio.forget(record)
+  sheet_store.forget(record)
 }
 
 const no_room =

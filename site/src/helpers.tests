@@ -203,3 +203,18 @@ pub fn unloaded_copy(tab: BrowserTab) -> BrowserTab {
   for key in tab.stored_keys(:session) { twin.store(:session, key, tab.stored(:session, key)) }
   twin
 }
+
+pub type Change = ink | pull | nib
+
+// Each call leaves the work different from how it was.
+pub fn make(tab: BrowserTab, change: Change) {
+  match change {
+    :ink => tab.click(css(".actions button:enabled"))
+    :pull => tab.press_in("Pull toward a compromise", "left")
+    :nib => tab.type("Nib", if tab.value("Nib") == "brush" { "Fine liner" } else { "Brush" })
+  }
+}
+
+pub fn scores_and_settings(tab: BrowserTab) -> (List<Text>, Text, Text) {
+  (scores(tab, :upright), tab.value("Pull toward a compromise"), tab.value("Nib"))
+}

@@ -1,6 +1,4 @@
 // The design that's being worked on, and the settings that go with it.
-import json
-import storage
 import extra/undo
 import ./artwork { Artwork }
 import ./correction { Pull }
@@ -13,30 +11,12 @@ import ./pairing { Shape }
 import ./planner { plans_for }
 import ./replay
 import ./saved { Saved }
+import ./sheet_store
 import ./words { Words }
 
-const own_key = "own-draft"
-
-// Each tab has a design of its own, which a reload brings back. A new tab starts from the one that
-// changed last, in any tab. The drafts are read only as the page opens.
-live own_draft = storage.slot<Saved?>(own_key, none, area: :session)
-live latest_draft = storage.slot<Saved?>("draft", none)
-live draft: Saved? = if @own_draft.value is none { @latest_draft.value } else { @own_draft.value }
-pub live latest = @latest_draft.value
-pub var is_new_tab = @own_draft.value is none
-
-pub var design = @draft?.design() else examples.first_visit
-pub var pull: Pull = @draft?.pull else 9
-pub var nib = @draft?.nib else Nib.broad
-
-// A design is the tab's own as soon as it's shown, which Back can do without loading the page. This
-// goes around the slot, whose notice would speak of changes that nobody has made.
-task keep_what_is_shown {
-  loop {
-    _ = Storage.set(:session, own_key, json.encode(saved()))
-    await Window.wait_for(["pageshow"])
-  }
-}
+pub var design = sheet_store.to_open_with?.design() else examples.first_visit
+pub var pull: Pull = sheet_store.to_open_with?.pull else 9
+pub var nib = sheet_store.to_open_with?.nib else Nib.broad
 
 // What brought a design about. Replacing or opening one leaves the one before as a draft. Only
 // opening one sets the slider and the nib, so only undoing or redoing that does.
@@ -82,15 +62,8 @@ fn go_to(step: Step, across: Cause) {
 // A replay would hide what has just been changed.
 fn after_change() {
   replay.stop()
-  record = saved()
-  @own_draft.set(record)
-  @latest_draft.set(record)
+  sheet_store.keep_change()
   drafts.keep_latest()
-}
-
-// The next visit mustn't start from a draft that has been deleted, or it would be listed again.
-pub fn forget(record: Saved) {
-  if @latest == record { @latest_draft.set(none) }
 }
 
 fn change(make_change: fn(edit Design), cause: Cause = :editing) {

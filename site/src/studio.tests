@@ -1,7 +1,7 @@
-import test_tabs { BrowserTab, css, open_blank_tab, open_tab, wait }
+import test_tabs { css, open_tab }
 import ./helpers {
-  are_views_half_turn_apart, cards, clumsy_w, draw_in, duplicate, ink, open_blank_sheet, pair, save,
-  scores, stroke_count, wait_for_replay, words_shown,
+  Change, are_views_half_turn_apart, make, save, scores_and_settings, stroke_count, wait_for_replay,
+  words_shown,
 }
 
 with test_tabs
@@ -13,153 +13,25 @@ test "a first visit shows an example that reads well both ways" {
   expect stroke_count(tab) >= 4 and are_views_half_turn_apart(tab) and tab.is_disabled("Undo")
 }
 
-test "the work is still there after a reload, and the slider can still let it go" {
-  tab = open_blank_sheet()
-  pair(tab, "wow", "mom")
-  helpers.set_pull(tab, 0)
-  tab.type("Nib", "Brush")
-  draw_in(tab, 2, clumsy_w)
-  as_drawn = ink(tab, :upright)
-  helpers.set_pull(tab, 9)
-  (pulled, pulled_scores) = (ink(tab, :upright), scores(tab, :turned))
-
-  tab.reload()
-  wait_for_replay()
-  expect words_shown(tab) == "wow/mom" and tab.value("First word") == "wow"
-  expect ink(tab, :upright) == pulled and scores(tab, :turned) == pulled_scores
-  helpers.set_pull(tab, 0)
-  expect ink(tab, :upright) == as_drawn
-}
-
-test "what's undone stays undone after a reload" {
-  tab = open_blank_sheet()
-  pair(tab, "wow", "mom")
-  tab.click("Undo")
-  tab.reload()
-  expect words_shown(tab) == "away/home" and stroke_count(tab) == 0
-}
-
-test "a damaged draft gives way to the example" {
-  tab = open_tab("/")
-  mismatched = `{"upright":"no","turned":"on","tiles":[],"pull":3,"nib":"fine"}`
-  damaged = each("\{", mismatched)
-  tab.store(:local, "draft", damaged)
-  expect words_shown(open_tab("/")) == "away/home"
-  tab.store(:session, "own-draft", damaged)
-  tab.reload()
-  expect words_shown(tab) == "away/home"
-}
-
-test "drawing in one tab doesn't change another" {
-  (first, second) = (open_blank_sheet(), open_tab("/"))
-  pair(second, "wow", "mom")
-  first.click("Sketch the rest")
-  expect words_shown(first) == "away/home" and words_shown(second) == "wow/mom"
-  expect stroke_count(second) == 0
-}
-
-test "a drawing is still there after a reload, though another tab has been touched since" {
-  (first, second) = (open_blank_sheet(), open_tab("/"))
-  first.click("Sketch this one")
-  drawing = ink(first, :upright)
-  second.type("Nib", "Brush")
-
-  first.reload()
-  wait_for_replay()
-  expect drawing.size > 0 and ink(first, :upright) == drawing
-}
-
-type Change = ink | pull | nib
-
-// Each call leaves the work different from how it was.
-fn make(tab: BrowserTab, change: Change) {
-  match change {
-    :ink => tab.click(css(".actions button:enabled"))
-    :pull => tab.press_in("Pull toward a compromise", "left")
-    :nib => tab.type("Nib", if tab.value("Nib") == "brush" { "Fine liner" } else { "Brush" })
-  }
-}
-
-fn work_shown(tab: BrowserTab) -> (List<Text>, Text, Text) {
-  (scores(tab, :upright), tab.value("Pull toward a compromise"), tab.value("Nib"))
-}
-
-test "whatever two tabs change, a reload keeps each one's work, and a new tab finds the latest" {
-  set_time_limit(120s)
-  (first, second) = (open_tab("/"), open_tab("/"))
-  second.click("Next pairing")
-  make(second, :ink)
-  make(first, each(Change.all))
-  second.click("Next pairing")
-  make(second, each(Change.all))
-  expect work_shown(first) != work_shown(second)
-
-  for tab in [second, first] {
-    before = work_shown(tab)
-    tab.reload()
-    expect work_shown(tab) == before
-  }
-
-  expect work_shown(open_tab("/")) == work_shown(second)
-}
-
-type Origin = first_visit | new_tab | duplicate | edited
-type Meanwhile = change(Change) | example | deleted_draft
-
-test "however a tab came by its design, and whatever happened since, a reload changes nothing" {
-  set_time_limit(120s)
-  (early, other) = (open_tab("/"), open_tab("/"))
-  other.click("Clear this one")
-  wait(1s)
-  origin = each(Origin.all)
-  tab = match origin {
-    :first_visit | :edited => early
-    :new_tab => open_tab("/")
-    :duplicate => duplicate(early)
-  }
-
-  if origin == :edited { make(tab, :nib) }
-  match each(Meanwhile.change(:ink), :change(:pull), :example, :deleted_draft) {
-    :change(change) => make(other, change)
-    :example => other.click("yeah")
-    :deleted_draft => other.click("Delete the draft away / home")
-  }
-
-  (work, drafts) = (work_shown(tab), cards(tab, ".drafts"))
-  tab.reload()
-  expect work_shown(tab) == work and cards(tab, ".drafts") == drafts
-}
-
-test "when the draft can't be stored, the page says so once, and not before there's a change" {
-  tab = open_blank_tab()
-  tab.set_storage_full(true)
-  tab.visit("/")
-  wait(1s)
-  expect not tab.is_visible("Your changes couldn't be saved on this device.")
-  tab.click("Clear this one")
-  wait(1s)
-  expect tab.screen().split_text("Your changes couldn't be saved on this device.").list().size == 2
-}
-
 test "Undo and Redo move the slider and the nib only across Open, even of the same ink" {
   set_time_limit(120s)
   tab = open_tab("/")
   save(tab, button: "Save to gallery")
-  saved = work_shown(tab)
+  saved = scores_and_settings(tab)
   is_same_ink = each(true, false)
   if not is_same_ink { make(tab, :ink) }
   make(tab, each(Change.pull, :nib))
-  mine = work_shown(tab)
+  mine = scores_and_settings(tab)
 
   tab.click("Open away / home")
   make(tab, :ink)
   make(tab, :nib)
   tab.click("Undo")
-  expect work_shown(tab) == (saved.0, saved.1, "brush")
+  expect scores_and_settings(tab) == (saved.0, saved.1, "brush")
   tab.click("Undo")
-  expect work_shown(tab) == mine and tab.is_disabled("Undo") == is_same_ink
+  expect scores_and_settings(tab) == mine and tab.is_disabled("Undo") == is_same_ink
   tab.click("Redo")
-  expect work_shown(tab) == (saved.0, saved.1, "brush")
+  expect scores_and_settings(tab) == (saved.0, saved.1, "brush")
   make(tab, :nib)
   tab.click("Redo")
   expect tab.value("Nib") == "fine"
