@@ -153,6 +153,13 @@ pub fn begin_drag(tab: BrowserTab, side: Side, path: [(Int, Int)]) {
   }
 }
 
+// Pairs love with hate, with a nib and a notch that a first visit doesn't have.
+pub fn start_love_hate(tab: BrowserTab) {
+  pair(tab, "love", "hate")
+  tab.type("Nib", "Brush")
+  set_pull(tab, 2)
+}
+
 // This gives 10 strokes, of which "Clear this one" leaves 7.
 pub fn sketch_love_hate(tab: BrowserTab) {
   pair(tab, "love", "hate")

@@ -7,6 +7,7 @@ import ./drafts
 import ./examples
 import ./ink { Point, Side }
 import ./nib { Nib }
+import ./own_draft
 import ./pairing { Shape }
 import ./planner { plans_for }
 import ./replay
@@ -63,7 +64,7 @@ fn go_to(step: Step, across: Cause) {
 fn after_change() {
   replay.stop()
   sheet_store.keep_change()
-  drafts.keep_latest()
+  own_draft.keep_latest()
 }
 
 fn change(make_change: fn(edit Design), cause: Cause = :editing) {
