@@ -102,12 +102,6 @@ test "the eraser takes the strokes that it touches where they're shown" {
   expect design.strokes(0) == [line(at(320, -500), at(320, 500))]
 }
 
-test "the eraser finds a stroke between its points, however far apart they are" {
-  stroke: Stroke = [at(-3000, -400), at(3000, 400)]
-  expect is_rubbed(stroke, [at(1500, 300)]) and not is_rubbed(stroke, [at(1500, 320)])
-  expect not is_rubbed(stroke, [at(3150, 420)])
-}
-
 test "the eraser takes just the strokes that it touches, from any pairing" (
   dots: List<(i8, i8)>,
   path: List<(i8, i8)>,

@@ -4,6 +4,10 @@ import ./ink { Point, Stroke }
 // Where a piece is kept: in which tile, and where among that tile's strokes.
 pub data Place { tile: Int, position: Int }
 
+pub fn positions_in(tile: Int, places: [Place]) -> List<Int> {
+  places.filter(place => place.tile == tile).map(place => place.position)
+}
+
 // A stroke as it looks on the sheet, and the places of its pieces.
 pub data WholeStroke { stroke: Stroke, places: List<Place> }
 

@@ -1,6 +1,7 @@
 // The two pens. One follows the pointer, and the other is always a half turn from it.
-import ./design { Design, is_rubbed }
+import ./design { Design }
 import ./drag { Drag, Reshaper, grab }
+import ./erasing { is_rubbed }
 import ./framing
 import ./ink { Point, Side, Stroke, draw_line, longest_step }
 import ./replay { written_so_far }
