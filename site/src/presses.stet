@@ -1,6 +1,6 @@
 // A button can scroll the page or close a dialog, and so put something else under the pointer
 // halfway through a double click or tap. A button there drops the second press by itself. The paper
-// and the slider don't, so they ask here.
+// and the slider don't, so they note each press here, and then see whether it's to be ignored.
 import browser
 
 const double_press_ms = 500.0
@@ -9,41 +9,52 @@ const double_press_pixels = 30.0
 // The Nib list opens within this many pixels of the press that opens it.
 const list_pixels = 150.0
 
-pub type Taker = paper | slider | nib_list
+// The first three have `data-notes-presses`, and call `note` themselves.
+pub type Target = paper | slider | nib_list | elsewhere
 
-data Press { event: MouseEvent, ms: F64, reach: F64 = double_press_pixels, taker: Taker? = none }
+// The place is in the window's pixels, which a scroll doesn't move.
+data Press {
+  target: Target,
+  x: F64,
+  y: F64,
+  ms: F64,
+  reach: F64 = double_press_pixels,
+  is_ignored: Bool = false,
+}
 
-// This is in the window's pixels, which a scroll doesn't move.
+var latest: Press? = none
+pub live is_latest_ignored = @latest?.is_ignored else false
+
+// A press is ignored if it repeats one that went to something else, or that was itself ignored.
+pub fn note(target: Target, event: PointerEvent) {
+  is_ignored = @latest is some(before)
+    and before.is_repeated_by(event)
+    and (before.target != target or before.is_ignored)
+  @latest = Press { target, x: event.client_x, y: event.client_y, ms: now(), is_ignored }
+}
+
 fn Press.is_repeated_by(self, event: PointerEvent) -> Bool {
   event.time_stamp - @ms <= double_press_ms
-    and (event.client_x - @event.client_x).hypot(event.client_y - @event.client_y) <= @reach
+    and (event.client_x - @x).hypot(event.client_y - @y) <= @reach
 }
 
-var previous: Press? = none
-var latest: Press? = none
-
-// This hears a press before any handler does, even in a dialog or a menu, which keep their presses
-// from the rest of the page.
-task note_presses {
-  window.on_pointerdown(
-    event => (@previous, @latest) = (@latest, Press { event, ms: window.performance.now() }),
-    capture: true,
-  )
+// Capturing hears a press even in a dialog or a menu, which keep theirs from the rest of the page.
+task note_presses_elsewhere {
+  window.on_pointerdown(event => note_if_elsewhere(event), capture: true)
 }
 
-// Returns false if this press repeats one that went to something else, or that was itself refused.
-pub fn offer_to(taker: Taker, event: PointerEvent) -> Bool {
-  if @previous is some(first) and first.taker != taker and first.is_repeated_by(event) {
-    return false
+fn note_if_elsewhere(event: MouseEvent) {
+  if event.target?.as<Element>()?.closest("[data-notes-presses]") is none {
+    @latest = Press { target: :elsewhere, x: event.client_x, y: event.client_y, ms: now() }
   }
-
-  if edit @latest is some(press) { press.taker = taker }
-  true
 }
 
-// The browser draws a select's list, and doesn't tell the page of a press in it.
+// The browser draws a select's list, and doesn't tell the page of a press in it. So a choice counts
+// as one, anywhere near the press that opened the list.
 pub fn note_nib_chosen() {
-  if @latest is some(opening) and opening.taker == :nib_list {
-    @latest = Press { event: opening.event, ms: window.performance.now(), reach: list_pixels }
+  if @latest is some(opening) and opening.target == :nib_list and not opening.is_ignored {
+    @latest = Press { ..opening, target: :elsewhere, ms: now(), reach: list_pixels }
   }
 }
+
+fn now() -> F64 { window.performance.now() }

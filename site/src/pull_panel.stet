@@ -5,10 +5,20 @@ import ./presses
 import ./studio
 
 pub view PullPanel() {
-  var is_press_ignored = false
+  // The browser moves the slider even for a press that's ignored, so those moves aren't passed on.
+  var is_in_ignored_press = false
   live inked = pens.design.tiles.count(tile => not tile.is_blank())
   live corrected = pens.design.tiles.count(tile => tile.is_corrected(studio.pull))
   live held = pens.design.tiles.count(tile => tile.is_held)
+
+  fn begin_press(event: PointerEvent) {
+    presses.note(:slider, event)
+    @is_in_ignored_press = presses.is_latest_ignored
+  }
+
+  // A press that moves the slider ends with a change. One that doesn't move it gives none, so a key
+  // ends it too, or the keys would be ignored after it.
+  fn end_press() { @is_in_ignored_press = false }
 
   <section class="panel">
     <header>
@@ -21,10 +31,11 @@ pub view PullPanel() {
       min="0"
       max={full_pull}
       value={studio.pull}
-      on.pointerdown={@is_press_ignored = not presses.offer_to(:slider, event)}
-      on.input={if not @is_press_ignored { studio.set_pull(value) }}
-      on.change={@is_press_ignored = false}
-      on.keydown={@is_press_ignored = false}
+      data-notes-presses=""
+      on.pointerdown={begin_press(event)}
+      on.input={if not @is_in_ignored_press { studio.set_pull(value) }}
+      on.change={end_press()}
+      on.keydown={end_press()}
     />
     <p class="note" id="corrected">
       if studio.pull == 0 {

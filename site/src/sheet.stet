@@ -28,8 +28,10 @@ pub view Sheet(side: Side, frame: Frame) {
       viewBox={frame.view_box(side)}
       role="img"
       aria-label="Paper for drawing “{@word}”"
+      data-notes-presses=""
       on.pointerdown={
-        if presses.offer_to(:paper, event) and event.button == 0 {
+        presses.note(:paper, event)
+        if not presses.is_latest_ignored and event.button == 0 {
           pens.press(event.id, hand_at(event), event.touch)
         }
       }

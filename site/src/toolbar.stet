@@ -67,7 +67,8 @@ pub view Toolbar() {
     <select
       aria-label="Nib"
       value={studio.nib}
-      on.pointerdown={_ = presses.offer_to(:nib_list, event)}
+      data-notes-presses=""
+      on.pointerdown={presses.note(:nib_list, event)}
       on.change={
         presses.note_nib_chosen()
         studio.set_nib(value)
