@@ -41,6 +41,7 @@ html, body { background: var(--table) }
 
 .ink { fill: var(--ink); stroke: var(--ink) }
 .highlight { fill: var(--weak-wash) }
+.held rect { stroke-width: 1.5; vector-effect: non-scaling-stroke }
 
 main { display: grid; grid-template-columns: minmax(0, 1fr) 19rem; gap: 1rem }
 aside { display: grid; gap: 0.6rem; align-content: start }

@@ -10,10 +10,10 @@ import ./likeness { Sample, mismatch, samples }
 
 const stiffnesses = [440.0, 360.0, 300.0, 260.0, 230.0, 210.0]
 
-// A guide loses its hold on ink beyond this distance.
+// A guide has no effect on ink beyond this distance.
 const tug_range = 440.0
 
-// A joined end is held still, and the ink beside it is freed over this distance.
+// A joined end is pinned, and the ink beside it is freed over this distance.
 const join_length = 300.0
 
 data Tug { x: F64, y: F64, dx: F64, dy: F64, weight: F64 }
@@ -32,7 +32,7 @@ pub fn compromise(layout: Layout, drawn: [Stroke]) -> List<Stroke> {
 
   List.filled_by(
     drawn.size,
-    i => with_joins_held(drawn[i], steadied(strokes[i]), layout.half_width),
+    i => with_joins_pinned(drawn[i], steadied(strokes[i]), layout.half_width),
   )
 }
 
@@ -102,7 +102,7 @@ fn is_corner(stroke: [Point], i: Int) -> Bool {
 
 // A stroke that ends on the edge of its pairing carries on in the next one, which is corrected
 // separately. So that end mustn't move.
-fn with_joins_held(drawn: [Point], moved: [Point], half_width: Int) -> Stroke {
+fn with_joins_pinned(drawn: [Point], moved: [Point], half_width: Int) -> Stroke {
   if drawn.is_empty() { return [] }
   joins = [drawn[0], drawn[drawn.size - 1]].filter(end => end.x.abs() == half_width)
   List.filled_by(drawn.size, i => {

@@ -1,18 +1,18 @@
 // One drag of Move, Bend or Trim, from the press to wherever the pointer is now.
 import ./correction { Pull }
 import ./design { Design }
-import ./ink { Point, Stroke, eraser_radius, lines }
+import ./ink { Point, Stroke, lines, tool_radius }
 import ./joining { WholeStroke }
 import ./reshaping { Offset, bent, moved }
 
 pub type Reshaper = move | bend | trim
 
-// A stroke, and the point of it that's been taken hold of.
+// A stroke, and the point of it that's been grabbed.
 pub data Grab { whole: WholeStroke, grip: Point }
 
 // Where two strokes are as near, this takes the one that's painted on top.
 pub fn grab(strokes: [WholeStroke], at: Point) -> Grab? {
-  var nearest: (Int, Point)? = none, least = eraser_radius
+  var nearest: (Int, Point)? = none, least = tool_radius
   for s, whole in strokes {
     for (from, to) in lines(whole.stroke) {
       distance = at.distance_to_line(from, to)

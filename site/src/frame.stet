@@ -1,5 +1,5 @@
 // The part of the sheet that a view shows.
-import ./ink { Point, Side, Stroke }
+import ./ink { Point, Side, Stroke, x_seen_from }
 
 pub const half_height = 1200
 
@@ -25,16 +25,14 @@ pub fn Frame.around(row_half_width: Int, strokes: [Stroke], least_half_width: In
   Frame { center: 0, half_width }
 }
 
-pub fn Frame.left(self, side: Side) -> Int {
-  (if side == :upright { @center } else { -@center }) - @half_width
-}
+pub fn Frame.left(self, side: Side) -> Int { x_seen_from(side, @center) - @half_width }
 
 pub fn Frame.view_box(self, side: Side) -> Text {
   "{@left(side)} {-half_height} {2 * @half_width} {2 * half_height}"
 }
 
 // The point of the upright sheet that's at a place in a view. `across` and `down` run from 0 to 1,
-// and a pointer that has left the view is held at its edge.
+// and a pointer that has left the view stops at its edge.
 pub fn Frame.point_at(self, side: Side, across: F64, down: F64) -> Point {
   x = F64(@left(side)) + across.clamp(0.0, 1.0) * F64(2 * @half_width)
   y = (2.0 * down.clamp(0.0, 1.0) - 1.0) * F64(half_height)

@@ -6,7 +6,7 @@
 const farthest = 50_000  // This is well beyond the edge of the widest sheet.
 
 // Every tool but the pen works within this circle.
-pub const eraser_radius = 110.0
+pub const tool_radius = 110.0
 
 pub type Coordinate = Int where -farthest <= it <= farthest
 pub data Point { x: Coordinate, y: Coordinate }
@@ -31,6 +31,11 @@ pub type Side = upright | turned
 
 pub fn Side.other(self) -> Side {
   if self == :upright { :turned } else { :upright }
+}
+
+// Where a place across the upright sheet is, as it's seen from a side.
+pub fn x_seen_from(side: Side, x: Int) -> Int {
+  if side == :upright { x } else { -x }
 }
 
 pub fn Point.nearest(x: F64, y: F64) -> Point {
@@ -64,6 +69,12 @@ pub fn Point.distance_to_line(self, from: Point, to: Point) -> F64 {
 // The lines that lead to each of a stroke's points. The first has no length, so a dot has one too.
 pub fn lines(stroke: [Point]) -> List<(Point, Point)> {
   List.filled_by(stroke.size, i => (stroke[max(i - 1, 0)], stroke[i]))
+}
+
+pub fn length(stroke: [Point]) -> F64 {
+  var total = 0.0
+  for i in 1..stroke.size { total += stroke[i - 1].distance(stroke[i]) }
+  total
 }
 
 pub fn Point.seen_from(self, side: Side) -> Point {

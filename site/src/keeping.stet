@@ -35,14 +35,14 @@ pub fn kept_tiles(tiles: [Frozen<Tile>], pairings: [Pairing]) -> List<Frozen<Til
 }
 
 spec fn are_in_place(kept: [Frozen<Tile>?], tiles: [Frozen<Tile>], pairings: [Pairing]) -> Bool {
-  kept.size == pairings.size and every i, holder in kept {
-    if holder is some(tile) { tile.pairing == pairings[i] and tiles.has(tile) }
+  kept.size == pairings.size and every i, occupant in kept {
+    if occupant is some(tile) { tile.pairing == pairings[i] and tiles.has(tile) }
   }
 }
 
 // A blank tile gives way to one that has ink.
-fn has_room(holder: Frozen<Tile>?, tile: Tile) -> Bool {
-  holder is not some(held) or (held.is_blank() and not tile.is_blank())
+fn has_room(occupant: Frozen<Tile>?, tile: Tile) -> Bool {
+  occupant is not some(other) or (other.is_blank() and not tile.is_blank())
 }
 
 // The new pairing that begins at the same letter of the upright word as an old one did.

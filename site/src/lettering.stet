@@ -16,5 +16,10 @@ view Ribbon(stroke: Stroke, nib: Nib) {
 
 // The wash behind a letter that's weak or out of place.
 pub view Highlight(left: Int, right: Int) {
-  <rect class="highlight" x={left + 20} y="-1100" width={right - left - 40} height="2200" rx="90"/>
+  <LetterBox class="highlight" left={left} right={right}/>
+}
+
+// A box around the letters between two places, which stands a little apart from the next.
+pub view LetterBox(left: Int, right: Int, ...rect) {
+  <rect x={left + 20} y="-1100" width={right - left - 40} height="2200" rx="90" .../>
 }

@@ -1,5 +1,5 @@
 // Measures how alike two sets of strokes are, whatever order and direction they were drawn in.
-import ./ink { Point, Stroke }
+import ./ink { Point, Stroke, length }
 
 const sample_spacing = 90.0
 
@@ -25,12 +25,6 @@ pub fn Sample.gap(self, other: Sample) -> F64 {
   (dx, dy) = (@x - other.x, @y - other.y)
   (du, dv) = (@slant_x - other.slant_x, @slant_y - other.slant_y)
   dx * dx + dy * dy + du * du + dv * dv
-}
-
-pub fn length(stroke: [Point]) -> F64 {
-  var total = 0.0
-  for i in 1..stroke.size { total += stroke[i - 1].distance(stroke[i]) }
-  total
 }
 
 pub fn samples(strokes: [Stroke]) -> List<Sample> {

@@ -1,7 +1,7 @@
 // Lines up every letter of a word with its place on the sheet and its score.
 import ./correction { Pull }
 import ./design { Design }
-import ./ink { Side }
+import ./ink { Side, x_seen_from }
 import ./pairing { turned_letters, upright_letters }
 import ./reading { LetterReading, Reading, percent }
 
@@ -73,7 +73,7 @@ fn marks_in(design: Design, tile: Int, reading: Reading, side: Side) -> List<Mar
   }
 
   is_out_of_place = design.is_out_of_place(tile)
-  center = if side == :upright { design.center(tile) } else { -design.center(tile) }
+  center = x_seen_from(side, design.center(tile))
   letters = reading.letters(side)
   List.filled_by(letters.size, position => {
     (left, right) = design.tiles[tile].layout().share(side, position)

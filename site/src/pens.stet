@@ -54,7 +54,7 @@ live dry = @corrected.filter(stroke => not is_rubbed(stroke, @rubbed))
 live corrected = @design.strokes(studio.pull)
 
 // During a replay the pens follow the ink, and not the pointer.
-pub live holder: Hand? = if replay.progress is none {
+pub live hand_shown: Hand? = if replay.progress is none {
   @hand
 } else {
   @strokes.last()?.last().map(at => Hand { side: :upright, at })

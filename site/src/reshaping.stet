@@ -38,7 +38,7 @@ pub fn moved(stroke: [Point], wanted: Offset) -> Stroke {
 pub fn bent(stroke: [Point], grip: Point, wanted: Offset) -> Stroke {
   runs = lines(stroke).map(((from, to)) => steps_to(from, to))
   before = runs.flatten()
-  after = pulled(before, grip, wanted)
+  after = bent_points(before, grip, wanted)
 
   // A line that doesn't move gains no points, and one that's stretched gains enough to bend again.
   var curve = Stroke(), start = 0
@@ -63,7 +63,7 @@ fn steps_to(from: Point, to: Point) -> Stroke {
   steps[1..]
 }
 
-fn pulled(points: [Point], grip: Point, wanted: Offset) -> Stroke {
+fn bent_points(points: [Point], grip: Point, wanted: Offset) -> Stroke {
   claim stays_in_reach(result, points)
 
   // No point moves if it's half a small letter's height or more from the grip.

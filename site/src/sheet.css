@@ -54,7 +54,6 @@ h2 b { color: var(--side); font: italic 600 1.15rem var(--font-heading) }
 }
 
 .held { fill: none; stroke: var(--held) }
-.held rect { stroke-width: 1.5; vector-effect: non-scaling-stroke }
 .held .shackle { stroke-width: 2.5 }
 .held .lock { fill: var(--held); stroke-width: 2; stroke-linejoin: round }
 

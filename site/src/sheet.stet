@@ -1,7 +1,7 @@
 // One of the two views of the sheet. Either can be drawn on.
 import ./frame { Frame }
-import ./ink { Side, eraser_radius, seen_from }
-import ./lettering { Highlight, Lettering }
+import ./ink { Side, seen_from, tool_radius, x_seen_from }
+import ./lettering { Highlight, LetterBox, Lettering }
 import ./marks { Mark, marks }
 import ./nib { centerline }
 import ./pens { Hand }
@@ -47,11 +47,9 @@ pub view Sheet(side: Side, frame: Frame) {
       }
       for i, tile in pens.design.tiles key i {
         if tile.is_held {
-          center = pens.design.center(i)
-          <Hold
-            center={if side == :upright { center } else { -center }}
-            half_width={tile.layout().half_width}
-          />
+          center = x_seen_from(side, pens.design.center(i))
+          half_width = tile.layout().half_width
+          <Hold left={center - half_width} right={center + half_width}/>
         }
       }
       if toolbar.shows_guides {
@@ -64,7 +62,7 @@ pub view Sheet(side: Side, frame: Frame) {
         <path class="grabbed" d={centerline(seen_from(side, [pens.grabbed]))}/>
       }
       <Lettering strokes={seen_from(side, pens.strokes)} nib={studio.nib}/>
-      if pens.holder is some(hand) { <Pen hand={hand} side={side}/> }
+      if pens.hand_shown is some(hand) { <Pen hand={hand} side={side}/> }
     </svg>
     <Scores letters={@letters} side={side} frame={frame}/>
   </section>
@@ -112,18 +110,16 @@ view Ruling(side: Side, frame: Frame) {
   <g class="ruling">
     for y in [-500, 500] { <path d="M{frame.left(side)} {y}h{2 * frame.half_width}"/> }
     for i, edge in @edges key i {
-      <path class="edge" d="M{if side == :upright { edge } else { -edge }} -1100v2200"/>
+      <path class="edge" d="M{x_seen_from(side, edge)} -1100v2200"/>
     }
   </g>
 }
 
 // A held pairing is boxed in, with a padlock in the corner. The box shows however small that gets.
-view Hold(center: Int, half_width: Int) {
-  left = center - half_width + 20
-
+view Hold(left: Int, right: Int) {
   <g class="held">
-    <rect x={left} y="-1100" width={2 * half_width - 40} height="2200" rx="90"/>
-    <g transform="translate({left + 30} -1060) scale(9)">
+    <LetterBox left={left} right={right}/>
+    <g transform="translate({left + 50} -1060) scale(9)">
       <path class="shackle" d="M5 10V7a5 5 0 0 1 10 0v3"/>
       <path class="lock" d="M2 10h16v12H2Z"/>
     </g>
@@ -156,7 +152,7 @@ view Pen(hand: Hand, side: Side) {
       <path class="holder" d="M-48 -270L-60 -720Q0 -790 60 -720L48 -270Z"/>
       <path class="steel" d="M0 0Q-20 -110 -66 -170L-44 -270H44L66 -170Q20 -110 0 0ZM0 0V-160"/>
     } else {
-      <circle class={pens.tool_shown.name} r={eraser_radius}/>
+      <circle class={pens.tool_shown.name} r={tool_radius}/>
     }
   </g>
 }

@@ -1,8 +1,8 @@
 // Suggests ink for a pairing, for someone who wants a place to start.
 import ./compromise { compromise }
-import ./ink { Point, Side, Stroke, seen_from }
+import ./ink { Point, Side, Stroke, length, seen_from }
 import ./layout { Layout }
-import ./likeness { Sample, length, sample_between, samples }
+import ./likeness { Sample, sample_between, samples }
 import ./reading { Score, read_ink }
 
 // A part of a guide that's this far from all the ink needs a stroke of its own.

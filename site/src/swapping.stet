@@ -1,7 +1,7 @@
 // Puts new pieces of ink in place of some of a tile's strokes.
 import ./ink { Stroke }
 
-// `after` has, in any order, the strokes whose positions aren't `taken`, and those that are `added`.
+// `after` has the strokes whose positions aren't `taken`, and the `added` ones, in any order.
 pub spec fn is_swapped(after: [Stroke], before: [Stroke], taken: [Int], added: [Stroke]) -> Bool {
   is_permutation(after, left_of(before, taken) + added)
 }

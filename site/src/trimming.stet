@@ -1,6 +1,5 @@
 // What Trim does to a stroke.
-import ./ink { Point, Stroke, draw_line, eraser_radius, lines }
-import ./likeness { length }
+import ./ink { Point, Stroke, draw_line, length, lines, tool_radius }
 
 // A line is cut to within this of the circle, which is far less than a pixel.
 const precision = 2.0
@@ -8,11 +7,11 @@ const precision = 2.0
 // A leftover that's shorter than this would be painted and scored as a dot that nobody drew.
 const least_length = 5.0
 
-// The eraser's circle, going straight from one point to another.
+// Trim's circle, going straight from one point to another.
 pub data Sweep { from: Point, to: Point }
 
 fn Sweep.distance(self, point: Point) -> F64 { point.distance_to_line(@from, @to) }
-fn Sweep.covers(self, point: Point) -> Bool { @distance(point) <= eraser_radius }
+fn Sweep.covers(self, point: Point) -> Bool { @distance(point) <= tool_radius }
 
 // The parts of a stroke that a sweep leaves.
 pub fn trimmed(stroke: [Point], sweep: Sweep) -> List<Stroke> {
@@ -40,7 +39,7 @@ data Gap { before: Point?, after: Point? }
 
 // A sweep has no dents, so it covers a line in one stretch or not at all.
 fn gap_in(from: Point, to: Point, sweep: Sweep) -> Gap? {
-  if sweep.distance(to) > eraser_radius + from.distance(to) { return none }
+  if sweep.distance(to) > tool_radius + from.distance(to) { return none }
   var steps: Stroke = [from]
   draw_line(edit steps, to, precision)
   first = try steps.find_where(point => sweep.covers(point))

@@ -25,7 +25,7 @@ pub fn Design.redraw(edit self, places: [Place], stroke: [Point], pull: Pull) {
   @reshape(inks, pull)
 }
 
-// Rubs out the ink that the eraser's circle passes over, on its way from one point to another.
+// Rubs out the ink that Trim's circle passes over, on its way from one point to another.
 pub fn Design.trim(edit self, from: Point, to: Point, pull: Pull) {
   spec before = old self
   claim @holds_just_what_changed(before, pull)
