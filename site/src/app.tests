@@ -1,10 +1,23 @@
-import test_tabs { css }
+import test_tabs { css, open_tab }
 import ./helpers {
-  are_views_half_turn_apart, clumsy_w, draw_in, edges, ink, open_blank_sheet, percent_of, point,
-  scores, set_pull,
+  are_views_half_turn_apart, clumsy_w, draw_in, edges, ink, open_blank_sheet, pair, percent_of,
+  percents, point, scores, set_pull, titles, words_shown,
 }
 
 with test_tabs
+
+test "the README's first ambigram is made, saved and downloaded as it says" {
+  tab = open_tab("/")
+  pair(tab, "mom", "wow")
+  tab.click("Sketch the rest")
+  expect words_shown(tab) == "mom/wow" and percents(tab).min() == 97
+  tab.click("Check and save")
+  expect tab.is_visible("It reads both ways up")
+  tab.click("Save to gallery")
+  expect titles(tab, ".gallery") == ["mom / wow"]
+  tab.click("Download mom / wow")
+  expect tab.downloads().map(file => copy file.name) == ["mom-wow.svg"]
+}
 
 test "ink is scored as one letter of each word, from opposite ends" {
   tab = open_blank_sheet()
