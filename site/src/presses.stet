@@ -12,11 +12,10 @@ const list_pixels = 150.0
 // The first three have `data-notes-presses`, and call `note` themselves.
 pub type Target = paper | slider | nib_list | elsewhere
 
-// The place is in the window's pixels, which a scroll doesn't move.
+// This keeps the event and not its place, since a test that reads a place has to run in Chromium.
 data Press {
   target: Target,
-  x: F64,
-  y: F64,
+  event: MouseEvent,
   ms: F64,
   reach: F64 = double_press_pixels,
   is_ignored: Bool = false,
@@ -28,14 +27,16 @@ pub live is_latest_ignored = @latest?.is_ignored else false
 // A press is ignored if it repeats one that went to something else, or that was itself ignored.
 pub fn note(target: Target, event: PointerEvent) {
   is_ignored = @latest is some(before)
-    and before.is_repeated_by(event)
     and (before.target != target or before.is_ignored)
-  @latest = Press { target, x: event.client_x, y: event.client_y, ms: now(), is_ignored }
+    and before.is_repeated_by(event)
+  own = browser.event_of(event.handle)?.as<MouseEvent>() else panic("a handler has its event")
+  @latest = Press { target, event: own, ms: now(), is_ignored }
 }
 
+// This is in the window's pixels, which a scroll doesn't move.
 fn Press.is_repeated_by(self, event: PointerEvent) -> Bool {
   event.time_stamp - @ms <= double_press_ms
-    and (event.client_x - @x).hypot(event.client_y - @y) <= @reach
+    and (event.client_x - @event.client_x).hypot(event.client_y - @event.client_y) <= @reach
 }
 
 // Capturing hears a press even in a dialog or a menu, which keep theirs from the rest of the page.
@@ -45,7 +46,7 @@ task note_presses_elsewhere {
 
 fn note_if_elsewhere(event: MouseEvent) {
   if event.target?.as<Element>()?.closest("[data-notes-presses]") is none {
-    @latest = Press { target: :elsewhere, x: event.client_x, y: event.client_y, ms: now() }
+    @latest = Press { target: :elsewhere, event, ms: now() }
   }
 }
 
