@@ -134,3 +134,13 @@ test "the page says so too when only the tab's own storage is full" {
   expect tab.stored(:session, "own-draft") is none and tab.stored(:local, "draft") is not none
   expect tab.is_visible("Your changes couldn't be saved on this device.")
 }
+
+test "a tab that opened with no room says so once, though only some of a change can't be stored" {
+  first = open_tab("/")
+  first.click("Clear this one")
+  first.set_storage_full(true)
+  tab = open_tab("/")
+  tab.click("Open the draft away / home")
+  wait(1s)
+  expect tab.screen().split_text("Your changes couldn't be saved on this device.").list().size == 2
+}
